@@ -1,0 +1,46 @@
+// What a member says about one pair of priorities. A priority is known by its place in the list.
+
+pub const max_times = 9
+pub const max_tilt = max_times - 1
+
+pub type Times = Int where 1 <= it <= max_times
+
+// How many notches a seesaw is from level. Below zero, its left end is down.
+pub type Tilt = Int where -max_tilt <= it <= max_tilt
+
+// Two priorities, as they sit on the seesaw.
+pub data Pair { left: Size, right: Size } where left != right
+
+// `heavier` matters `times` as much as `lighter`. If that's 1, their order means nothing.
+pub data Answer { heavier: Size, lighter: Size, times: Times } where heavier != lighter
+
+pub fn Pair.answer(self, tilt: Tilt) -> Answer {
+  claim result.is_about(self) and result.tilt(self) == tilt
+
+  if tilt <= 0 {
+    Answer { heavier: @left, lighter: @right, times: 1 - tilt }
+  } else {
+    Answer { heavier: @right, lighter: @left, times: 1 + tilt }
+  }
+}
+
+pub fn Answer.tilt(self, pair: Pair) -> Tilt {
+  if @heavier == pair.left { 1 - @times } else { @times - 1 }
+}
+
+// The earlier priority always sits on the left.
+pub fn Answer.pair(self) -> Pair {
+  Pair { left: min(@heavier, @lighter), right: max(@heavier, @lighter) }
+}
+
+pub fn Answer.mentions(self, priority: Int) -> Bool { @heavier == priority or @lighter == priority }
+
+pub fn Answer.is_about(self, pair: Pair) -> Bool { @mentions(pair.left) and @mentions(pair.right) }
+
+// Whether the answers are all about the first `count` priorities.
+pub fn are_within(count: Int, answers: [Answer]) -> Bool {
+  answers.all(answer => answer.heavier < count and answer.lighter < count)
+}
+
+expect Pair { left: 0, right: 1 }.answer(-2) == Answer { heavier: 0, lighter: 1, times: 3 }
+expect Pair { left: 0, right: 1 }.answer(8) == Answer { heavier: 1, lighter: 0, times: 9 }

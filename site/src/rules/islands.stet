@@ -1,0 +1,64 @@
+// An island is a set of priorities that chains of answers join to each other, and to no others.
+import ./answers { Answer, are_within }
+
+// No answer compares a priority on this side with one that's off it.
+pub spec fn is_cut_off(side: [Bool], answers: [Answer]) -> Bool {
+  every answer in answers { side.get(answer.heavier) == side.get(answer.lighter) }
+}
+
+// However the priorities are split in two, some answer compares one side with the other.
+pub spec fn is_connected(count: Int, answers: [Answer]) -> Bool {
+  every side: List<Bool> {
+    if side.size == count and is_cut_off(side, answers) {
+      every priority in 0..count { side[priority] == side[0] }
+    }
+  }
+}
+
+// Gives each priority a label, which it shares with just the others on its island.
+pub fn labels(count: Size, answers: [Answer]) -> List<Int> {
+  require are_within(count, answers)
+  claim result.size == count
+  claim every answer in answers { result[answer.heavier] == result[answer.lighter] }
+  claim joins_only_the_linked(result, answers)
+
+  var found: List<Int> = List.filled_by(count, priority => priority)
+  for answer in answers {
+    (kept, dropped) = (found[answer.heavier], found[answer.lighter])
+    found = found.map(label => if label == dropped { kept } else { label })
+  }
+
+  found
+}
+
+spec fn joins_only_the_linked(found: [Int], answers: [Answer]) -> Bool {
+  every side: List<Bool> {
+    if side.size == found.size and is_cut_off(side, answers) {
+      every a in 0..found.size {
+        every b in 0..found.size {
+          if found[a] == found[b] { side[a] == side[b] }
+        }
+      }
+    }
+  }
+}
+
+pub fn are_joined(count: Size, answers: [Answer]) -> Bool {
+  require are_within(count, answers)
+  claim result == is_connected(count, answers)
+
+  found = labels(count, answers)
+
+  // If there's a second island, the first is a side that no answer leaves.
+  spec first_island = found.map(label => label == found[0])
+  prove is_cut_off(first_island, answers)
+
+  found.all(label => label == found[0])
+}
+
+// The fewest further answers that could connect every priority.
+pub fn links_needed(count: Size, answers: [Answer]) -> Int {
+  require are_within(count, answers)
+
+  max(Set.of(labels(count, answers)).size - 1, 0)
+}
