@@ -46,6 +46,9 @@ spec fn joins_only_the_linked(found: [Int], answers: [Answer]) -> Bool {
 pub fn are_joined(count: Size, answers: [Answer]) -> Bool {
   require are_within(count, answers)
   claim result == is_connected(count, answers)
+  claim if result and count >= 2 {
+    every priority in 0..count { answers.any(answer => answer.mentions(priority)) }
+  }
 
   found = labels(count, answers)
 
@@ -53,6 +56,16 @@ pub fn are_joined(count: Size, answers: [Answer]) -> Bool {
   spec first_island = found.map(label => label == found[0])
   prove is_cut_off(first_island, answers)
 
+  // So is a priority that no answer mentions.
+  prove every priority in 0..count {
+    if not answers.any(answer => answer.mentions(priority)) {
+      every other in 0..count { other == priority or found[other] != found[priority] }
+    }
+  } by {
+    prove is_cut_off(List.filled_by(count, other => other == priority), answers)
+  }
+
+  prove count < 2 or found[1] == found[0] or not is_connected(count, answers)
   found.all(label => label == found[0])
 }
 

@@ -1,0 +1,106 @@
+// Weights for answers that agree perfectly. They're whole numbers, so nothing is rounded.
+import ./answers { Answer, are_within }
+import ./islands { is_connected, is_cut_off }
+
+// Each priority has a positive weight, and every answer is exactly the ratio of its two weights.
+pub spec fn fits(parts: [Int], count: Int, answers: [Answer]) -> Bool {
+  parts.size == count
+    and are_within(count, answers)
+    and (every part in parts { part > 0 })
+    and (every answer in answers {
+      parts[answer.heavier] == parts[answer.lighter] * answer.times
+    })
+}
+
+// Answers are perfectly consistent if any weights at all fit them.
+pub spec fn is_consistent(count: Int, answers: [Answer]) -> Bool {
+  any truth: List<Int> { fits(truth, count, answers) }
+}
+
+pub fn solve(count: Size, answers: [Answer]) -> List<Int>? {
+  require count > 0 and are_within(count, answers)
+  proved require is_connected(count, answers)
+  claim (result is not none) == is_consistent(count, answers)
+  claim if result is some(parts) { fits(parts, count, answers) }
+
+  parts = spread(count, answers)
+  for answer in answers {
+    if parts[answer.heavier] != parts[answer.lighter] * answer.times {
+      prove every truth: List<Int> { not fits(truth, count, answers) } by {
+        if fits(truth, count, answers) { keeps_ratio(parts, truth, answer) }
+      }
+
+      return none
+    }
+  }
+
+  prove fits(parts, count, answers)
+  parts
+}
+
+// Starts at the first priority, and follows answers outward until every priority has a weight. One
+// that hasn't been reached yet has zero.
+fn spread(count: Size, answers: [Answer]) -> List<Int> {
+  proved require count > 0 and are_within(count, answers) and is_connected(count, answers)
+  claim result.size == count and (every part in result { part > 0 })
+  claim every truth: List<Int> {
+    if fits(truth, count, answers) { is_to_scale(result, truth) }
+  }
+
+  var parts = List.filled(count, 0)
+  parts[0] = 1
+  while answers.first_where(it => (parts[it.heavier] > 0) != (parts[it.lighter] > 0))
+      is some(next) {
+    invariant parts.size == count and parts[0] > 0 and (every part in parts { part >= 0 })
+    invariant every truth: List<Int> {
+      if fits(truth, count, answers) { is_to_scale(parts, truth) }
+    }
+
+    parts = follow(parts, next)
+  }
+
+  spec reached = parts.map(part => part > 0)
+  prove is_cut_off(reached, answers)
+  prove every priority in 0..count { reached[priority] }
+  parts
+}
+
+// Gives a weight to the end of this answer that has none. To put a lighter priority below a heavier
+// one without dividing, it multiplies all the others instead.
+fn follow(parts: [Int], answer: Answer) -> List<Int> {
+  proved require answer.heavier < parts.size and answer.lighter < parts.size
+  proved require parts[0] > 0 and (every part in parts { part >= 0 })
+  proved require (parts[answer.heavier] > 0) != (parts[answer.lighter] > 0)
+  claim result.size == parts.size and result[0] > 0 and (every part in result { part >= 0 })
+  claim every truth: List<Int> {
+    if is_to_scale(parts, truth) and truth[answer.heavier] == truth[answer.lighter] * answer.times {
+      is_to_scale(result, truth)
+    }
+  }
+
+  if parts[answer.lighter] > 0 {
+    var longer: List<Int> = parts
+    longer[answer.heavier] = parts[answer.lighter] * answer.times
+    return longer
+  }
+
+  var scaled = parts.map(part => part * answer.times)
+  scaled[answer.lighter] = parts[answer.heavier]
+  scaled
+}
+
+// The weights that have been reached are in the same proportions as those in `truth`.
+spec fn is_to_scale(parts: [Int], truth: [Int]) -> Bool {
+  parts.size == truth.size
+    and (every at in 0..parts.size {
+      parts[at] == 0 or parts[at] * truth[0] == parts[0] * truth[at]
+    })
+}
+
+proof fn keeps_ratio(parts: [Int], truth: [Int], answer: Answer) {
+  require answer.heavier < parts.size and answer.lighter < parts.size
+  require is_to_scale(parts, truth) and truth[0] > 0
+  require parts[answer.heavier] > 0 and parts[answer.lighter] > 0
+  require truth[answer.heavier] == truth[answer.lighter] * answer.times
+  claim parts[answer.heavier] == parts[answer.lighter] * answer.times
+}

@@ -1,0 +1,58 @@
+// Turns answers into weights, and weights into percentages.
+import ./answers { Answer, are_within }
+import ./compromise
+import ./exact { fits, is_consistent }
+import ./islands { is_connected }
+
+type Points = Decimal(0)
+
+// Only the ratios between the parts mean anything.
+pub type Weights { pub readonly parts: List<Int>, pub readonly is_exact: Bool }
+  claim @parts.size > 0 and (every part in @parts { part > 0 })
+
+pub fn derive(count: Size, answers: [Answer]) -> Weights? {
+  require are_within(count, answers)
+
+  // There are no weights until the answers connect every priority, and then there always are.
+  claim (result is not none) == (count >= 2 and is_connected(count, answers))
+  claim if result is some(found) { found.parts.size == count }
+
+  // A priority that nobody has been asked about never gets a weight.
+  claim if result is not none {
+    every priority in 0..count { answers.any(answer => answer.mentions(priority)) }
+  }
+
+  // Perfectly consistent answers give back exactly their ratios, and no others are called exact.
+  claim if result is some(found) { found.is_exact == is_consistent(count, answers) }
+  claim if result is some(found) and found.is_exact { fits(found.parts, count, answers) }
+
+  if count < 2 or not islands.are_joined(count, answers) { return none }
+  if exact.solve(count, answers) is some(parts) { return Weights { parts, is_exact: true } }
+  Weights { parts: compromise.solve(count, answers), is_exact: false }
+}
+
+// Whole percentages, by the largest remainder method.
+pub fn Weights.percentages(self) -> List<Int> {
+  claim result.size == @parts.size and result.sum() == 100
+
+  // Each is less than one point from its true share.
+  claim every at in 0..@parts.size {
+    (result[at] - 1) * @parts.sum() < 100 * @parts[at] < (result[at] + 1) * @parts.sum()
+  }
+
+  shares = Points.units(100).split_by_weights(@parts) else panic("every part is positive")
+  shares.map(share => share.units)
+}
+
+// A priority's unrounded share, from 0 to 1.
+pub fn Weights.share(self, priority: Size) -> F64 { F64(@parts[priority]) / F64(@parts.sum()) }
+
+pub fn Weights.ratio(self, over: Size, under: Size) -> F64 {
+  F64(@parts[over]) / F64(@parts[under])
+}
+
+pub fn Weights.lowest_terms(self) -> List<Int> {
+  var divisor = @parts[0]
+  for part in @parts { divisor = divisor.gcd(part) }
+  @parts.map(part => part / divisor)
+}
