@@ -1,0 +1,95 @@
+// Circular preferences, such as cost over speed over quality over cost.
+import ./answers { Answer, Pair }
+
+// Each of these matters at least as much as the next, and `third` as much as `first`. A circle is
+// always told from its earliest priority, so there's only one way to write it.
+pub data Circle { first: Size, second: Size, third: Size }
+  where first < second and first < third and second != third
+
+pub fn Circle.corners(self) -> List<Size> { [@first, @second, @third] }
+
+// The three pairs in order. In each, the left priority matters at least as much as the right.
+pub fn Circle.sides(self) -> List<Pair> {
+  [
+    Pair { left: @first, right: @second },
+    Pair { left: @second, right: @third },
+    Pair { left: @third, right: @first },
+  ]
+}
+
+pub fn Circle.has(self, answer: Answer) -> Bool { @sides().any(side => answer.is_about(side)) }
+
+spec fn is_over(answers: [Answer], a: Int, b: Int) -> Bool {
+  any answer in answers {
+    answer.times > 1 and answer.heavier == a and answer.lighter == b
+  }
+}
+
+spec fn is_level(answers: [Answer], a: Int, b: Int) -> Bool {
+  any answer in answers {
+    answer.times == 1 and a != b and answer.mentions(a) and answer.mentions(b)
+  }
+}
+
+// No ranking can satisfy these three answers. A level answer counts, since a over b contradicts
+// both of them being level with c.
+spec fn is_circular(answers: [Answer], a: Int, b: Int, c: Int) -> Bool {
+  (is_over(answers, a, b) or is_level(answers, a, b))
+    and (is_over(answers, b, c) or is_level(answers, b, c))
+    and (is_over(answers, c, a) or is_level(answers, c, a))
+    and (is_over(answers, a, b) or is_over(answers, b, c) or is_over(answers, c, a))
+}
+
+spec fn is_listed(found: [Circle], a: Int, b: Int, c: Int) -> Bool {
+  any circle in found {
+    circle.first == a and circle.second == b and circle.third == c
+  }
+}
+
+pub fn find(count: Size, answers: [Answer]) -> List<Circle> {
+  // Every circle is reported, starting from one of its three corners.
+  claim every a in 0..count {
+    every b in 0..count {
+      every c in 0..count {
+        if is_circular(answers, a, b, c) {
+          is_listed(result, a, b, c) or is_listed(result, b, c, a) or is_listed(result, c, a, b)
+        }
+      }
+    }
+  }
+
+  // Nobody is told of a contradiction that they didn't make.
+  claim every circle in result {
+    is_circular(answers, circle.first, circle.second, circle.third)
+  }
+
+  var found = List<Circle>()
+  for first in 0..count {
+    for second in first + 1..count {
+      for third in first + 1..count {
+        if goes_round(answers, first, second, third) { found.push(Circle { first, second, third }) }
+      }
+    }
+  }
+
+  found
+}
+
+fn goes_round(answers: [Answer], a: Size, b: Size, c: Size) -> Bool {
+  claim result == is_circular(answers, a, b, c)
+  claim if result { a != b and b != c and c != a }
+
+  holds_its_own(answers, a, b)
+    and holds_its_own(answers, b, c)
+    and holds_its_own(answers, c, a)
+    and (wins(answers, a, b) or wins(answers, b, c) or wins(answers, c, a))
+}
+
+fn wins(answers: [Answer], a: Size, b: Size) -> Bool {
+  answers.any(it => it.heavier == a and it.lighter == b and it.times > 1)
+}
+
+fn holds_its_own(answers: [Answer], a: Size, b: Size) -> Bool {
+  answers.any(it => it.heavier == a and it.lighter == b)
+    or answers.any(it => it.heavier == b and it.lighter == a and it.times == 1)
+}
