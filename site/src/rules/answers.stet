@@ -11,8 +11,10 @@ pub type Tilt = Int where -max_tilt <= it <= max_tilt
 // Two priorities, as they sit on the seesaw.
 pub data Pair { left: Size, right: Size } where left != right
 
-// `heavier` matters `times` as much as `lighter`. If that's 1, their order means nothing.
-pub data Answer { heavier: Size, lighter: Size, times: Times } where heavier != lighter
+// `heavier` matters `times` as much as `lighter`. If that's 1, their order means nothing. An
+// answer is confirmed if it was given when the page asked a second time.
+pub data Answer { heavier: Size, lighter: Size, times: Times, is_confirmed: Bool = false }
+  where heavier != lighter
 
 pub fn Pair.answer(self, tilt: Tilt) -> Answer {
   claim result.is_about(self) and result.tilt(self) == tilt
@@ -36,6 +38,10 @@ pub fn Answer.pair(self) -> Pair {
 pub fn Answer.mentions(self, priority: Int) -> Bool { @heavier == priority or @lighter == priority }
 
 pub fn Answer.is_about(self, pair: Pair) -> Bool { @mentions(pair.left) and @mentions(pair.right) }
+
+pub fn answer_to(pair: Pair, answers: [Answer]) -> Answer? {
+  answers.first_where(answer => answer.is_about(pair))
+}
 
 // Whether the answers are all about the first `count` priorities.
 pub fn are_within(count: Int, answers: [Answer]) -> Bool {
