@@ -1,4 +1,5 @@
 // What a member says about one pair of priorities. A priority is known by its place in the list.
+import json { Json }
 
 pub const max_times = 9
 pub const max_tilt = max_times - 1
@@ -15,6 +16,8 @@ pub data Pair { left: Size, right: Size } where left != right
 // answer is confirmed if it was given when the page asked a second time.
 pub data Answer { heavier: Size, lighter: Size, times: Times, is_confirmed: Bool = false }
   where heavier != lighter
+
+pub Answer is Json
 
 pub fn Pair.answer(self, tilt: Tilt) -> Answer {
   claim result.is_about(self) and result.tilt(self) == tilt
