@@ -1,0 +1,91 @@
+// The list of priorities or of members, whose names can be added, changed and removed.
+import avatar { Avatar }
+import icons { Icon }
+import widgets/toasts
+import ../desk
+import ../rules/decision { Refusal, max_name_length, max_priorities }
+
+pub table Kind | heading: Str     | hint: Str {
+  priority     | "What matters?"  | "Add a priority, such as Cost"
+  member       | "Who has a say?" | "Add a member, starting with you"
+}
+
+// What's in the field at the end of the list, and why it was last refused.
+pub data NewName { text: Text = "", refusal: Refusal? = none }
+
+pub fn add(kind: Kind, typed: Str) -> NewName {
+  desk.change(it => match kind {
+    :priority => it.add_priority(typed)
+    :member => it.add_member(typed)
+  }) catch refusal {
+    return NewName { text: typed, refusal }
+  }
+
+  NewName {}
+}
+
+fn rename(kind: Kind, at: Size, typed: Str) {
+  desk.change(it => match kind {
+    :priority => it.rename_priority(at, typed)
+    :member => it.rename_member(at, typed)
+  }) catch refusal {
+    toasts.show(explain(refusal), kind: :error)
+  }
+}
+
+fn remove(kind: Kind, at: Size, name: Str) {
+  desk.change(it => match kind {
+    :priority => it.remove_priority(at)
+    :member => it.remove_member(at)
+  })
+
+  toasts.show("Removed {name}, with any answers. Undo brings them back.")
+}
+
+fn explain(refusal: Refusal) -> Text {
+  match refusal {
+    :blank => "A name can't be blank."
+    :too_long => "Keep it to {max_name_length} characters."
+    :taken => "That name is already on the list."
+    :too_many => "There's room for {max_priorities} priorities at most."
+  }
+}
+
+pub view NameList(kind: Kind, names: List<Text>, edit draft: NewName) {
+  <div class="names">
+    <h2>{kind.heading}</h2>
+    <ul tabindex="-1">
+      for at, name in names key at { <Row kind={kind} at={at} name={name}/> }
+    </ul>
+    <form on.submit={@draft = add(kind, @draft.text)}>
+      <input
+        aria-label="New {kind.name}"
+        placeholder={kind.hint}
+        value={@draft.text}
+        on.input={@draft = NewName { text: value }}
+      />
+      <button aria-label="Add {kind.name}"><Icon name={icons.plus}/>"Add"</button>
+    </form>
+    if @draft.refusal is some(refusal) { <p class="danger" role="alert">{explain(refusal)}</p> }
+  </div>
+}
+
+view Row(kind: Kind, at: Size, name: Text) {
+  <li>
+    match kind {
+      :priority => <span class="swatch tone-{at}"></span>
+      :member => <Avatar name={name}/>
+    }
+    <input aria-label="Rename {name}" value={name} on.change={rename(kind, at, value)}/>
+    <button
+      class="ghost icon"
+      aria-label="Remove {name}"
+      on.click={
+        // The second half of a double click would land on the row that moves up.
+        if event.click_count <= 1 { remove(kind, at, name) }
+      }
+    >
+      <Icon name={icons.x}/>
+    </button>
+  </li>
+}

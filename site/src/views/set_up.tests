@@ -1,0 +1,50 @@
+import test_tabs { css, open_tab }
+import ../steps { add_names, set_up }
+
+with test_tabs
+
+test "names are kept after a reload" {
+  tab = set_up(["Cost", "Speed"], ["Ann"])
+  tab.type("What are you deciding?", "A new van")
+  tab.type("Rename Speed", "Pace")
+  tab.press("enter")
+  tab.reload()
+  tab.click("Set up")
+  expect tab.value("What are you deciding?") == "A new van"
+  expect tab.value("Rename Pace") == "Pace" and tab.value("Rename Ann") == "Ann"
+}
+
+test "a name that's refused stays in the field, with the reason" {
+  tab = set_up(["Cost", "cost"], [])
+  expect tab.is_visible("That name is already on the list.")
+  expect tab.value("New priority") == "cost"
+  expect tab.count(css(".names li")) == 1
+}
+
+test "a name that's wiped out comes back" {
+  tab = set_up(["Cost"], [])
+  tab.type("Rename Cost", " ")
+  tab.press("enter")
+  expect tab.is_visible("A name can't be blank.")
+  expect tab.value("Rename Cost") == "Cost"
+}
+
+test "a double click removes one name, and that can be undone and redone" {
+  tab = set_up(["Cost", "Speed"], [])
+  tab.double_click("Remove Cost")
+  expect tab.count(css(".names li")) == 1
+  tab.click("Undo")
+  expect tab.is_visible("Remove Cost")
+  tab.click("Redo")
+  expect not tab.is_visible("Remove Cost")
+}
+
+test "two tabs keep each other's work" {
+  first = set_up(["Cost"], [])
+  second = open_tab("/")
+  first.type("New priority", "Quality")
+  add_names(second, "New priority", ["Speed"])
+  expect first.is_disabled("Undo")
+  first.click("Add priority")
+  expect second.count(css(".names li")) == 3
+}
