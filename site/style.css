@@ -17,6 +17,7 @@ h2 { font-size: 1.4rem }
 
 .page { max-width: 76rem; margin-inline: auto; padding: 0 clamp(0.75rem, 3vw, 2rem) 4rem }
 .screen { display: grid; grid-template-columns: minmax(0, 1fr); gap: 1.25rem; align-content: start }
+.heading { display: flex; flex-wrap: wrap; align-items: center; justify-content: space-between; gap: 0.75rem 1.5rem }
 .card { padding: clamp(1rem, 2.5vw, 1.5rem); border-radius: 16px; min-width: 0; overflow-wrap: anywhere }
 
 .top { display: grid; grid-template-columns: 1fr auto 1fr; align-items: center; gap: 0.25rem 1rem; padding-block: 1rem }

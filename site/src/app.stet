@@ -4,6 +4,7 @@ import widgets/toasts
 import widgets/tooltips
 import ./desk { Stage }
 import ./views/set_up { SetUp }
+import ./views/weigh { Weigh }
 
 view Page() {
   <div class="page">
@@ -43,10 +44,20 @@ view Page() {
       <tabs.Panel id="stages">
         match desk.stage {
           :set_up => <SetUp/>
+          _ if not desk.decision.is_ready() => <NotReady/>
+          :weigh => <Weigh/>
         }
       </tabs.Panel>
     </main>
     <toasts.ToastList/>
     <tooltips.Tooltips/>
   </div>
+}
+
+view NotReady() {
+  <section class="card empty">
+    <h1>"Nothing to weigh yet"</h1>
+    <p>"A decision needs at least two priorities and one member."</p>
+    <button class="primary" on.click={desk.go_to(:set_up)}>"Set it up"</button>
+  </section>
 }

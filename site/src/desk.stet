@@ -1,10 +1,12 @@
 // The page's state: the saved decision, its history, and where this tab is in it.
+import json { Json }
 import storage
 import extra/undo
-import ./rules/decision { Decision }
+import ./rules/decision { Decision, find_name }
 
 pub table Stage | label: Str {
   set_up        | "Set up"
+  weigh         | "Weigh"
 }
 
 live saved =
@@ -12,13 +14,23 @@ live saved =
 
 var history = undo.History<Decision>.new(max_steps: 200)
 
-pub var stage = Stage.set_up
+// Each tab keeps its own place. It knows the member by name, since another tab may remove the ones
+// that come before.
+data Place { stage: Stage = :set_up, member: Text = "" }
+Place is Json
+
+live place = storage.slot("place", Place {}, area: :tab)
 
 pub live decision = @saved.value
+pub live title = if @decision.title.is_empty() { "What matters most?" } else { @decision.title }
+pub live stage = @place.value.stage
+pub live seat = find_name(@decision.member_names(), @place.value.member) else 0
 pub live can_undo = @history.can_undo()
 pub live can_redo = @history.can_redo()
 
-pub fn go_to(next: Stage) { @stage = next }
+pub fn go_to(next: Stage) { @place.change(it => it.stage = next) }
+
+pub fn hand_to(member: Str) { @place.set(Place { stage: :weigh, member }) }
 
 // Saves a change as one step that can be undone.
 pub fn change<E>(make_change: pure fn(edit Decision) fails E) fails E {

@@ -1,5 +1,5 @@
 // Steps that the page tests share.
-import test_tabs { BrowserTab, open_tab }
+import test_tabs { BrowserTab, css, open_tab }
 
 pub fn add_names(tab: BrowserTab, field: Str, names: [Str]) {
   for name in names {
@@ -14,3 +14,29 @@ pub fn set_up(priorities: [Str], members: [Str]) -> BrowserTab {
   add_names(tab, "New member", members)
   tab
 }
+
+pub fn start(priorities: [Str], members: [Str]) -> BrowserTab {
+  tab = set_up(priorities, members)
+  tab.click("Start weighing")
+  tab
+}
+
+// The questions are Cost or Speed, Cost or Quality, and then Speed or Quality.
+pub fn start_three(members: [Str] = ["Ann"]) -> BrowserTab {
+  start(["Cost", "Speed", "Quality"], members)
+}
+
+// Each number is how many times as much one side matters, and is negative if that's the left.
+pub fn answer(tab: BrowserTab, ratios: [Int]) {
+  for ratio in ratios {
+    if ratio == 1 {
+      tab.click("They're equal")
+    } else {
+      tab.type("Tilt", "{ratio - ratio.clamp(-1, 1)}")
+    }
+
+    tab.click("Save answer")
+  }
+}
+
+pub fn ends(tab: BrowserTab) -> List<Text> { tab.texts(css(".ends button")) }

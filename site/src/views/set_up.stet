@@ -2,11 +2,25 @@
 import unicode
 import ../desk
 import ../rules/decision { max_title_length }
+import ../rules/questions { pair_count }
 import ./name_list { NameList, NewName }
 
 pub view SetUp() {
   var new_priority = NewName {}
   var new_member = NewName {}
+  var was_too_soon = false
+  live count = desk.decision.priorities.size
+
+  // A name that's been typed but not added was surely meant to be.
+  fn start() {
+    if not @new_priority.text.is_blank() {
+      @new_priority = name_list.add(:priority, @new_priority.text)
+    }
+
+    if not @new_member.text.is_blank() { @new_member = name_list.add(:member, @new_member.text) }
+    if not (@new_priority.text.is_blank() and @new_member.text.is_blank()) { return }
+    if desk.decision.is_ready() { desk.go_to(:weigh) } else { @was_too_soon = true }
+  }
 
   <div class="screen">
     <section class="card form">
@@ -21,6 +35,16 @@ pub view SetUp() {
       </label>
       <NameList kind={:priority} names={desk.decision.priorities} draft={edit @new_priority}/>
       <NameList kind={:member} names={desk.decision.member_names()} draft={edit @new_member}/>
+      <footer>
+        <p class="muted" role="status">
+          if desk.decision.is_ready() {
+            "Each member has {pair_count(@count).with_noun("pair", "pairs")} to weigh, and sees weights after {@count - 1}."
+          } else {
+            <span class.danger={@was_too_soon}>"Add at least two priorities and one member."</span>
+          }
+        </p>
+        <button class="primary" on.click={start()}>"Start weighing"</button>
+      </footer>
     </section>
   </div>
 }

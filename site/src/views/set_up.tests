@@ -48,3 +48,13 @@ test "two tabs keep each other's work" {
   first.click("Add priority")
   expect second.count(css(".names li")) == 3
 }
+
+test "starting adds the names that were typed and not yet added" {
+  tab = set_up(["Cost"], [])
+  tab.click("Start weighing")
+  expect tab.texts(css("footer .danger")) == ["Add at least two priorities and one member."]
+  tab.type("New priority", "Speed")
+  tab.type("New member", "Ann")
+  tab.click("Start weighing")
+  expect tab.is_visible("Tilt toward Speed") and tab.is_visible("Answer as Ann")
+}

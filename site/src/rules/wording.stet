@@ -1,0 +1,20 @@
+// How answers and ratios are put into words.
+import ./answers { Answer }
+
+pub fn said(names: [Text], answer: Answer) -> Text { compare(names, answer, F64(answer.times)) }
+
+// Words an answer as if its ratio were this one, which may turn it the other way round.
+pub fn compare(names: [Text], answer: Answer, ratio: F64) -> Text {
+  (first, second) = (names[answer.heavier], names[answer.lighter])
+  size = factor(max(ratio, 1.0 / ratio))
+  if size == "1×" { return "{first} and {second} matter equally" }
+  (more, less) = if ratio > 1.0 { (first, second) } else { (second, first) }
+  "{more} matters {size} as much as {less}"
+}
+
+pub fn factor(ratio: F64) -> Text {
+  digits = ratio.to_fixed(if ratio < 10.0 { 1 } else { 0 })
+  "{digits.strip_suffix(".0") else digits}×"
+}
+
+expect [1.04, 2.0, 2.46, 9.99, 20.0].map(factor) == ["1×", "2×", "2.5×", "10×", "20×"]

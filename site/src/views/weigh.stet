@@ -1,0 +1,103 @@
+// The second stage, where one member at a time answers questions.
+import avatar { Avatar }
+import ../desk
+import ../rules/answers { Answer, Pair, answer_to }
+import ../rules/decision { Member }
+import ../rules/doubts
+import ../rules/questions { pair_count }
+import ./question { Question }
+
+pub view Weigh() {
+  names = desk.decision.priorities
+  member = desk.decision.members.get(desk.seat) else return
+
+  <div class="screen">
+    <header class="heading">
+      <h1>{desk.title}</h1>
+      <Seats/>
+    </header>
+    // A half-made answer must never pass to another member, or to other priorities.
+    <Interview key={"{member.name}\n{names.join("\n")}"} names={names} member={member}/>
+  </div>
+}
+
+view Seats() {
+  total = pair_count(desk.decision.priorities.size)
+
+  <div class="seats" role="group" aria-label="Who is answering">
+    for seat, member in desk.decision.members key seat {
+      <button
+        aria-label="Answer as {member.name}"
+        aria-pressed={seat == desk.seat}
+        on.click={desk.hand_to(member.name)}
+      >
+        <Avatar name={member.name}/>
+        {member.name}
+        <small>"{member.answers.size}/{total}"</small>
+      </button>
+    }
+  </div>
+}
+
+view Interview(names: List<Text>, member: Member) {
+  var skipped = List<Pair>()
+  live doubted = doubts.find(names.size, member.answers)
+  live asked = questions.next(names.size, member.answers, @doubted, @skipped)
+
+  fn record(answer: Answer) {
+    seat = desk.seat
+    desk.change(it => it.record(seat, answer))
+    Window.focus("prompt")
+  }
+
+  <div class="interview">
+    <div class="screen">
+      if @asked is some(pair) {
+        doubt = @doubted.first_where(it => it.answer.is_about(pair))
+        given = answer_to(pair, member.answers)
+        <Question
+          key={"{pair.left} {pair.right} {given is none}"}
+          names={names}
+          pair={pair}
+          given={given}
+          doubt={doubt}
+          on.answer={record(Answer { ..value, is_confirmed: doubt is not none })}
+          on.skip={
+            @skipped.push(pair)
+            Window.focus("prompt")
+          }
+        />
+      } else {
+        <Finished member={member} on.resume={@skipped.clear()}/>
+      }
+    </div>
+  </div>
+}
+
+view Finished(member: Member, on.resume) {
+  total = pair_count(desk.decision.priorities.size)
+  left = total - member.answers.size
+  members = desk.decision.members
+  others = members[min(desk.seat + 1, members.size)..] + members[..desk.seat]
+
+  <section class="card finished" id="prompt" tabindex="-1">
+    <h2>"Thank you, {member.name}"</h2>
+    <p class="muted">
+      if left == 0 {
+        "You've weighed every pair."
+      } else {
+        "You skipped {left.with_noun("pair", "pairs")}."
+      }
+    </p>
+    <div class="row">
+      if left > 0 {
+        <button on.click={on.resume()}>"Go back to what I skipped"</button>
+      }
+      if others.first_where(other => other.answers.size < total) is some(next) {
+        <button class="primary" on.click={desk.hand_to(next.name)}>
+          "Hand over to {next.name}"
+        </button>
+      }
+    </div>
+  </section>
+}

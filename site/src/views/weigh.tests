@@ -1,0 +1,51 @@
+import test_tabs { css }
+import ../steps { answer, ends, start_three }
+
+with test_tabs
+
+test "members take turns, and a reload keeps the turn" {
+  tab = start_three(members: ["Ann", "Bo"])
+  answer(tab, [-2, -6, -3])
+  expect tab.is_visible("You've weighed every pair.")
+  tab.click("Hand over to Bo")
+  tab.reload()
+  answer(tab, [1])
+  expect tab.texts(css(".seats small")) == ["3/3", "1/3"]
+}
+
+test "saving twice, by mouse or keyboard, answers one question" {
+  tab = start_three()
+  tab.click("Tilt toward Cost")
+  tab.double_click("Save answer")
+  expect ends(tab) == ["Cost", "Quality"]
+  tab.focus("Tilt")
+  for key in ["right", "enter", "enter"] { tab.press(key) }
+  expect tab.texts(css(".seats small")) == ["2/3"]
+  expect ends(tab) == ["Speed", "Quality"] and tab.is_focused("Tilt")
+}
+
+test "a tilt that wasn't saved doesn't pass to the next member" {
+  tab = start_three(members: ["Ann", "Bo"])
+  tab.click("Tilt toward Cost")
+  tab.click("Answer as Bo")
+  expect tab.value("Tilt") == "0" and tab.is_disabled("Save answer")
+}
+
+test "a skipped pair can be answered later" {
+  tab = start_three()
+  tab.click("Skip")
+  answer(tab, [2, 2])
+  expect tab.is_visible("You skipped 1 pair.")
+  tab.click("Go back to what I skipped")
+  expect ends(tab) == ["Cost", "Speed"]
+}
+
+test "the worst offender is asked again, and mending it ends the questions" {
+  tab = start_three()
+  answer(tab, [-3, 2, -3])
+  expect ends(tab) == ["Cost", "Quality"]
+  expect tab.texts(css(".reminder strong"))
+    == ["Quality matters 2× as much as Cost", "Cost matters 9× as much as Quality"]
+  answer(tab, [-9])
+  expect tab.is_visible("Thank you, Ann")
+}
