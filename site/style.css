@@ -5,12 +5,15 @@
 :root {
   --radius: 10px;
   --font-size: 16px;
+  --spacing: 4.5px;
   --font-heading: "Iowan Old Style", Charter, Georgia, "Liberation Serif", serif;
   --paper: light-dark(#f8f4ec, #161513);
   --circle: light-dark(#c9302c, #ff7b72);
 }
 
-body { background: var(--paper) }
+html, body { background: var(--paper) }
+h1, h2, p { margin: 0 }
+main { padding-top: 1rem }
 h1, h2 { font-family: var(--font-heading); letter-spacing: -0.01em; overflow-wrap: anywhere }
 h1 { font-size: clamp(1.8rem, 4.5vw, 2.5rem); line-height: 1.1 }
 h2 { font-size: 1.4rem }

@@ -40,3 +40,8 @@ pub fn answer(tab: BrowserTab, ratios: [Int]) {
 }
 
 pub fn ends(tab: BrowserTab) -> List<Text> { tab.texts(css(".ends button")) }
+
+pub fn bars(tab: BrowserTab) -> List<Text> {
+  (names, figures) = (tab.texts(css(".bars span")), tab.texts(css(".bars b")))
+  List.filled_by(names.size, at => "{names[at]} {figures[at]}")
+}

@@ -51,6 +51,11 @@ pub fn Weights.ratio(self, over: Size, under: Size) -> F64 {
   F64(@parts[over]) / F64(@parts[under])
 }
 
+pub fn Weights.heaviest_first(self) -> List<Size> {
+  places: List<Size> = List.filled_by(@parts.size, at => at)
+  places.sorted_by(at => -@parts[at])
+}
+
 pub fn Weights.lowest_terms(self) -> List<Int> {
   var divisor = @parts[0]
   for part in @parts { divisor = divisor.gcd(part) }

@@ -1,5 +1,6 @@
 // How answers and ratios are put into words.
-import ./answers { Answer }
+import ./answers { Answer, answer_to }
+import ./circles { Circle }
 
 pub fn said(names: [Text], answer: Answer) -> Text { compare(names, answer, F64(answer.times)) }
 
@@ -18,3 +19,13 @@ pub fn factor(ratio: F64) -> Text {
 }
 
 expect [1.04, 2.0, 2.46, 9.99, 20.0].map(factor) == ["1×", "2×", "2.5×", "10×", "20×"]
+
+// For example, "Cost over Speed, level with Quality, over Cost".
+pub fn circle(names: [Text], found: Circle, answers: [Answer]) -> Text {
+  steps = found.sides().map(side => {
+    link = if answer_to(side, answers)?.times == 1 { "level with" } else { "over" }
+    "{link} {names[side.right]}"
+  })
+
+  "{names[found.first]} {steps.join(", ")}"
+}

@@ -33,7 +33,7 @@ svg.held { cursor: grabbing }
 input { width: 100%; height: 28px; margin: 0; padding: 0; appearance: none; background: none }
 input::-webkit-slider-runnable-track { height: 6px; border-radius: 3px; background: var(--border) }
 input::-moz-range-track { height: 6px; border-radius: 3px; background: var(--border) }
-input::-webkit-slider-thumb { appearance: none; width: 22px; height: 22px; margin-top: -8px; border-radius: 50%; background: var(--foreground) }
+input::-webkit-slider-thumb { appearance: none; width: 22px; height: 22px; margin-top: -8px; border: 0; box-shadow: none; border-radius: 50%; background: var(--foreground) }
 input::-moz-range-thumb { width: 22px; height: 22px; border: 0; border-radius: 50%; background: var(--foreground) }
 
 .ticks { display: flex; justify-content: space-between; color: var(--muted-foreground); font-size: 0.75rem }

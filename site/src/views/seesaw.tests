@@ -1,4 +1,4 @@
-import test_tabs { browser_only, css, wait }
+import test_tabs { css, wait }
 import ../steps { start_three }
 
 with test_tabs
@@ -18,14 +18,14 @@ test "the end that's dragged down sinks, and has the larger ball" {
 }
 
 test "a touch that's interrupted changes nothing, and a tap moves one notch" {
-  browser_only()
   tab = start_three()
-  tab.finger_down(css(".seesaw svg"), 600.0, 50.0)
-  tab.finger_move(css(".seesaw svg"), 600.0, 200.0)
+  right_end = tab.bounding_box(css(".seesaw svg")).width * 0.8
+  tab.finger_down(css(".seesaw svg"), right_end, 50.0)
+  tab.finger_move(css(".seesaw svg"), right_end, 200.0)
   expect tab.is_visible("Speed matters 9× as much as Cost")
   tab.cancel_touch()
   expect tab.is_disabled("Save answer") and tab.value("Tilt") == "0"
-  tab.finger_down(css(".seesaw svg"), 600.0, 50.0)
+  tab.finger_down(css(".seesaw svg"), right_end, 50.0)
   tab.finger_up()
   expect tab.is_visible("Speed matters 2× as much as Cost")
 }

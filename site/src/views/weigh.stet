@@ -2,9 +2,11 @@
 import avatar { Avatar }
 import ../desk
 import ../rules/answers { Answer, Pair, answer_to }
+import ../rules/circles
 import ../rules/decision { Member }
 import ../rules/doubts
 import ../rules/questions { pair_count }
+import ./findings { AnswerMap, CircleList, OwnWeights }
 import ./question { Question }
 
 pub view Weigh() {
@@ -41,12 +43,20 @@ view Seats() {
 
 view Interview(names: List<Text>, member: Member) {
   var skipped = List<Pair>()
+  var revisited: Pair? = none
+  live all_circles = circles.find(names.size, member.answers)
   live doubted = doubts.find(names.size, member.answers)
-  live asked = questions.next(names.size, member.answers, @doubted, @skipped)
+  live asked = @revisited else questions.next(names.size, member.answers, @doubted, @skipped)
 
   fn record(answer: Answer) {
     seat = desk.seat
     desk.change(it => it.record(seat, answer))
+    @revisited = none
+    Window.focus("prompt")
+  }
+
+  fn revisit(answer: Answer) {
+    @revisited = answer.pair()
     Window.focus("prompt")
   }
 
@@ -64,12 +74,27 @@ view Interview(names: List<Text>, member: Member) {
           on.answer={record(Answer { ..value, is_confirmed: doubt is not none })}
           on.skip={
             @skipped.push(pair)
+            @revisited = none
             Window.focus("prompt")
           }
         />
       } else {
         <Finished member={member} on.resume={@skipped.clear()}/>
       }
+      if not @all_circles.is_empty() {
+        <section class="card stack">
+          <h2>"Going round in circles"</h2>
+          <CircleList names={names} answers={member.answers} found={@all_circles}/>
+        </section>
+      }
+    </div>
+    <div class="screen">
+      <OwnWeights names={names} answers={member.answers}/>
+      <AnswerMap names={names} answers={member.answers}>
+        if @doubted.first() is some(worst) and @asked != worst.answer.pair() {
+          <button on.click={revisit(worst.answer)}>"Ask me about the worst offender"</button>
+        }
+      </AnswerMap>
     </div>
   </div>
 }

@@ -1,0 +1,82 @@
+// What one member's answers come to: their weights, and their circles.
+import ../rules/answers { Answer }
+import ../rules/circles { Circle }
+import ../rules/islands
+import ../rules/weights { Weights }
+import ../rules/wording
+import ./ring { Arrow, Ring }
+
+pub view OwnWeights(names: List<Text>, answers: List<Answer>) {
+  <section class="card stack">
+    <h2>"Your weights"</h2>
+    if weights.derive(names.size, answers) is some(found) {
+      <WeightBars names={names} found={found}/>
+    } else {
+      needed = islands.links_needed(names.size, answers)
+      <p class="muted unconnected">
+        "No weights yet. It takes {needed.with_noun("more answer", "more answers")} to connect every priority to the rest."
+      </p>
+    }
+  </section>
+}
+
+pub view WeightBars(names: List<Text>, found: Weights) {
+  percentages = found.percentages()
+  longest = percentages.max() else 100
+
+  <ol class="bars">
+    for priority in found.heaviest_first() {
+      <li class="tone-{priority}">
+        <span>{names[priority]}</span>
+        <div class="bar" style.width="{100 * percentages[priority] / longest}%"></div>
+        <b>"{percentages[priority]}%"</b>
+      </li>
+    }
+  </ol>
+  <small class="muted ratios">
+    if found.is_exact {
+      terms = found.lowest_terms()
+      "Exactly {found.heaviest_first().map(priority => "{terms[priority]}").join(" : ")} before rounding."
+    } else {
+      "The answers don't all agree exactly, so these are a compromise."
+    }
+  </small>
+}
+
+pub view AnswerMap(names: List<Text>, answers: List<Answer>, children: view()) {
+  found = circles.find(names.size, answers)
+  corners: List<Size> = List.filled_by(names.size, at => at)
+  arrows =
+    answers.map(answer => Arrow { answer, is_circular: found.any(circle => circle.has(answer)) })
+
+  <section class="card stack map">
+    <header class="heading">
+      <h2>"How they fit together"</h2>
+      <span class="badge" class.danger={not found.is_empty()} role="status">
+        if found.is_empty() { "No circles" } else { {found.size.with_noun("circle", "circles")} }
+      </span>
+    </header>
+    <Ring names={names} corners={corners} arrows={arrows} label="A map of your answers"/>
+    <small class="muted">
+      "Each answer draws an arrow to the priority that matters less."
+      if not found.is_empty() {
+        " The red ones go round in a circle, so they can't all be right."
+      }
+    </small>
+    children()
+  </section>
+}
+
+pub view CircleList(names: List<Text>, answers: List<Answer>, found: List<Circle>) {
+  <ul class="circles">
+    for at, circle in found key at {
+      arrows = answers
+        .filter(answer => circle.has(answer))
+        .map(answer => Arrow { answer, is_circular: true })
+      <li>
+        <Ring names={names} corners={circle.corners()} arrows={arrows} label="Circle {at + 1}"/>
+        <p>{wording.circle(names, circle, answers)}</p>
+      </li>
+    }
+  </ul>
+}

@@ -1,0 +1,80 @@
+// Draws priorities round a ring, with an arrow for each answer from the heavier to the lighter.
+import ../rules/answers { Answer }
+
+// The drawing is 100 wide and 70 high, which leaves room for the names at its sides.
+const height = 70.0
+const radius = 25.0
+
+// With more arrows than this, their numbers would cover each other.
+const most_numbered_arrows = 15
+
+pub data Arrow { answer: Answer, is_circular: Bool }
+
+data Point { x: F64, y: F64 }
+
+fn corner_at(place: Int, count: Int) -> Point {
+  angle = (360.0 * F64(place) / F64(count)).to_radians()
+  Point { x: 50.0 + radius * angle.sin(), y: height / 2.0 - radius * angle.cos() }
+}
+
+fn name_side(corner: Point) -> Literal {
+  if corner.x > 51.0 { return "east" }
+  if corner.x < 49.0 { return "west" }
+  if corner.y < height / 2.0 { "north" } else { "south" }
+}
+
+pub view Ring(names: List<Text>, corners: List<Size>, arrows: List<Arrow>, label: Text) {
+  <div class="ring" class.crowded={corners.size > 8} role="img" aria-label={label}>
+    <svg viewBox="0 0 100 {height}">
+      for at, arrow in arrows.sorted_by(it => it.is_circular) key at {
+        from = corners.find(arrow.answer.heavier) else continue
+        to = corners.find(arrow.answer.lighter) else continue
+        <ArrowLine
+          arrow={arrow}
+          from={corner_at(from, corners.size)}
+          to={corner_at(to, corners.size)}
+          is_numbered={arrows.size <= most_numbered_arrows}
+        />
+      }
+      for place, priority in corners key priority {
+        corner = corner_at(place, corners.size)
+        <circle class="corner tone-{priority}" cx={corner.x} cy={corner.y} r="2.8"/>
+      }
+    </svg>
+    for place, priority in corners key priority {
+      corner = corner_at(place, corners.size)
+      <span
+        class={name_side(corner)}
+        style.left="{corner.x}%"
+        style.top="{100.0 * corner.y / height}%"
+      >
+        {names[priority]}
+      </span>
+    }
+  </div>
+}
+
+// It's drawn lying along the x axis, and then turned into place. A level answer has no head.
+view ArrowLine(arrow: Arrow, from: Point, to: Point, is_numbered: Bool) {
+  length = (to.x - from.x).hypot(to.y - from.y)
+  degrees = (to.y - from.y).atan2(to.x - from.x).to_degrees()
+  is_level = arrow.answer.times == 1
+
+  <g
+    class="arrow"
+    class.circular={arrow.is_circular}
+    transform="translate({from.x} {from.y}) rotate({degrees})"
+  >
+    <line class.level={is_level} x1="4" x2={length - 5.0}/>
+    if not is_level { <path d="M{length - 3.4} 0 l-3.2 -1.4 v2.8 z"/> }
+    if is_numbered {
+      // The number is off center, since several arrows may cross in the middle.
+      <g transform="translate({length * 0.4} 0) rotate({-degrees})">
+        <circle r="2.6"/>
+        <text y="1.05">
+          if is_level { "=" } else { "{arrow.answer.times}×" }
+        </text>
+      </g>
+    }
+  </g>
+}
