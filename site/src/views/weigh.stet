@@ -6,6 +6,7 @@ import ../rules/circles
 import ../rules/decision { Member }
 import ../rules/doubts
 import ../rules/questions { pair_count }
+import ./answer_table { AnswerTable }
 import ./findings { AnswerMap, CircleList, OwnWeights }
 import ./question { Question }
 
@@ -60,6 +61,11 @@ view Interview(names: List<Text>, member: Member) {
     Window.focus("prompt")
   }
 
+  fn forget(answer: Answer) {
+    seat = desk.seat
+    desk.change(it => it.forget(seat, answer.pair()))
+  }
+
   <div class="interview">
     <div class="screen">
       if @asked is some(pair) {
@@ -85,6 +91,18 @@ view Interview(names: List<Text>, member: Member) {
         <section class="card stack">
           <h2>"Going round in circles"</h2>
           <CircleList names={names} answers={member.answers} found={@all_circles}/>
+        </section>
+      }
+      if not member.answers.is_empty() {
+        <section class="card stack">
+          <h2>"Your answers"</h2>
+          <AnswerTable
+            names={names}
+            answers={member.answers}
+            doubted={@doubted}
+            on.revisit={revisit(value)}
+            on.forget={forget(value)}
+          />
         </section>
       }
     </div>
