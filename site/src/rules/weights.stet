@@ -31,6 +31,15 @@ pub fn derive(count: Size, answers: [Answer]) -> Weights? {
   Weights { parts: compromise.solve(count, answers), is_exact: false }
 }
 
+// Gives each priority the mean of its shares.
+pub fn average(count: Size, all: [Weights]) -> Weights {
+  require count > 0 and not all.is_empty()
+  claim result.parts.size == count and not result.is_exact
+
+  means = List.filled_by(count, at => all.sum(one => one.share(at)) / F64(all.size))
+  Weights { parts: means.map(mean => compromise.to_parts(mean.round_to(12))), is_exact: false }
+}
+
 // Whole percentages, by the largest remainder method.
 pub fn Weights.percentages(self) -> List<Int> {
   claim result.size == @parts.size and result.sum() == 100
