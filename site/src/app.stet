@@ -3,6 +3,7 @@ import widgets/tabs
 import widgets/toasts
 import widgets/tooltips
 import ./desk { Stage }
+import ./views/results { Results }
 import ./views/set_up { SetUp }
 import ./views/weigh { Weigh }
 
@@ -46,6 +47,7 @@ view Page() {
           :set_up => <SetUp/>
           _ if not desk.decision.is_ready() => <NotReady/>
           :weigh => <Weigh/>
+          :results => <Results/>
         }
       </tabs.Panel>
     </main>

@@ -7,6 +7,7 @@ import ./rules/decision { Decision, find_name }
 pub table Stage | label: Str {
   set_up        | "Set up"
   weigh         | "Weigh"
+  results       | "Results"
 }
 
 live saved =

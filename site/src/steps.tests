@@ -45,3 +45,15 @@ pub fn bars(tab: BrowserTab) -> List<Text> {
   (names, figures) = (tab.texts(css(".bars span")), tab.texts(css(".bars b")))
   List.filled_by(names.size, at => "{names[at]} {figures[at]}")
 }
+
+// Ann has 60, 30 and 10, and Bo has 20, 20 and 60. Cy's one answer doesn't connect.
+pub fn split_committee() -> BrowserTab {
+  tab = start_three(members: ["Ann", "Bo", "Cy"])
+  answer(tab, [-2, -6, -3])
+  tab.click("Answer as Bo")
+  answer(tab, [1, 3])
+  tab.click("Answer as Cy")
+  answer(tab, [9])
+  tab.click("Results")
+  tab
+}

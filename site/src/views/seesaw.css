@@ -16,8 +16,9 @@
 }
 .ends button:hover { background: color-mix(in srgb, var(--tone) 24%, transparent) }
 
-svg { width: 100%; cursor: grab; touch-action: none; user-select: none; overflow: visible }
-svg.held { cursor: grabbing }
+svg { width: 100%; user-select: none; overflow: visible }
+.seesaw svg { cursor: grab; touch-action: none }
+.seesaw .held { cursor: grabbing }
 .ground { fill: var(--border) }
 .stand { fill: #8a8178; stroke: #8a8178; stroke-width: 5; stroke-linejoin: round }
 .plank { fill: #c79a63 }

@@ -89,6 +89,11 @@ pub view Seesaw(names: List<Text>, pair: Pair, rest: Tilt, edit draft: Tilt?) {
   </div>
 }
 
+// A seesaw that's only there to be looked at.
+pub view SeesawPicture(pair: Pair, tilt: Tilt) {
+  <svg viewBox="0 0 640 210" aria-hidden="true"><Beam pair={pair} tilt={tilt}/></svg>
+}
+
 view Beam(pair: Pair, tilt: Tilt) {
   // The first notch is the largest, so that even a slight tilt is plain to see.
   degrees = F64(tilt.clamp(-1, 1)) * 3.0 + F64(tilt) * 1.1

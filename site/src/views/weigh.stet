@@ -122,6 +122,7 @@ view Finished(member: Member, on.resume) {
   left = total - member.answers.size
   members = desk.decision.members
   others = members[min(desk.seat + 1, members.size)..] + members[..desk.seat]
+  waiting = others.first_where(other => other.answers.size < total)
 
   <section class="card finished" id="prompt" tabindex="-1">
     <h2>"Thank you, {member.name}"</h2>
@@ -136,7 +137,10 @@ view Finished(member: Member, on.resume) {
       if left > 0 {
         <button on.click={on.resume()}>"Go back to what I skipped"</button>
       }
-      if others.first_where(other => other.answers.size < total) is some(next) {
+      <button class.primary={waiting is none} on.click={desk.go_to(:results)}>
+        "See the results"
+      </button>
+      if waiting is some(next) {
         <button class="primary" on.click={desk.hand_to(next.name)}>
           "Hand over to {next.name}"
         </button>

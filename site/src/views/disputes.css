@@ -1,0 +1,12 @@
+h2 + small { margin-top: -0.75rem }
+header { display: flex; flex-wrap: wrap; align-items: baseline; gap: 0 0.6rem; margin-bottom: 0.7rem }
+header .badge { margin-left: auto }
+h3 { margin: 0; font: 600 1rem var(--font-sans) }
+
+.scale { position: relative; margin: 0 14px 0.5rem; background: linear-gradient(var(--border) 0 0) center / 100% 2px no-repeat }
+.scale > * { position: absolute }
+.span { top: calc(50% - 4px); height: 8px; border-radius: 4px; background: var(--tone) }
+.shared { inset-block: -6px; width: 2px; translate: -50%; background: var(--foreground) }
+.mark { width: 26px; height: 26px; margin-top: 1px; font-size: 0.75rem; translate: -50%; box-shadow: 0 0 0 1.5px var(--tone) }
+
+.stands { display: grid; grid-template-columns: repeat(2, minmax(0, 1fr)); gap: 1rem; font-size: 0.85rem; line-height: 1.35; text-align: center }

@@ -1,0 +1,26 @@
+import test_tabs { css }
+import ../steps { split_committee }
+
+expect lanes_for([10, 10, 12, 30].map(percent => Mark { member: "", percent }), 50) == [0, 1, 2, 0]
+
+test "disagreements are listed from the widest down" with test_tabs {
+  tab = split_committee()
+  expect tab.texts(css(".spread h3")) == ["Quality", "Cost", "Speed"]
+  expect tab.texts(css(".spread small"))
+    == ["Ann 10% to Bo 60%", "Bo 20% to Ann 60%", "Bo 20% to Ann 30%"]
+  expect tab.texts(css(".spread .badge"))
+    == ["50 points apart", "40 points apart", "10 points apart"]
+  expect tab.texts(css(".dispute h3")) == ["Cost or Quality?", "Cost or Speed?"]
+  expect tab.texts(css(".dispute .badge")) == ["18× apart", "2× apart"]
+  expect tab.texts(css(".dispute p"))[1] == "Bo: Quality matters 3× as much as Cost"
+  expect tab.texts(css(".dispute text")).join("") == "61132111"
+}
+
+test "marks are drawn where their weights are on the scale" with test_tabs {
+  tab = split_committee()
+  scale = tab.bounding_boxes(css(".scale"))[0]
+  marks = tab.bounding_boxes(css(".mark"))
+  drawn = [marks[0], tab.bounding_boxes(css(".shared"))[0], marks[1]]
+  expect drawn.map(box => ((box.x + box.width / 2.0 - scale.x) / scale.width * 60.0).round())
+    == [10.0, 35.0, 60.0]
+}
