@@ -3,6 +3,7 @@ import ../desk
 import ../rules/group { Group }
 import ./disputes { Splits, Spreads }
 import ./findings { WeightBars }
+import ./members { MemberCircles, MemberTable }
 
 pub view Results() {
   live names = desk.decision.priorities
@@ -18,12 +19,16 @@ pub view Results() {
           <Splits names={@names} found={found}/>
         </div>
       }
+      <MemberTable names={@names} found={found}/>
     } else {
       <section class="card empty">
         <h2>"No weights yet"</h2>
         <p>"They appear once a member's answers connect every priority to the rest."</p>
         <button class="primary" on.click={desk.go_to(:weigh)}>"Go on weighing"</button>
       </section>
+    }
+    for seat, member in desk.decision.members key seat {
+      <MemberCircles names={@names} member={member}/>
     }
   </div>
 }

@@ -1,0 +1,25 @@
+import test_tabs { css }
+import ../steps { answer, split_committee, start_three }
+
+with test_tabs
+
+test "the table and its download have each member's percentages" {
+  tab = split_committee()
+  expect tab.texts(css("thead th")) == ["Priority", "Group", "Ann", "Bo"]
+  expect tab.texts(css("tbody td")).join(" ")
+    == "Cost 40% 60% 20% Quality 35% 10% 60% Speed 25% 30% 20%"
+  tab.click("Download CSV")
+  expect tab.downloads()[0].body.starts_with("\u{feff}")
+  expect tab.downloads()[0].text().replace("\"", "").lines()
+    == ["Priority,Group %,Ann %,Bo %", "Cost,40,60,20", "Quality,35,10,60", "Speed,25,30,20"]
+}
+
+test "a member's circles are in the results, and lead back to the question" {
+  tab = start_three(members: ["Ann", "Bo"])
+  answer(tab, [3, -2, 4])
+  tab.click("Answer as Bo")
+  tab.click("Results")
+  expect tab.texts(css(".circles p")) == ["Cost over Quality, over Speed, over Cost"]
+  tab.click("Review as Ann")
+  expect tab.is_visible("Are you sure about this one?")
+}
