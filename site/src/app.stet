@@ -1,4 +1,5 @@
 import icons { Icon }
+import widgets/dialog
 import widgets/tabs
 import widgets/toasts
 import widgets/tooltips
@@ -6,6 +7,7 @@ import ./desk { Stage }
 import ./views/results { Results }
 import ./views/set_up { SetUp }
 import ./views/weigh { Weigh }
+import ./views/welcome { ExampleNotice }
 
 view Page() {
   <div class="page">
@@ -41,7 +43,8 @@ view Page() {
         </button>
       </div>
     </header>
-    <main>
+    <main class="screen">
+      if desk.is_example and desk.stage != :set_up { <ExampleNotice/> }
       <tabs.Panel id="stages">
         match desk.stage {
           :set_up => <SetUp/>
@@ -51,6 +54,7 @@ view Page() {
         }
       </tabs.Panel>
     </main>
+    <dialog.ConfirmDialog/>
     <toasts.ToastList/>
     <tooltips.Tooltips/>
   </div>

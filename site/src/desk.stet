@@ -3,6 +3,7 @@ import json { Json }
 import storage
 import extra/undo
 import ./rules/decision { Decision, find_name }
+import ./rules/example
 
 pub table Stage | label: Str {
   set_up        | "Set up"
@@ -26,6 +27,8 @@ pub live decision = @saved.value
 pub live title = if @decision.title.is_empty() { "What matters most?" } else { @decision.title }
 pub live stage = @place.value.stage
 pub live seat = find_name(@decision.member_names(), @place.value.member) else 0
+pub live is_example = @decision == example.office()
+pub live has_own_work = @decision != Decision() and not @is_example
 pub live can_undo = @history.can_undo()
 pub live can_redo = @history.can_redo()
 
@@ -42,6 +45,11 @@ pub fn change<E>(make_change: pure fn(edit Decision) fails E) fails E {
   })
 
   if before != @saved.value { @history.record(before) }
+}
+
+pub fn open(next: Decision, first_stage: Stage) {
+  change(it => it = next)
+  @place.set(Place { stage: first_stage })
 }
 
 pub fn step_back() {

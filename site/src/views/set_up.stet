@@ -4,6 +4,7 @@ import ../desk
 import ../rules/decision { max_title_length }
 import ../rules/questions { pair_count }
 import ./name_list { NameList, NewName }
+import ./welcome { Welcome }
 
 pub view SetUp() {
   var new_priority = NewName {}
@@ -23,6 +24,7 @@ pub view SetUp() {
   }
 
   <div class="screen">
+    <Welcome/>
     <section class="card form">
       <label class="title">
         <span>"What are you deciding?"</span>
