@@ -95,6 +95,19 @@ pub fn Decision.forget(edit self, member: Size, pair: Pair) {
   @members[member].answers.retain(answer => not answer.is_about(pair))
 }
 
+// The same decision, without the other members.
+pub fn Decision.only(self, name: Str) -> Decision {
+  Decision { ..self, members: @members.filter(member => member.name == name) }
+}
+
+// Adds a member with their answers, which replace those of any member who has that name.
+pub fn Decision.adopt(edit self, member: Member) {
+  seat = find_name(@member_names(), member.name) else @members.size
+  if seat == @members.size { @members.push(Member { name: member.name }) }
+  @members[seat].answers.clear()
+  for answer in member.answers { @record(seat, answer) }
+}
+
 pub fn find_name(names: [Text], name: Str) -> Size? {
   names.find_where(other => unicode.name_key(other) == unicode.name_key(name))
 }
