@@ -4,12 +4,16 @@ import widgets/tabs
 import widgets/toasts
 import widgets/tooltips
 import ./desk { Stage }
+import ./views/arrival { Arrival }
 import ./views/results { Results }
 import ./views/set_up { SetUp }
+import ./views/share { ShareDialog }
 import ./views/weigh { Weigh }
 import ./views/welcome { ExampleNotice }
 
 view Page() {
+  var is_sharing = false
+
   <div class="page">
     <header class="top">
       <span class="name"><img src="/icon.svg" alt="" width="34" height="34"/>"Seesaw"</span>
@@ -41,6 +45,9 @@ view Page() {
         >
           <Icon name={icons.redo_2}/>
         </button>
+        <button class="ghost" disabled={not desk.decision.is_ready()} on.click={@is_sharing = true}>
+          <Icon name={icons.link}/>"Share"
+        </button>
       </div>
     </header>
     <main class="screen">
@@ -54,6 +61,8 @@ view Page() {
         }
       </tabs.Panel>
     </main>
+    if @is_sharing { <ShareDialog member="" on.close={@is_sharing = false}/> }
+    <Arrival/>
     <dialog.ConfirmDialog/>
     <toasts.ToastList/>
     <tooltips.Tooltips/>

@@ -9,6 +9,7 @@ import ../rules/questions { pair_count }
 import ./answer_table { AnswerTable }
 import ./findings { AnswerMap, CircleList, OwnWeights }
 import ./question { Question }
+import ./share { ShareDialog }
 
 pub view Weigh() {
   names = desk.decision.priorities
@@ -118,6 +119,8 @@ view Interview(names: List<Text>, member: Member) {
 }
 
 view Finished(member: Member, on.resume) {
+  var is_sharing = false
+
   total = pair_count(desk.decision.priorities.size)
   left = total - member.answers.size
   members = desk.decision.members
@@ -137,6 +140,7 @@ view Finished(member: Member, on.resume) {
       if left > 0 {
         <button on.click={on.resume()}>"Go back to what I skipped"</button>
       }
+      <button on.click={@is_sharing = true}>"Send my answers"</button>
       <button class.primary={waiting is none} on.click={desk.go_to(:results)}>
         "See the results"
       </button>
@@ -147,4 +151,7 @@ view Finished(member: Member, on.resume) {
       }
     </div>
   </section>
+  if @is_sharing {
+    <ShareDialog member={member.name} on.close={@is_sharing = false}/>
+  }
 }

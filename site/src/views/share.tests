@@ -1,0 +1,68 @@
+import test_tabs { BrowserTab, css, open_tab }
+import ../rules/example
+import ../steps { answer, bars, set_up, split_committee, start_three }
+
+with test_tabs
+
+fn copy_address(tab: BrowserTab) -> Text {
+  tab.click("Copy link")
+  expect tab.is_visible("Copied.") and tab.copied() == tab.value("Link")
+  link = tab.value("Link")
+  tab.click("Close")
+  "/#{link.cut('#').1 else ""}"
+}
+
+test "a member answers on another device, without seeing the others' answers" {
+  chair = start_three(members: ["Ann", "Bo"])
+  answer(chair, [-2, -6])
+  chair.click("Share")
+  chair.type("What to share", "Only Bo's part")
+  phone = open_tab(copy_address(chair), browser: "phone")
+  expect phone.is_visible("Answer as Bo") and phone.texts(css(".seats small")) == ["0/3"]
+  answer(phone, [1, 3, 3])
+  phone.reload()
+  phone.click("Send my answers")
+  reply = copy_address(phone)
+  chair.visit(reply)
+  expect chair.is_checked("Bo: 3 answers")
+  chair.click("Add answers")
+  expect bars(chair) == ["Cost 40%", "Quality 35%", "Speed 25%"]
+  chair.visit(reply)
+  expect chair.is_visible("You already have all of its answers.")
+}
+
+test "answers that are already here can be kept" {
+  sender = split_committee()
+  sender.click("Share")
+  address = copy_address(sender)
+  other = open_tab(address, browser: "phone")
+  expect bars(other) == bars(sender)
+  for step in ["Set up", "Remove Bo", "Weigh", "Forget: Cost matters 2× as much as Speed"] {
+    other.click(step)
+  }
+
+  other.visit(address)
+  for step in ["Ann: 3 answers, in place of the 2 here", "Add answers", "Weigh"] {
+    other.click(step)
+  }
+
+  expect other.texts(css(".seats small")) == ["2/3", "1/3", "2/3"]
+}
+
+test "a link to another decision asks before it replaces this one" {
+  address = "/#{links.prefix}{links.write(example.office())}"
+  tab = set_up(["Price"], [])
+  tab.visit(address)
+  tab.click("Cancel")
+  expect tab.is_visible("Remove Price")
+  tab.visit(address)
+  tab.click("Replace my decision")
+  expect tab.is_visible("Choosing our next office")
+}
+
+test "a damaged link says so, and changes nothing" {
+  tab = set_up(["Price"], [])
+  tab.visit("/#decision=eyJ0aXRs")
+  expect tab.is_visible("That link is damaged. It may have been cut short.")
+  expect tab.is_visible("Remove Price")
+}
