@@ -23,6 +23,9 @@ h2 { font-size: 1.4rem }
 .heading { display: flex; flex-wrap: wrap; align-items: center; justify-content: space-between; gap: 0.75rem 1.5rem }
 .card { padding: clamp(1rem, 2.5vw, 1.5rem); border-radius: 16px; min-width: 0; overflow-wrap: anywhere }
 
+/* These buttons may hold a long name. */
+.heading button, .finished button { max-width: 100%; height: auto; min-height: 2.25rem; white-space: normal; overflow-wrap: anywhere }
+
 .top { display: grid; grid-template-columns: 1fr auto 1fr; align-items: center; gap: 0.25rem 1rem; padding-block: 1rem }
 .top .name { display: flex; align-items: center; gap: 0.5rem; font: 700 1.5rem var(--font-heading) }
 .top .tools { display: flex; justify-content: end; gap: 0.25rem }

@@ -15,7 +15,7 @@ view Page() {
   var is_sharing = false
 
   <div class="page">
-    <header class="top">
+    <header class="top" id="top">
       <span class="name"><img src="/icon.svg" alt="" width="34" height="34"/>"Seesaw"</span>
       <tabs.Tabs
         id="stages"
@@ -51,6 +51,11 @@ view Page() {
       </div>
     </header>
     <main class="screen">
+      if desk.is_unreadable {
+        <p class="alert warning">
+          "The decision that was saved here can't be read, so this is a new one."
+        </p>
+      }
       if desk.is_example and desk.stage != :set_up { <ExampleNotice/> }
       <tabs.Panel id="stages">
         match desk.stage {

@@ -29,12 +29,18 @@ pub live stage = @place.value.stage
 pub live seat = find_name(@decision.member_names(), @place.value.member) else 0
 pub live is_example = @decision == example.office()
 pub live has_own_work = @decision != Decision() and not @is_example
+pub live is_unreadable = @saved.is_unreadable
 pub live can_undo = @history.can_undo()
 pub live can_redo = @history.can_redo()
 
-pub fn go_to(next: Stage) { @place.change(it => it.stage = next) }
+fn move_to(next: Place) {
+  @place.set(next)
+  Window.scroll_to("top")
+}
 
-pub fn hand_to(member: Str) { @place.set(Place { stage: :weigh, member }) }
+pub fn go_to(next: Stage) { move_to(Place { ..@place.value, stage: next }) }
+
+pub fn hand_to(member: Str) { move_to(Place { stage: :weigh, member }) }
 
 // Saves a change as one step that can be undone.
 pub fn change<E>(make_change: pure fn(edit Decision) fails E) fails E {
@@ -49,7 +55,7 @@ pub fn change<E>(make_change: pure fn(edit Decision) fails E) fails E {
 
 pub fn open(next: Decision, first_stage: Stage) {
   change(it => it = next)
-  @place.set(Place { stage: first_stage })
+  move_to(Place { stage: first_stage })
 }
 
 pub fn step_back() {

@@ -6,22 +6,17 @@ import ../rules/answers { Answer }
 import ../rules/doubts { Doubt }
 import ../rules/wording
 
-data Line { said: Text, suggested: Text, verdict: Text, answer: Answer, is_circular: Bool }
+data Line { said: Text, answer: Answer, doubt: Doubt? }
 Line is fields.Fields
 
-fn line_for(names: [Text], answer: Answer, doubt: Doubt?) -> Line {
-  Line {
+fn lines_for(names: [Text], answers: [Answer], doubted: [Doubt]) -> List<Line> {
+  ranked =
+    answers.sorted_by(answer => doubted.find_where(it => it.answer == answer) else doubted.size)
+  ranked.map(answer => Line {
     said: wording.said(names, answer),
-    suggested: doubt.map(found => wording.compare(names, answer, found.implied)) else "",
-    verdict: doubt.map(verdict) else "",
     answer,
-    is_circular: (doubt?.circle_count else 0) > 0,
-  }
-}
-
-fn verdict(doubt: Doubt) -> Text {
-  if doubt.circle_count == 0 { return "Off by {wording.factor(doubt.gap)}" }
-  "In {doubt.circle_count.with_noun("circle", "circles")}"
+    doubt: doubted.first_where(it => it.answer == answer),
+  })
 }
 
 pub view AnswerTable(
@@ -31,36 +26,22 @@ pub view AnswerTable(
   on.revisit: Answer,
   on.forget: Answer,
 ) {
-  live undoubted = answers.filter(answer => not doubted.any(doubt => doubt.answer == answer))
-  live lines = doubted.map(doubt => line_for(names, doubt.answer, doubt))
-    + @undoubted.map(answer => line_for(names, answer, none))
+  live lines = lines_for(names, answers, doubted)
   live columns = [
     data_table.column("said", "You said", sortable: false, cell_class: "wrap"),
-    data_table.column("verdict", "Conflict", sortable: false),
-    data_table.actions_column("Change or forget", width: 104),
+    data_table.actions_column("Change or forget", width: 92),
   ]
-  live table = data_table.table(
-    @lines,
-    line => "{line.answer.heavier} {line.answer.lighter}",
-    @columns,
-    is_paged: false,
-  )
+  live table =
+    data_table.table(@lines, line => "{line.answer.heavier} {line.answer.lighter}", @columns)
 
-  <data_table.Table table={@table} label="Your answers" cards={false} style.max-height="36rem">
-    view cell(line, field) {
-      match field {
-        "said" => {
+  <section class="card screen">
+    <h2>"Your answers"</h2>
+    <data_table.Table table={@table} label="Your answers" cards={false}>
+      view cell(line, field) {
+        if field == "said" {
           <div class="said">{line.said}</div>
-          if not line.suggested.is_empty() {
-            <small class="muted">"The rest suggest {line.suggested}"</small>
-          }
-        }
-        "verdict" => if not line.verdict.is_empty() {
-          <span class="badge" class.danger={line.is_circular} class.warning={not line.is_circular}>
-            {line.verdict}
-          </span>
-        }
-        else => {
+          if line.doubt is some(doubt) { <Conflict names={names} doubt={doubt}/> }
+        } else {
           <button
             class="ghost icon"
             aria-label="Change: {line.said}"
@@ -79,6 +60,19 @@ pub view AnswerTable(
           </button>
         }
       }
-    }
-  </data_table.Table>
+    </data_table.Table>
+    if @table.page_count > 1 { <data_table.Footer table={@table}/> }
+  </section>
+}
+
+view Conflict(names: List<Text>, doubt: Doubt) {
+  if doubt.circle_count > 0 {
+    <span class="badge danger">"In {doubt.circle_count.with_noun("circle", "circles")}"</span>
+  } else {
+    <span class="badge warning">"Off by {wording.factor(doubt.gap)}"</span>
+  }
+  " "
+  <small class="muted">
+    "The rest suggest {wording.compare(names, doubt.answer, doubt.implied)}"
+  </small>
 }

@@ -1,6 +1,6 @@
 h2 + small { margin-top: -0.75rem }
-header { display: flex; flex-wrap: wrap; align-items: baseline; gap: 0 0.6rem; margin-bottom: 0.7rem }
-header .badge { margin-left: auto }
+header { display: grid; grid-template-columns: minmax(0, 1fr) auto; align-items: baseline; gap: 0 0.6rem; margin-bottom: 0.7rem }
+header small { grid-area: 2 / 1 / 3 / 3 }
 h3 { margin: 0; font: 600 1rem var(--font-sans) }
 
 .scale { position: relative; margin: 0 14px 0.5rem; background: linear-gradient(var(--border) 0 0) center / 100% 2px no-repeat }

@@ -5,7 +5,7 @@ import ../rules/group { Group }
 import ../rules/wording
 import ./seesaw { SeesawPicture }
 
-const splits_shown = 3
+const splits_shown = 5
 
 // How many members' marks fit side by side along a scale, on a phone.
 const marks_across = 11
@@ -94,7 +94,7 @@ pub view Splits(names: List<Text>, found: Group) {
     if splits.is_empty() {
       <p class="muted">"No two of you answered a question differently."</p>
     }
-    for at, split in splits[..min(splits.size, splits_shown)] key at {
+    for at, split in splits[..min(splits.size, min(names.size, splits_shown))] key at {
       <SplitRow names={names} split={split}/>
     }
   </section>

@@ -14,7 +14,8 @@ pub view OwnWeights(names: List<Text>, answers: List<Answer>) {
     } else {
       needed = islands.links_needed(names.size, answers)
       <p class="muted unconnected">
-        "No weights yet. It takes {needed.with_noun("more answer", "more answers")} to connect every priority to the rest."
+        "No weights yet. It takes {needed.with_noun("more answer", "more answers")} "
+        "to connect every priority to the rest."
       </p>
     }
   </section>
@@ -36,7 +37,8 @@ pub view WeightBars(names: List<Text>, found: Weights) {
   <small class="muted ratios">
     if found.is_exact {
       terms = found.lowest_terms()
-      "Exactly {found.heaviest_first().map(priority => "{terms[priority]}").join(" : ")} before rounding."
+      ordered = found.heaviest_first().map(priority => "{terms[priority]}")
+      "Exactly {ordered.join(" : ")} before rounding."
     } else {
       "The answers don't all agree exactly, so these are a compromise."
     }
@@ -51,7 +53,7 @@ pub view AnswerMap(names: List<Text>, answers: List<Answer>, children: view()) {
 
   <section class="card stack map">
     <header class="heading">
-      <h2>"How they fit together"</h2>
+      <h2>"Your map"</h2>
       <span class="badge" class.danger={not found.is_empty()} role="status">
         if found.is_empty() { "No circles" } else { {found.size.with_noun("circle", "circles")} }
       </span>
@@ -64,6 +66,17 @@ pub view AnswerMap(names: List<Text>, answers: List<Answer>, children: view()) {
       }
     </small>
     children()
+  </section>
+}
+
+pub view OwnCircles(names: List<Text>, answers: List<Answer>) {
+  found = circles.find(names.size, answers)
+
+  if found.is_empty() { return }
+
+  <section class="card stack">
+    <h2>"Going round in circles"</h2>
+    <CircleList names={names} answers={answers} found={found}/>
   </section>
 }
 

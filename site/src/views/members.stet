@@ -29,7 +29,7 @@ pub view MemberTable(names: List<Text>, found: Group) {
       <h2>"Member by member"</h2>
       <button on.click={download()}><Icon name={icons.download}/>"Download CSV"</button>
     </header>
-    <data_table.Table table={@table} label="Each member's weights" cards={false}>
+    <data_table.Table table={@table} label="Each member's weights">
       view cell(row, field) {
         if field.to_int() is some(voice) {
           if row.own.get(voice) is some(percent) { "{percent}%" }

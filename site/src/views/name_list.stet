@@ -6,8 +6,8 @@ import ../desk
 import ../rules/decision { Refusal, max_name_length, max_priorities }
 
 pub table Kind | heading: Str     | hint: Str {
-  priority     | "What matters?"  | "Add a priority, such as Cost"
-  member       | "Who has a say?" | "Add a member, starting with you"
+  priority     | "What matters?"  | "A priority, such as Cost"
+  member       | "Who has a say?" | "A name, starting with yours"
 }
 
 // What's in the field at the end of the list, and why it was last refused.

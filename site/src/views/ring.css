@@ -7,9 +7,10 @@ svg { display: block; width: 100% }
 .arrow line { stroke: currentColor; stroke-width: 0.3 }
 .arrow .level { stroke-dasharray: 1.2 0.9 }
 .arrow circle { fill: var(--card) }
-.arrow text { font: 600 3px var(--font-sans); text-anchor: middle }
+.arrow text { font: 600 3.4px var(--font-sans); text-anchor: middle }
 .circular { color: var(--circle) }
 .circular line { stroke-width: 0.65 }
+.crowded .circular line { stroke-width: 0.4 }
 
 span {
   position: absolute;

@@ -5,8 +5,8 @@ import ../rules/answers { Answer }
 const height = 70.0
 const radius = 25.0
 
-// With more arrows than this, their numbers would cover each other.
-const most_numbered_arrows = 15
+// With more corners than this, the arrows' numbers would cover each other.
+const most_numbered_corners = 5
 
 pub data Arrow { answer: Answer, is_circular: Bool }
 
@@ -15,6 +15,12 @@ data Point { x: F64, y: F64 }
 fn corner_at(place: Int, count: Int) -> Point {
   angle = (360.0 * F64(place) / F64(count)).to_radians()
   Point { x: 50.0 + radius * angle.sin(), y: height / 2.0 - radius * angle.cos() }
+}
+
+// How far along an arrow its number goes. A square's diagonals cross in the middle.
+fn number_place(count: Int) -> F64? {
+  if count > most_numbered_corners { return none }
+  if count == 4 { 0.37 } else { 0.5 }
 }
 
 fn name_side(corner: Point) -> Literal {
@@ -33,7 +39,7 @@ pub view Ring(names: List<Text>, corners: List<Size>, arrows: List<Arrow>, label
           arrow={arrow}
           from={corner_at(from, corners.size)}
           to={corner_at(to, corners.size)}
-          is_numbered={arrows.size <= most_numbered_arrows}
+          number_at={number_place(corners.size)}
         />
       }
       for place, priority in corners key priority {
@@ -55,7 +61,7 @@ pub view Ring(names: List<Text>, corners: List<Size>, arrows: List<Arrow>, label
 }
 
 // It's drawn lying along the x axis, and then turned into place. A level answer has no head.
-view ArrowLine(arrow: Arrow, from: Point, to: Point, is_numbered: Bool) {
+view ArrowLine(arrow: Arrow, from: Point, to: Point, number_at: F64?) {
   length = (to.x - from.x).hypot(to.y - from.y)
   degrees = (to.y - from.y).atan2(to.x - from.x).to_degrees()
   is_level = arrow.answer.times == 1
@@ -67,9 +73,8 @@ view ArrowLine(arrow: Arrow, from: Point, to: Point, is_numbered: Bool) {
   >
     <line class.level={is_level} x1="4" x2={length - 5.0}/>
     if not is_level { <path d="M{length - 3.4} 0 l-3.2 -1.4 v2.8 z"/> }
-    if is_numbered {
-      // The number is off center, since several arrows may cross in the middle.
-      <g transform="translate({length * 0.4} 0) rotate({-degrees})">
+    if number_at is some(along) {
+      <g transform="translate({length * along} 0) rotate({-degrees})">
         <circle r="2.6"/>
         <text y="1.05">
           if is_level { "=" } else { "{arrow.answer.times}×" }

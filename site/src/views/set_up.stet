@@ -40,7 +40,8 @@ pub view SetUp() {
       <footer>
         <p class="muted" role="status">
           if desk.decision.is_ready() {
-            "Each member has {pair_count(@count).with_noun("pair", "pairs")} to weigh, and sees weights after {@count - 1}."
+            "Each member has {pair_count(@count).with_noun("pair", "pairs")} to weigh, "
+            "and sees weights after {@count - 1}."
           } else {
             <span class.danger={@was_too_soon}>"Add at least two priorities and one member."</span>
           }

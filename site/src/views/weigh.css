@@ -1,9 +1,10 @@
 .seats { display: flex; flex-wrap: wrap; gap: 0.4rem }
-.seats button { height: auto; padding: 0.25rem 0.75rem 0.25rem 0.25rem; border-radius: 2rem; white-space: normal; overflow-wrap: anywhere }
+.seats button { padding: 0.25rem 0.75rem 0.25rem 0.25rem; border-radius: 2rem }
 .seats [aria-pressed="true"] { background: var(--foreground); color: var(--background) }
 .seats small { flex: none; color: inherit; opacity: 0.75 }
 
-.interview { display: grid; grid-template-columns: minmax(0, 8fr) minmax(0, 5fr); gap: 1.25rem }
+.interview { display: grid; grid-template-columns: minmax(0, 8fr) minmax(0, 5fr); grid-template-rows: auto 1fr; gap: 1.25rem }
+.findings { grid-row: span 2 }
 
 .finished { display: grid; justify-items: center; gap: 0.75rem; padding-block: 3rem; outline: none; text-align: center }
 .finished h2 { font-size: 1.7rem }
@@ -11,4 +12,5 @@
 
 @media (max-width: 58rem) {
   .interview { grid-template-columns: minmax(0, 1fr) }
+  .findings { grid-row: auto }
 }

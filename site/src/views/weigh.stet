@@ -2,12 +2,11 @@
 import avatar { Avatar }
 import ../desk
 import ../rules/answers { Answer, Pair, answer_to }
-import ../rules/circles
 import ../rules/decision { Member }
 import ../rules/doubts
 import ../rules/questions { pair_count }
 import ./answer_table { AnswerTable }
-import ./findings { AnswerMap, CircleList, OwnWeights }
+import ./findings { AnswerMap, OwnCircles, OwnWeights }
 import ./question { Question }
 import ./share { ShareDialog }
 
@@ -35,7 +34,7 @@ view Seats() {
         aria-pressed={seat == desk.seat}
         on.click={desk.hand_to(member.name)}
       >
-        <Avatar name={member.name}/>
+        <Avatar class="wide-only" name={member.name}/>
         {member.name}
         <small>"{member.answers.size}/{total}"</small>
       </button>
@@ -46,20 +45,25 @@ view Seats() {
 view Interview(names: List<Text>, member: Member) {
   var skipped = List<Pair>()
   var revisited: Pair? = none
-  live all_circles = circles.find(names.size, member.answers)
   live doubted = doubts.find(names.size, member.answers)
   live asked = @revisited else questions.next(names.size, member.answers, @doubted, @skipped)
+
+  // With none, the page chooses the question.
+  fn ask(pair: Pair?) {
+    @revisited = pair
+    Window.focus("prompt")
+    Window.scroll_into_view("question")
+  }
 
   fn record(answer: Answer) {
     seat = desk.seat
     desk.change(it => it.record(seat, answer))
-    @revisited = none
-    Window.focus("prompt")
+    ask(none)
   }
 
-  fn revisit(answer: Answer) {
-    @revisited = answer.pair()
-    Window.focus("prompt")
+  fn skip_over(pair: Pair) {
+    @skipped.push(pair)
+    ask(none)
   }
 
   fn forget(answer: Answer) {
@@ -68,7 +72,7 @@ view Interview(names: List<Text>, member: Member) {
   }
 
   <div class="interview">
-    <div class="screen">
+    <div id="question">
       if @asked is some(pair) {
         doubt = @doubted.first_where(it => it.answer.is_about(pair))
         given = answer_to(pair, member.answers)
@@ -79,41 +83,31 @@ view Interview(names: List<Text>, member: Member) {
           given={given}
           doubt={doubt}
           on.answer={record(Answer { ..value, is_confirmed: doubt is not none })}
-          on.skip={
-            @skipped.push(pair)
-            @revisited = none
-            Window.focus("prompt")
-          }
+          on.skip={skip_over(pair)}
         />
       } else {
         <Finished member={member} on.resume={@skipped.clear()}/>
       }
-      if not @all_circles.is_empty() {
-        <section class="card stack">
-          <h2>"Going round in circles"</h2>
-          <CircleList names={names} answers={member.answers} found={@all_circles}/>
-        </section>
-      }
-      if not member.answers.is_empty() {
-        <section class="card stack">
-          <h2>"Your answers"</h2>
-          <AnswerTable
-            names={names}
-            answers={member.answers}
-            doubted={@doubted}
-            on.revisit={revisit(value)}
-            on.forget={forget(value)}
-          />
-        </section>
-      }
     </div>
-    <div class="screen">
+    <div class="screen findings">
       <OwnWeights names={names} answers={member.answers}/>
       <AnswerMap names={names} answers={member.answers}>
         if @doubted.first() is some(worst) and @asked != worst.answer.pair() {
-          <button on.click={revisit(worst.answer)}>"Ask me about the worst offender"</button>
+          <button on.click={ask(worst.answer.pair())}>"Ask me about the worst offender"</button>
         }
       </AnswerMap>
+    </div>
+    <div class="screen">
+      <OwnCircles names={names} answers={member.answers}/>
+      if not member.answers.is_empty() {
+        <AnswerTable
+          names={names}
+          answers={member.answers}
+          doubted={@doubted}
+          on.revisit={ask(value.pair())}
+          on.forget={forget(value)}
+        />
+      }
     </div>
   </div>
 }
@@ -125,7 +119,7 @@ view Finished(member: Member, on.resume) {
   left = total - member.answers.size
   members = desk.decision.members
   others = members[min(desk.seat + 1, members.size)..] + members[..desk.seat]
-  waiting = others.first_where(other => other.answers.size < total)
+  waiting = others.first_where(other => other.answers.size < total)?.name
 
   <section class="card finished" id="prompt" tabindex="-1">
     <h2>"Thank you, {member.name}"</h2>
@@ -145,9 +139,7 @@ view Finished(member: Member, on.resume) {
         "See the results"
       </button>
       if waiting is some(next) {
-        <button class="primary" on.click={desk.hand_to(next.name)}>
-          "Hand over to {next.name}"
-        </button>
+        <button class="primary" on.click={desk.hand_to(next)}>"Hand over to {next}"</button>
       }
     </div>
   </section>

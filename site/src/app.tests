@@ -1,0 +1,74 @@
+import test_tabs { css, open_tab }
+import ./rules/decision { Decision }
+import ./rules/links
+import ./rules/questions
+import ./steps { answer, start_three }
+
+with test_tabs
+
+// Twelve priorities with long names. The first member's answers go round in 70 circles, which is
+// the most that there can be without level ones.
+fn crowded() -> Text {
+  var made = Decision()
+  for number in 1..=12 {
+    made.add_priority("{number}. Accessibility for all of our guests")
+  }
+
+  for seat in 0..8 {
+    made.add_member("Wolfeschlegelsteinhausenbergerdorff {seat}")
+    for pair in questions.all_pairs(12) {
+      step = pair.right - pair.left
+      made.record(seat, pair.answer(if seat == 0 and step > 6 { 8 } else { -1 - seat }))
+    }
+  }
+
+  "/#{links.prefix}{links.write(made)}"
+}
+
+test "the largest decision fits a phone, totals 100 and shows every circle" {
+  set_time_limit(120s)
+  tab = open_tab(crowded())
+  tab.resize(360, 740)
+  expect tab.texts(css(".bars b")).sum(figure => figure.replace("%", "").to_int() else 0) == 100
+  for stage in ["Results", "Weigh", "Set up"] {
+    tab.click(stage)
+    expect not tab.overflows_horizontally(css("html"))
+    expect tab.count(css(".circles li")) == if stage == "Set up" { 0 } else { 70 }
+  }
+}
+
+test "a button at the foot of the results brings the question into view" {
+  set_time_limit(120s)
+  tab = open_tab("/")
+  tab.resize(390, 800)
+  tab.click("See a finished example")
+  tab.click("Review as Amara")
+  expect 0.0 <= tab.bounding_box(css(".question")).y < 400.0
+  tab.click("Change: Rent matters 6× as much as Cafés")
+  expect -1.0 <= tab.bounding_box(css(".question")).y < 400.0
+}
+
+test "two members answer at once in two tabs" {
+  ann = start_three(members: ["Ann", "Bo"])
+  bo = open_tab("/")
+  for step in ["Weigh", "Answer as Bo", "Tilt toward Speed"] { bo.click(step) }
+  answer(ann, [-5])
+  bo.click("Save answer")
+  expect ann.texts(css(".said")) == ["Cost matters 5× as much as Speed"]
+  for step in ["Set up", "Remove Ann"] { ann.click(step) }
+  expect bo.texts(css(".said")) == ["Speed matters 2× as much as Cost"]
+}
+
+test "a saved decision that can't be read is reported" {
+  tab = open_tab("/")
+  tab.store(:unsent, "decision", "nonsense")
+  expect tab.has_text(css(".alert"), "can't be read")
+}
+
+test "clicking about at random breaks nothing" {
+  set_time_limit(120s)
+  tab = open_tab("/")
+  tab.click("See a finished example")
+  tab.click(each("Set up", "Weigh", "Results"))
+  tab.run_random_steps(60)
+}
