@@ -47,6 +47,10 @@ pub fn Decision.rename_priority(edit self, priority: Size, typed: Str) {
 
 // The answers about the other priorities are kept, and follow them to their new places.
 pub fn Decision.remove_priority(edit self, priority: Size) {
+  claim every at, name in old @priorities {
+    at == priority or @priorities[closed_up(at, priority)] == name
+  }
+
   _ = @priorities.remove(priority)
   @members = @members.map(member => Member { ..member, answers: without(member.answers, priority) })
 }

@@ -17,7 +17,18 @@ pub fn gather(decided: Decision) -> Group? {
   claim (result is not none)
     == (count >= 2 and any member in decided.members { is_connected(count, member.answers) })
   claim if result is some(group) {
-    every voice in group.voices { is_connected(count, voice.member.answers) }
+    every voice in group.voices {
+      decided.members.has(voice.member) and is_connected(count, voice.member.answers)
+    }
+  }
+
+  // Nobody whose answers connect is left out.
+  claim if result is some(group) {
+    every member in decided.members {
+      if is_connected(count, member.answers) {
+        any voice in group.voices { voice.member == member }
+      }
+    }
   }
 
   // If those members agree perfectly, the group gets exactly their ratios.

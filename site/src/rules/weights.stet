@@ -61,6 +61,9 @@ pub fn Weights.ratio(self, over: Size, under: Size) -> F64 {
 }
 
 pub fn Weights.heaviest_first(self) -> List<Size> {
+  // Each priority is listed once, so what's shown in this order still totals 100.
+  claim result.size == @parts.size and (every at in 0..@parts.size { result.has(at) })
+
   places: List<Size> = List.filled_by(@parts.size, at => at)
   places.sorted_by(at => -@parts[at])
 }
