@@ -5,6 +5,7 @@ import ../rules/wording
 import ./seesaw { Seesaw }
 
 pub view Question(
+  caption: Text,
   names: List<Text>,
   pair: Pair,
   given: Answer?,
@@ -20,9 +21,10 @@ pub view Question(
   }
 
   <form class="card question" on.submit={save()}>
-    <h2>
-      if doubt is none { "Which matters more?" } else { "Are you sure about this one?" }
-    </h2>
+    <hgroup>
+      <p class="caption">{caption}</p>
+      <h2>if doubt is none { "Which matters more?" } else { "Are you sure about this one?" }</h2>
+    </hgroup>
     if given is some(answer) {
       <Reminder names={names} answer={answer} doubt={doubt}/>
     }

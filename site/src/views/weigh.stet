@@ -47,6 +47,7 @@ view Interview(names: List<Text>, member: Member) {
   var revisited: Pair? = none
   live doubted = doubts.find(names.size, member.answers)
   live asked = @revisited else questions.next(names.size, member.answers, @doubted, @skipped)
+  live progress = "pair {member.answers.size + 1} of {pair_count(names.size)}"
 
   // With none, the page chooses the question.
   fn ask(pair: Pair?) {
@@ -78,6 +79,7 @@ view Interview(names: List<Text>, member: Member) {
         given = answer_to(pair, member.answers)
         <Question
           key={"{pair.left} {pair.right} {given is none}"}
+          caption="{member.name} · {if given is none { @progress } else { "a second look" }}"
           names={names}
           pair={pair}
           given={given}

@@ -11,6 +11,7 @@ test "members take turns, and a reload keeps the turn" {
   tab.reload()
   answer(tab, [1])
   expect tab.texts(css(".seats small")) == ["3/3", "1/3"]
+  expect tab.is_visible("Bo · pair 2 of 3")
 }
 
 test "saving twice, by mouse or keyboard, answers one question" {
@@ -46,6 +47,7 @@ test "the worst offender is asked again, and mending it ends the questions" {
   expect ends(tab) == ["Cost", "Quality"]
   expect tab.texts(css(".reminder strong"))
     == ["Quality matters 2× as much as Cost", "Cost matters 9× as much as Quality"]
+  expect tab.is_visible("Ann · a second look")
   answer(tab, [-9])
   expect tab.is_visible("Thank you, Ann")
 }
