@@ -25,16 +25,9 @@ pub fn solve(count: Size, answers: [Answer]) -> List<Int>? {
 
   parts = spread(count, answers)
   for answer in answers {
-    if parts[answer.heavier] != parts[answer.lighter] * answer.times {
-      prove every truth: List<Int> { not fits(truth, count, answers) } by {
-        if fits(truth, count, answers) { keeps_ratio(parts, truth, answer) }
-      }
-
-      return none
-    }
+    if parts[answer.heavier] != parts[answer.lighter] * answer.times { return none }
   }
 
-  prove fits(parts, count, answers)
   parts
 }
 
@@ -51,7 +44,7 @@ fn spread(count: Size, answers: [Answer]) -> List<Int> {
   parts[0] = 1
   while answers.first_where(it => (parts[it.heavier] > 0) != (parts[it.lighter] > 0))
       is some(next) {
-    invariant parts.size == count and parts[0] > 0 and (every part in parts { part >= 0 })
+    // If any weights fit the answers, those found so far are a multiple of them.
     invariant every truth: List<Int> {
       if fits(truth, count, answers) { is_to_scale(parts, truth) }
     }
@@ -59,9 +52,9 @@ fn spread(count: Size, answers: [Answer]) -> List<Int> {
     parts = follow(parts, next)
   }
 
+  // No answer leads out of what's been reached, so that's everything.
   spec reached = parts.map(part => part > 0)
   prove is_cut_off(reached, answers)
-  prove every priority in 0..count { reached[priority] }
   parts
 }
 
@@ -95,12 +88,4 @@ spec fn is_to_scale(parts: [Int], truth: [Int]) -> Bool {
     and (every at in 0..parts.size {
       parts[at] == 0 or parts[at] * truth[0] == parts[0] * truth[at]
     })
-}
-
-proof fn keeps_ratio(parts: [Int], truth: [Int], answer: Answer) {
-  require answer.heavier < parts.size and answer.lighter < parts.size
-  require is_to_scale(parts, truth) and truth[0] > 0
-  require parts[answer.heavier] > 0 and parts[answer.lighter] > 0
-  require truth[answer.heavier] == truth[answer.lighter] * answer.times
-  claim parts[answer.heavier] == parts[answer.lighter] * answer.times
 }

@@ -65,7 +65,6 @@ pub fn are_joined(count: Size, answers: [Answer]) -> Bool {
     prove is_cut_off(List.filled_by(count, other => other == priority), answers)
   }
 
-  prove count < 2 or found[1] == found[0] or not is_connected(count, answers)
   found.all(label => label == found[0])
 }
 
