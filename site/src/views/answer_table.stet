@@ -42,11 +42,12 @@ pub view AnswerTable(
           <div class="said">{line.said}</div>
           if line.doubt is some(doubt) { <Conflict names={names} doubt={doubt}/> }
         } else {
+          // These can move under the pointer between the halves of a double click.
           <button
             class="ghost icon"
             aria-label="Change: {line.said}"
             data-tip="Change"
-            on.click={on.revisit(line.answer)}
+            on.click={if event.click_count <= 1 { on.revisit(line.answer) }}
           >
             <Icon name={icons.pencil}/>
           </button>

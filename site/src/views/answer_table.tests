@@ -32,3 +32,12 @@ test "a member can change or forget an answer" {
   expect tab.texts(css(".said")) == ["Cost matters 2× as much as Quality"]
   expect bars(tab).is_empty()
 }
+
+test "a double click on the last Save doesn't act on the table that takes its place" {
+  tab = start_three()
+  tab.resize(1100, 800)
+  answer(tab, [-2, -6])
+  tab.type("Tilt", "-2")
+  tab.double_click("Save answer")
+  expect tab.is_visible("Thank you, Ann") and tab.count(css(".said")) == 3
+}

@@ -1,5 +1,6 @@
 .seats { display: flex; flex-wrap: wrap; gap: 0.4rem }
-.seats button { padding: 0.25rem 0.75rem 0.25rem 0.25rem; border-radius: 2rem }
+.seats button { padding: 0.25rem 0.75rem; border-radius: 2rem }
+.seats .wide-only { margin-left: -0.5rem }
 .seats [aria-pressed="true"] { background: var(--foreground); color: var(--background) }
 .seats small { flex: none; color: inherit; opacity: 0.75 }
 
