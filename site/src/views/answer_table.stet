@@ -42,12 +42,11 @@ pub view AnswerTable(
           <div class="said">{line.said}</div>
           if line.doubt is some(doubt) { <Conflict names={names} doubt={doubt}/> }
         } else {
-          // These can move under the pointer between the halves of a double click.
           <button
             class="ghost icon"
             aria-label="Change: {line.said}"
             data-tip="Change"
-            on.click={if event.click_count <= 1 { on.revisit(line.answer) }}
+            on.click={on.revisit(line.answer)}
           >
             <Icon name={icons.pencil}/>
           </button>
@@ -55,7 +54,7 @@ pub view AnswerTable(
             class="ghost icon"
             aria-label="Forget: {line.said}"
             data-tip="Forget"
-            on.click={if event.click_count <= 1 { on.forget(line.answer) }}
+            on.click={on.forget(line.answer)}
           >
             <Icon name={icons.x}/>
           </button>

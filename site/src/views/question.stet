@@ -23,7 +23,9 @@ pub view Question(
   <form class="card question" on.submit={save()}>
     <hgroup>
       <p class="caption">{caption}</p>
-      <h2>if doubt is none { "Which matters more?" } else { "Are you sure about this one?" }</h2>
+      <h2>
+        if doubt is none { "Which matters more?" } else { "Are you sure about this one?" }
+      </h2>
     </hgroup>
     if given is some(answer) {
       <Reminder names={names} answer={answer} doubt={doubt}/>
@@ -31,9 +33,7 @@ pub view Question(
     <Seesaw names={names} pair={pair} rest={given?.tilt(pair) else 0} draft={edit @draft}/>
     <div class="choices">
       if given is some(answer) {
-        <button type="button" on.click={if event.click_count <= 1 { on.answer(answer) }}>
-          "Keep my answer"
-        </button>
+        <button type="button" on.click={on.answer(answer)}>"Keep my answer"</button>
       } else {
         <button type="button" class="ghost" on.click={on.skip()}>"Skip"</button>
       }

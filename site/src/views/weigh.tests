@@ -51,3 +51,10 @@ test "the worst offender is asked again, and mending it ends the questions" {
   answer(tab, [-9])
   expect tab.is_visible("Thank you, Ann")
 }
+
+test "a double click keeps one answer, and not the next too" {
+  tab = start_three()
+  answer(tab, [-3, 2, -4])
+  tab.double_click("Keep my answer")
+  expect ends(tab) == ["Cost", "Speed"]
+}
