@@ -23,4 +23,7 @@ test "marks are drawn where their weights are on the scale" with test_tabs {
   drawn = [marks[0], tab.bounding_boxes(css(".shared"))[0], marks[1]]
   expect drawn.map(box => ((box.x + box.width / 2.0 - scale.x) / scale.width * 60.0).round())
     == [10.0, 35.0, 60.0]
+  span = tab.bounding_boxes(css(".span"))[0]
+  expect marks[0].x < span.x < marks[0].x + marks[0].width
+  expect span.width.is_near(marks[1].x - marks[0].x, 1.0)
 }

@@ -47,3 +47,14 @@ test "arrows point at the lighter priority, and bars are to scale" {
   widths = tab.bounding_boxes(css(".bar")).map(box => box.width)
   expect (widths[1] / widths[0]).is_near(0.5, 0.02) and (widths[2] / widths[0]).is_near(0.25, 0.02)
 }
+
+test "only a circle's own answers are red, and its triangle names its own corners" {
+  tab = start(["Cost", "Speed", "Quality", "Looks"], ["Ann"])
+
+  // Cost beats the other three, which go round.
+  answer(tab, [-5, -2, -6, 3, -7, -4])
+  expect tab.texts(css(".map .circular text")).sorted() == ["2×", "3×", "4×"]
+  expect tab.texts(css(".circles text")).sorted() == ["2×", "3×", "4×"]
+  expect tab.texts(css(".circles span")) == ["Speed", "Quality", "Looks"]
+  expect tab.texts(css("td .danger")) == ["In 1 circle", "In 1 circle", "In 1 circle"]
+}
