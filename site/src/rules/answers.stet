@@ -1,8 +1,13 @@
 // What a member says about one pair of priorities. A priority is known by its place in the list.
 import json { Json }
 
+// Twelve priorities already make 66 questions for each member.
+pub const max_priorities = 12
 pub const max_times = 9
 pub const max_tilt = max_times - 1
+
+// How many priorities there are. The limit is what keeps exact weights from overflowing.
+pub type Count = Size where it <= max_priorities
 
 pub type Times = Int where 1 <= it <= max_times
 

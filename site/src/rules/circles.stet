@@ -1,5 +1,5 @@
 // Circular preferences, such as cost over speed over quality over cost.
-import ./answers { Answer, Pair }
+import ./answers { Answer, Count, Pair }
 
 // Each of these matters at least as much as the next, and `third` as much as `first`. A circle is
 // always told from its earliest priority, so there's only one way to write it.
@@ -46,7 +46,10 @@ spec fn is_listed(found: [Circle], a: Int, b: Int, c: Int) -> Bool {
   }
 }
 
-pub fn find(count: Size, answers: [Answer]) -> List<Circle> {
+pub fn find(count: Count, answers: [Answer]) -> List<Circle> {
+  claim never panics
+  claim terminates
+
   // Every circle is reported, starting from one of its three corners.
   claim every a in 0..count {
     every b in 0..count {

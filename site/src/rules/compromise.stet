@@ -1,14 +1,15 @@
 // Weights for answers that can't all be true. They're the ones that miss the answers by the least,
 // measured as the sum of the squared logarithms of the misses. When every pair has been answered,
 // that's the geometric mean method of the analytic hierarchy process.
-import ./answers { Answer }
+import ./answers { Answer, Count, are_within }
 
 // What the heaviest priority weighs. It's large so that the lightest keeps its precision.
-const most_parts = 100_000_000_000_000
+pub const most_parts = 100_000_000_000_000
 
 // The answers have to connect every priority, or the equations have no single solution.
-pub fn solve(count: Size, answers: [Answer]) -> List<Int> {
-  claim result.size == count and (every part in result { part > 0 })
+pub fn solve(count: Count, answers: [Answer]) -> List<Int> {
+  proved require are_within(count, answers)
+  claim result.size == count and (every part in result { 0 < part <= most_parts })
 
   logs = log_weights(count, answers)
   highest = logs.max() else 0.0
@@ -19,12 +20,15 @@ pub fn solve(count: Size, answers: [Answer]) -> List<Int> {
 
 // Turns a fraction from 0 to 1 into a whole weight.
 pub fn to_parts(fraction: F64) -> Int {
-  claim result > 0
+  claim 0 < result <= most_parts
 
   (fraction * F64(most_parts)).round().to_int_clamped(1, most_parts)
 }
 
-fn log_weights(count: Size, answers: [Answer]) -> List<F64> {
+fn log_weights(count: Count, answers: [Answer]) -> List<F64> {
+  proved require are_within(count, answers)
+  claim result.size == count
+
   // Answers only fix the differences between the logarithms. Starting each coefficient at one adds
   // the condition that they total zero.
   var rows = List.filled(count, List.filled(count, 1.0)), totals = List.filled(count, 0.0)
@@ -45,6 +49,9 @@ fn log_weights(count: Size, answers: [Answer]) -> List<F64> {
 
 // Gauss-Jordan elimination. The matrix is positive definite, so no rows need swapping.
 fn eliminate(take rows: List<List<F64>>, take totals: List<F64>) -> List<F64> {
+  proved require totals.size == rows.size and (every row in rows { row.size == rows.size })
+  claim result.size == old totals.size
+
   count = rows.size
   for pivot in 0..count {
     for row in 0..count {

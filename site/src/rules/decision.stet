@@ -1,10 +1,8 @@
 // All that's known about one decision: its priorities, its members and their answers.
 import json { Json }
 import unicode
-import ./answers { Answer, Pair, are_within }
+import ./answers { Answer, Pair, are_within, max_priorities }
 
-// Twelve priorities already make 66 questions for each member.
-pub const max_priorities = 12
 pub const max_name_length = 40
 pub const max_title_length = 120
 

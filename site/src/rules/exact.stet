@@ -1,6 +1,9 @@
 // Weights for answers that agree perfectly. They're whole numbers, so nothing is rounded.
-import ./answers { Answer, are_within }
+import ./answers { Answer, Count, are_within, max_priorities, max_times }
 import ./islands { is_connected, is_cut_off }
+
+// What the heaviest priority weighs at the top of the steepest chain.
+pub const most_parts = max_times.pow(max_priorities - 1)
 
 // Each priority has a positive weight, and every answer is exactly the ratio of its two weights.
 pub spec fn fits(parts: [Int], count: Int, answers: [Answer]) -> Bool {
@@ -17,11 +20,14 @@ pub spec fn is_consistent(count: Int, answers: [Answer]) -> Bool {
   any truth: List<Int> { fits(truth, count, answers) }
 }
 
-pub fn solve(count: Size, answers: [Answer]) -> List<Int>? {
+pub fn solve(count: Count, answers: [Answer]) -> List<Int>? {
   require count > 0 and are_within(count, answers)
   proved require is_connected(count, answers)
   claim (result is not none) == is_consistent(count, answers)
   claim if result is some(parts) { fits(parts, count, answers) }
+  claim if result is some(parts) {
+    every part in parts { part <= most_parts }
+  }
 
   parts = spread(count, answers)
   for answer in answers {
@@ -33,9 +39,9 @@ pub fn solve(count: Size, answers: [Answer]) -> List<Int>? {
 
 // Starts at the first priority, and follows answers outward until every priority has a weight. One
 // that hasn't been reached yet has zero.
-fn spread(count: Size, answers: [Answer]) -> List<Int> {
+fn spread(count: Count, answers: [Answer]) -> List<Int> {
   proved require count > 0 and are_within(count, answers) and is_connected(count, answers)
-  claim result.size == count and (every part in result { part > 0 })
+  claim result.size == count and (every part in result { 0 < part <= most_parts })
   claim every truth: List<Int> {
     if fits(truth, count, answers) { is_to_scale(result, truth) }
   }
@@ -48,6 +54,10 @@ fn spread(count: Size, answers: [Answer]) -> List<Int> {
     invariant every truth: List<Int> {
       if fits(truth, count, answers) { is_to_scale(parts, truth) }
     }
+
+    // Each priority that's reached multiplies the weights by one answer at most.
+    invariant every part in parts { 0 <= part <= ceiling(parts) }
+    decreases count - reached_count(parts)
 
     parts = follow(parts, next)
   }
@@ -64,6 +74,9 @@ fn follow(parts: [Int], answer: Answer) -> List<Int> {
   proved require answer.heavier < parts.size and answer.lighter < parts.size
   proved require parts[0] > 0 and (every part in parts { part >= 0 })
   proved require (parts[answer.heavier] > 0) != (parts[answer.lighter] > 0)
+  proved require parts.size <= max_priorities and (every part in parts { part <= ceiling(parts) })
+  claim reached_count(result) == reached_count(parts) + 1
+  claim every part in result { part <= ceiling(result) }
   claim result.size == parts.size and result[0] > 0 and (every part in result { part >= 0 })
   claim every truth: List<Int> {
     if is_to_scale(parts, truth) and truth[answer.heavier] == truth[answer.lighter] * answer.times {
@@ -80,6 +93,14 @@ fn follow(parts: [Int], answer: Answer) -> List<Int> {
   var scaled = parts.map(part => part * answer.times)
   scaled[answer.lighter] = parts[answer.heavier]
   scaled
+}
+
+spec fn reached_count(parts: [Int]) -> Int { parts.count(part => part > 0) }
+
+spec fn ceiling(parts: [Int]) -> Int {
+  claim if parts.size <= max_priorities { result <= most_parts }
+
+  max_times.power(max(reached_count(parts) - 1, 0))
 }
 
 // The weights that have been reached are in the same proportions as those in `truth`.

@@ -1,5 +1,5 @@
 // The group's weights, in which each member whose answers connect has an equal say.
-import ./answers { Answer, are_within }
+import ./answers { Answer, Count, are_within }
 import ./decision { Decision, Member }
 import ./exact { fits, is_consistent }
 import ./islands { is_connected }
@@ -12,6 +12,8 @@ pub data Group { voices: List<Voice>, weights: Weights }
 
 pub fn gather(decided: Decision) -> Group? {
   spec count = decided.priorities.size
+  claim never panics
+  claim terminates
 
   // The group has weights just when some member's answers connect, and only such members count.
   claim (result is not none)
@@ -52,7 +54,9 @@ fn voices_of(decided: Decision) -> List<Voice> {
 }
 
 // An average of equal weights is those weights, but floating point would round them.
-fn combine(count: Size, voices: [Voice]) -> Weights {
+fn combine(count: Count, voices: [Voice]) -> Weights {
+  proved require every voice in voices { voice.weights.parts.size == count }
+
   if weights.derive(count, pooled(voices)) is some(shared) and shared.is_exact { return shared }
   weights.average(count, voices.map(voice => voice.weights))
 }

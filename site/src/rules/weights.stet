@@ -1,5 +1,5 @@
 // Turns answers into weights, and weights into percentages.
-import ./answers { Answer, are_within }
+import ./answers { Answer, Count, are_within, max_priorities }
 import ./compromise
 import ./exact { fits, is_consistent }
 import ./islands { is_connected }
@@ -9,9 +9,12 @@ type Points = Decimal(0)
 // Only the ratios between the parts mean anything.
 pub type Weights { pub readonly parts: List<Int>, pub readonly is_exact: Bool }
   claim @parts.size > 0 and (every part in @parts { part > 0 })
+  claim @parts.sum() <= max_priorities * compromise.most_parts
 
-pub fn derive(count: Size, answers: [Answer]) -> Weights? {
+pub fn derive(count: Count, answers: [Answer]) -> Weights? {
   require are_within(count, answers)
+  claim never panics
+  claim terminates
 
   // There are no weights until the answers connect every priority, and then there always are.
   claim (result is not none) == (count >= 2 and is_connected(count, answers))
@@ -32,8 +35,9 @@ pub fn derive(count: Size, answers: [Answer]) -> Weights? {
 }
 
 // Gives each priority the mean of its shares.
-pub fn average(count: Size, all: [Weights]) -> Weights {
+pub fn average(count: Count, all: [Weights]) -> Weights {
   require count > 0 and not all.is_empty()
+  proved require every one in all { one.parts.size == count }
   claim result.parts.size == count and not result.is_exact
 
   means = List.filled_by(count, at => all.sum(one => one.share(at)) / F64(all.size))
@@ -42,6 +46,8 @@ pub fn average(count: Size, all: [Weights]) -> Weights {
 
 // Whole percentages, by the largest remainder method.
 pub fn Weights.percentages(self) -> List<Int> {
+  claim never panics
+  claim terminates
   claim result.size == @parts.size and result.sum() == 100
 
   // Each is less than one point from its true share.

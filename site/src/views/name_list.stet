@@ -3,7 +3,8 @@ import avatar { Avatar }
 import icons { Icon }
 import widgets/toasts
 import ../desk
-import ../rules/decision { Refusal, max_name_length, max_priorities }
+import ../rules/answers { max_priorities }
+import ../rules/decision { Refusal, max_name_length }
 
 pub table Kind | heading: Str     | hint: Str {
   priority     | "What matters?"  | "A priority, such as Cost"
