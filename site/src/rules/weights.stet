@@ -67,15 +67,82 @@ pub fn Weights.ratio(self, over: Size, under: Size) -> F64 {
 }
 
 pub fn Weights.heaviest_first(self) -> List<Size> {
+  claim never panics
+  claim terminates
+
   // Each priority is listed once, so what's shown in this order still totals 100.
   claim result.size == @parts.size and (every at in 0..@parts.size { result.has(at) })
+  claim every at in result { at < @parts.size }
+  claim every at in 1..result.size { @parts[result[at - 1]] >= @parts[result[at]] }
 
   places: List<Size> = List.filled_by(@parts.size, at => at)
   places.sorted_by(at => -@parts[at])
 }
 
 pub fn Weights.lowest_terms(self) -> List<Int> {
-  var divisor = @parts[0]
-  for part in @parts { divisor = divisor.gcd(part) }
-  @parts.map(part => part / divisor)
+  claim never panics
+  claim terminates
+  claim result.size == @parts.size and (every term in result { term > 0 })
+
+  // Every ratio is as it was.
+  claim every a in 0..@parts.size {
+    every b in 0..@parts.size { result[a] * @parts[b] == result[b] * @parts[a] }
+  }
+
+  // No common factor is left.
+  claim every factor: Int {
+    if divides_all(factor, result) { factor == 1 }
+  }
+
+  divisor = common_divisor(@parts)
+  terms = @parts.map(part => part / divisor)
+  prove every factor: Int {
+    if divides_all(factor, terms) { factor == 1 }
+  } by {
+    prove every part in @parts { part % (factor * divisor) == 0 } by {
+      divides_twice(part, divisor, factor)
+    }
+
+    prove factor * divisor <= @parts[0]
+    prove divides_all(factor * divisor, @parts)
+  }
+
+  terms
+}
+
+proof fn divides_twice(part: Int, first: Int, second: Int) {
+  require part > 0, first > 0, second > 0, part % first == 0, part / first % second == 0
+  claim part % (second * first) == 0
+
+  division_is_unique(part, second * first, part / first / second, 0)
+}
+
+fn common_divisor(parts: [Int]) -> Int {
+  proved require parts.size > 0 and (every part in parts { part > 0 })
+  claim result > 0 and divides_all(result, parts)
+  claim every other: Int {
+    if other > 0 and divides_all(other, parts) { other <= result }
+  }
+
+  var divisor = parts[0]
+  for at, part in parts {
+    invariant divisor > 0 and divides_all(divisor, parts[..at])
+    invariant every other: Int {
+      if other > 0 and divides_all(other, parts) { divisor % other == 0 }
+    }
+
+    divisor = divisor.gcd(part)
+  }
+
+  divisor
+}
+
+spec fn divides_all(divisor: Int, parts: [Int]) -> Bool {
+  divisor > 0 and (every part in parts { part % divisor == 0 })
+}
+
+// Whoever reads "Exactly 6 : 3 : 1" can check each of their answers against it.
+pub proof fn lowest_terms_fit(found: Weights, count: Count, answers: [Answer]) {
+  require fits(found.parts, count, answers)
+  claim fits(found.lowest_terms(), count, answers)
 }
