@@ -19,12 +19,21 @@ pub type Decision {
   claim @priorities.size <= max_priorities
   claim every member in @members { are_within(@priorities.size, member.answers) }
   claim every member in @members { has_no_repeats(member.answers) }
+  // Links and turns find priorities and members by name.
+  claim are_distinct(@priorities)
+  claim are_distinct(@members.map(member => member.name))
 
 pub Decision is Json
 
 fn has_no_repeats(answers: [Answer]) -> Bool {
   every later in 0..answers.size {
     every earlier in 0..later { not answers[earlier].is_about(answers[later].pair()) }
+  }
+}
+
+fn are_distinct(names: [Text]) -> Bool {
+  every later in 0..names.size {
+    every earlier in 0..later { not is_same_name(names[earlier], names[later]) }
   }
 }
 
@@ -110,8 +119,21 @@ pub fn Decision.adopt(edit self, member: Member) {
   for answer in member.answers { @record(seat, answer) }
 }
 
+pub fn is_same_name(a: Str, b: Str) -> Bool { unicode.name_key(a) == unicode.name_key(b) }
+
 pub fn find_name(names: [Text], name: Str) -> Size? {
-  names.find_where(other => unicode.name_key(other) == unicode.name_key(name))
+  names.find_where(other => is_same_name(other, name))
+}
+
+// Looking up a name never lands on another member, or another priority.
+pub proof fn names_find_their_owners(decided: Decision, at: Size) {
+  claim if at < decided.members.size {
+    find_name(decided.member_names(), decided.members[at].name) == at
+  }
+
+  claim if at < decided.priorities.size {
+    find_name(decided.priorities, decided.priorities[at]) == at
+  }
 }
 
 fn checked_name(typed: Str, names: [Text], replaces: Size? = none) -> Text {

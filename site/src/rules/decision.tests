@@ -45,3 +45,14 @@ test "saved text that breaks a rule isn't read" {
   expect json.try_decode<Decision>(text.replace(`"lighter":3`, `"lighter":1`)) is none
   expect json.try_decode<Decision>(text.replace(`"times":5`, `"times":0`)) is none
 }
+
+test "saved text in which two names are the same isn't read" {
+  var made = sample()
+  made.add_member("Bo")
+  text = json.encode(made)
+  expect json.try_decode<Decision>(text) == made
+  expect json.try_decode<Decision>(text.replace("Bo", "ANN")) is none
+  expect json.try_decode<Decision>(text.replace("Looks", "cost ")) is none
+}
+
+expect is_same_name("Caf\u{e9}", " CAFE\u{301}") and not is_same_name("Caf\u{e9}", "Cafe")
