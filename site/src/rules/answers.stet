@@ -45,7 +45,13 @@ pub fn Answer.pair(self) -> Pair {
 
 pub fn Answer.mentions(self, priority: Int) -> Bool { @heavier == priority or @lighter == priority }
 
-pub fn Answer.is_about(self, pair: Pair) -> Bool { @mentions(pair.left) and @mentions(pair.right) }
+pub fn Answer.is_about(self, pair: Pair) -> Bool {
+  claim result
+    == ((@heavier, @lighter) == (pair.left, pair.right)
+      or (@lighter, @heavier) == (pair.left, pair.right))
+
+  @mentions(pair.left) and @mentions(pair.right)
+}
 
 pub fn answer_to(pair: Pair, answers: [Answer]) -> Answer? {
   answers.first_where(answer => answer.is_about(pair))

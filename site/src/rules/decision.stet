@@ -37,6 +37,26 @@ fn are_distinct(names: [Text]) -> Bool {
   }
 }
 
+// Two answers say the same thing about priorities of the same names, each in its own list.
+pub spec fn says_the_same(a: Answer, a_names: [Text], b: Answer, b_names: [Text]) -> Bool {
+  max(a.heavier, a.lighter) < a_names.size
+    and max(b.heavier, b.lighter) < b_names.size
+    and is_same_name(a_names[a.heavier], b_names[b.heavier])
+    and is_same_name(a_names[a.lighter], b_names[b.lighter])
+    and a.times == b.times
+    and a.is_confirmed == b.is_confirmed
+}
+
+// Nothing differs but this member's answers.
+spec fn differs_only_in(member: Size, was: Decision, now: Decision) -> Bool {
+  now.title == was.title
+    and now.priorities == was.priorities
+    and now.members.size == was.members.size
+    and (every seat, held in was.members {
+      if seat == member { now.members[seat].name == held.name } else { now.members[seat] == held }
+    })
+}
+
 pub fn Decision.new() -> Decision { Decision { title: "", priorities: [], members: [] } }
 
 pub fn Decision.is_ready(self) -> Bool { @priorities.size >= 2 and not @members.is_empty() }
@@ -44,18 +64,54 @@ pub fn Decision.is_ready(self) -> Bool { @priorities.size >= 2 and not @members.
 pub fn Decision.member_names(self) -> List<Text> { @members.map(member => member.name) }
 
 pub fn Decision.add_priority(edit self, typed: Str) {
+  claim @members == old @members
+  claim if fails {
+    self == old self
+  } else {
+    @priorities == old @priorities + [unicode.trim(typed)]
+  }
+
   if @priorities.size == max_priorities { fail Refusal.too_many }
   @priorities.push(checked_name(typed, @priorities))
 }
 
 pub fn Decision.rename_priority(edit self, priority: Size, typed: Str) {
+  require priority < @priorities.size
+  claim @members == old @members
+  claim if fails {
+    self == old self
+  } else {
+    @priorities == (old @priorities).with_item_at(priority, unicode.trim(typed))
+  }
+
   @priorities[priority] = checked_name(typed, @priorities, replaces: priority)
 }
 
 // The answers about the other priorities are kept, and follow them to their new places.
 pub fn Decision.remove_priority(edit self, priority: Size) {
+  require priority < @priorities.size
+  claim @priorities == (old @priorities).without(priority)
   claim every at, name in old @priorities {
     at == priority or @priorities[closed_up(at, priority)] == name
+  }
+
+  claim @members.size == old @members.size
+  claim every seat, was in old @members { @members[seat].name == was.name }
+
+  // Every other answer is kept, and is still about the same two priorities.
+  claim every seat, was in old @members {
+    every given in was.answers {
+      given.mentions(priority) or any kept in @members[seat].answers {
+        says_the_same(given, old @priorities, kept, @priorities)
+      }
+    }
+  }
+
+  // Nobody is left with an answer that they didn't give.
+  claim every seat, was in old @members {
+    every kept in @members[seat].answers {
+      any given in was.answers { says_the_same(given, old @priorities, kept, @priorities) }
+    }
   }
 
   _ = @priorities.remove(priority)
@@ -75,14 +131,35 @@ fn closed_up(priority: Size, gone: Size) -> Size {
 }
 
 pub fn Decision.add_member(edit self, typed: Str) {
+  claim @priorities == old @priorities
+  claim if fails {
+    self == old self
+  } else {
+    @members == old @members + [Member { name: unicode.trim(typed) }]
+  }
+
   @members.push(Member { name: checked_name(typed, @member_names()) })
 }
 
 pub fn Decision.rename_member(edit self, member: Size, typed: Str) {
+  require member < @members.size
+  spec renamed = Member { ..(old @members)[member], name: unicode.trim(typed) }
+  claim @priorities == old @priorities
+  claim if fails {
+    self == old self
+  } else {
+    @members == (old @members).with_item_at(member, renamed)
+  }
+
   @members[member].name = checked_name(typed, @member_names(), replaces: member)
 }
 
-pub fn Decision.remove_member(edit self, member: Size) { _ = @members.remove(member) }
+pub fn Decision.remove_member(edit self, member: Size) {
+  require member < @members.size
+  claim @priorities == old @priorities and @members == (old @members).without(member)
+
+  _ = @members.remove(member)
+}
 
 // Takes the place of any answer that the member gave about the same pair.
 pub fn Decision.record(edit self, member: Size, answer: Answer) {
@@ -94,8 +171,9 @@ pub fn Decision.record(edit self, member: Size, answer: Answer) {
     given.is_about(answer.pair()) or @members[member].answers.has(given)
   }
 
-  claim every other in 0..old @members.size {
-    other == member or @members[other] == (old @members)[other]
+  claim differs_only_in(member, old self, self)
+  claim every kept in @members[member].answers {
+    kept == answer or (old @members[member].answers).has(kept)
   }
 
   @forget(member, answer.pair())
@@ -103,6 +181,16 @@ pub fn Decision.record(edit self, member: Size, answer: Answer) {
 }
 
 pub fn Decision.forget(edit self, member: Size, pair: Pair) {
+  require member < @members.size
+  claim differs_only_in(member, old self, self)
+
+  // The answer about this pair goes, whichever way round it is, and every other one stays.
+  claim every given in old @members[member].answers {
+    @members[member].answers.has(given) == not given.is_about(pair)
+  }
+
+  claim every kept in @members[member].answers { (old @members[member].answers).has(kept) }
+
   @members[member].answers.retain(answer => not answer.is_about(pair))
 }
 
