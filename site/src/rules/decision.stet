@@ -25,7 +25,7 @@ pub type Decision {
 
 pub Decision is Json
 
-fn has_no_repeats(answers: [Answer]) -> Bool {
+pub fn has_no_repeats(answers: [Answer]) -> Bool {
   every later in 0..answers.size {
     every earlier in 0..later { not answers[earlier].is_about(answers[later].pair()) }
   }
@@ -165,6 +165,9 @@ pub fn Decision.remove_member(edit self, member: Size) {
 pub fn Decision.record(edit self, member: Size, answer: Answer) {
   require member < @members.size and max(answer.heavier, answer.lighter) < @priorities.size
   claim @members[member].answers.has(answer)
+  claim if not (old @members[member].answers).any(given => given.is_about(answer.pair())) {
+    @members[member].answers == old @members[member].answers + [answer]
+  }
 
   // Answering never loses an answer about another pair, or touches anyone else's.
   claim every given in old @members[member].answers {
@@ -196,15 +199,43 @@ pub fn Decision.forget(edit self, member: Size, pair: Pair) {
 
 // The same decision, without the other members.
 pub fn Decision.only(self, name: Str) -> Decision {
+  claim result.title == @title and result.priorities == @priorities
+  claim every member in result.members { member.name == name and @members.has(member) }
+  claim every member in @members { member.name != name or result.members.has(member) }
+
   Decision { ..self, members: @members.filter(member => member.name == name) }
 }
 
 // Adds a member with their answers, which replace those of any member who has that name.
 pub fn Decision.adopt(edit self, member: Member) {
+  require are_within(@priorities.size, member.answers)
+  spec namesake = find_name(old @member_names(), member.name)
+  claim @title == old @title and @priorities == old @priorities
+  claim @members.size == old @members.size + (if namesake is none { 1 } else { 0 })
+
+  // Everyone keeps their name and seat, and everyone else keeps their answers.
+  claim every seat, was in old @members {
+    @members[seat].name == was.name
+      and (is_same_name(was.name, member.name) or @members[seat] == was)
+  }
+
+  // Whoever has that name now has just these answers.
+  claim if has_no_repeats(member.answers) {
+    @members[namesake else old @members.size].answers == member.answers
+  }
+
+  claim if namesake is none { @members[old @members.size].name == member.name }
+
   seat = find_name(@member_names(), member.name) else @members.size
   if seat == @members.size { @members.push(Member { name: member.name }) }
   @members[seat].answers.clear()
-  for answer in member.answers { @record(seat, answer) }
+  spec cleared = self
+  for at, answer in member.answers {
+    invariant differs_only_in(seat, cleared, self)
+    invariant if has_no_repeats(member.answers) { @members[seat].answers == member.answers[..at] }
+
+    @record(seat, answer)
+  }
 }
 
 pub fn is_same_name(a: Str, b: Str) -> Bool { unicode.name_key(a) == unicode.name_key(b) }
