@@ -27,3 +27,119 @@ test "answers follow their priorities' names, and not their places" {
 test "an old invitation doesn't offer to wipe out the answers given since" {
   expect offers(committee([[over(0, 1, 2)]]), committee([[]]))?.size == 0
 }
+
+// With so few names, random steps often use the same one.
+type Name = a | b | c | d
+
+type Step =
+  | add_priority(Name)
+  | rename_priority(Name, Name)
+  | remove_priority(Name)
+  | add_member(Name)
+  | remove_member(Name)
+  | answer(Fact)
+  | forget(Fact)
+  | take_link
+
+// The model knows everything by name, so it has no places to get wrong.
+data Fact { member: Name, heavier: Name, lighter: Name, times: Times, is_confirmed: Bool }
+data Device { real: Decision = Decision(), facts: List<Fact> = [] }
+
+fn Fact.mentions(self, priority: Name) -> Bool { @heavier == priority or @lighter == priority }
+
+fn Fact.clashes(self, other: Fact) -> Bool {
+  @member == other.member and @mentions(other.heavier) and @mentions(other.lighter)
+}
+
+fn Device.place(self, priority: Name) -> Size? { @real.priorities.find(priority.name) }
+fn Device.seat(self, member: Name) -> Size? { @real.member_names().find(member.name) }
+
+fn Device.locate(self, fact: Fact) -> (Size, Answer)? {
+  (heavier, lighter) = (try @place(fact.heavier), try @place(fact.lighter))
+  if heavier == lighter { return none }
+  answer = Answer { heavier, lighter, times: fact.times, is_confirmed: fact.is_confirmed }
+  (try @seat(fact.member), answer)
+}
+
+fn Device.apply(edit self, step: Step, other: Device) {
+  match step {
+    :add_priority(name) => if @place(name) is none { @real.add_priority(name.name) }
+    :add_member(name) => if @seat(name) is none { @real.add_member(name.name) }
+    :rename_priority(from, to) => if @place(from) is some(place) and @place(to) is none {
+      @real.rename_priority(place, to.name)
+      for edit fact in @facts {
+        if fact.heavier == from { fact.heavier = to }
+        if fact.lighter == from { fact.lighter = to }
+      }
+    }
+    :remove_priority(name) => if @place(name) is some(place) {
+      @real.remove_priority(place)
+      @facts.retain(fact => not fact.mentions(name))
+    }
+    :remove_member(name) => if @seat(name) is some(seat) {
+      @real.remove_member(seat)
+      @facts.retain(fact => fact.member != name)
+    }
+    :answer(fact) => if @locate(fact) is some((seat, answer)) {
+      @real.record(seat, answer)
+      @facts = @facts.filter(held => not held.clashes(fact)) + [fact]
+    }
+    :forget(fact) => if @locate(fact) is some((seat, answer)) {
+      @real.forget(seat, answer.pair())
+      @facts.retain(held => not held.clashes(fact))
+    }
+    :take_link => @take_link(other)
+  }
+}
+
+fn Device.take_link(edit self, sender: Device) {
+  expect read(write(sender.real)) == sender.real
+  found = offers(@real, sender.real)
+  expect (found is none) == sender.real.priorities.any(name => not @real.priorities.has(name))
+  for offer in found else return { @real.adopt(offer.member) }
+  for member in Name.all {
+    sent = sender.facts.filter(fact => fact.member == member)
+    if sent.any(fact => not @facts.has(fact)) {
+      @facts = @facts.filter(fact => fact.member != member) + sent
+    }
+  }
+}
+
+fn device_with(order: [Name], facts: [Fact]) -> Device {
+  var made = Device {}
+  for name in order {
+    for step in [Step.add_priority(name), :add_member(name)] { made.apply(step, Device {}) }
+  }
+
+  for fact in facts { made.apply(:answer(fact), Device {}) }
+  made
+}
+
+test "two devices that edit and swap links agree with plain lists of facts" (
+  here: [Fact; 8],
+  there: [Fact; 8],
+  steps: List<(Bool, Step)>,
+) {
+  var devices = [device_with([:a, :b, :c, :d], here), device_with([:c, :a, :d, :b], there)]
+  for (is_there, step) in steps {
+    other = copy devices[Int(not is_there)]
+    edit device = devices[Int(is_there)]
+    device.apply(step, other)
+    expect device.real.members.sum(member => member.answers.size) == device.facts.size
+    for fact in device.facts {
+      expect device.locate(fact) is some((seat, answer))
+        and device.real.members[seat].answers.has(answer)
+    }
+  }
+}
+
+test "any names survive a link" (title: Text, names: List<Text>) {
+  var made = Decision()
+  made.title = title
+  for name in names {
+    made.add_priority(name) catch _ { continue }
+    made.add_member(name)
+  }
+
+  expect read(write(made)) == made
+}
