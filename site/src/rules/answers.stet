@@ -57,6 +57,10 @@ pub fn answer_to(pair: Pair, answers: [Answer]) -> Answer? {
   answers.first_where(answer => answer.is_about(pair))
 }
 
+pub spec fn are_compared(a: Int, b: Int, answers: [Answer]) -> Bool {
+  any answer in answers { answer.mentions(a) and answer.mentions(b) }
+}
+
 // Whether the answers are all about the first `count` priorities.
 pub fn are_within(count: Int, answers: [Answer]) -> Bool {
   answers.all(answer => answer.heavier < count and answer.lighter < count)

@@ -1,5 +1,5 @@
 // Circular preferences, such as cost over speed over quality over cost.
-import ./answers { Answer, Count, Pair }
+import ./answers { Answer, Count, Pair, are_compared }
 
 // Each of these matters at least as much as the next, and `third` as much as `first`. A circle is
 // always told from its earliest priority, so there's only one way to write it.
@@ -17,7 +17,11 @@ pub fn Circle.sides(self) -> List<Pair> {
   ]
 }
 
-pub fn Circle.has(self, answer: Answer) -> Bool { @sides().any(side => answer.is_about(side)) }
+pub fn Circle.has(self, answer: Answer) -> Bool {
+  claim result == (@corners().has(answer.heavier) and @corners().has(answer.lighter))
+
+  @sides().any(side => answer.is_about(side))
+}
 
 spec fn is_over(answers: [Answer], a: Int, b: Int) -> Bool {
   any answer in answers {
@@ -46,6 +50,12 @@ spec fn is_listed(found: [Circle], a: Int, b: Int, c: Int) -> Bool {
   }
 }
 
+pub spec fn is_answered(circle: Circle, answers: [Answer]) -> Bool {
+  are_compared(circle.first, circle.second, answers)
+    and are_compared(circle.second, circle.third, answers)
+    and are_compared(circle.third, circle.first, answers)
+}
+
 pub fn find(count: Count, answers: [Answer]) -> List<Circle> {
   claim never panics
   claim terminates
@@ -66,16 +76,37 @@ pub fn find(count: Count, answers: [Answer]) -> List<Circle> {
     is_circular(answers, circle.first, circle.second, circle.third)
   }
 
+  // So each two of its corners have an answer.
+  claim every circle in result { is_answered(circle, answers) }
+
+  // No circle is listed twice, so counting them is fair.
+  claim every later in 0..result.size {
+    every earlier in 0..later { result[earlier] != result[later] }
+  }
+
   var found = List<Circle>()
   for first in 0..count {
+    invariant all_come_before(found, first, 0, 0)
+
     for second in first + 1..count {
+      invariant all_come_before(found, first, second, 0)
+
       for third in first + 1..count {
+        invariant all_come_before(found, first, second, third)
+
         if goes_round(answers, first, second, third) { found.push(Circle { first, second, third }) }
       }
     }
   }
 
   found
+}
+
+spec fn all_come_before(found: [Circle], a: Int, b: Int, c: Int) -> Bool {
+  every circle in found {
+    circle.first < a
+      or (circle.first == a and (circle.second < b or (circle.second == b and circle.third < c)))
+  }
 }
 
 fn goes_round(answers: [Answer], a: Size, b: Size, c: Size) -> Bool {

@@ -68,6 +68,27 @@ pub fn are_joined(count: Size, answers: [Answer]) -> Bool {
   found.all(label => label == found[0])
 }
 
+// The island that a priority is on.
+pub fn around(priority: Size, count: Size, answers: [Answer]) -> List<Int> {
+  require priority < count and are_within(count, answers)
+  claim result.has(priority) and result.size <= count and is_one_piece(result, count, answers)
+
+  found = labels(count, answers)
+  List.filled_by(count, at => at).filter(at => found[at] == found[priority])
+}
+
+// These are different priorities, no answer leads away from them, and they can't be split in two.
+pub spec fn is_one_piece(island: [Int], count: Int, answers: [Answer]) -> Bool {
+  (every priority in island { 0 <= priority < count })
+    and island.all_distinct(priority => priority)
+    and (every answer in answers { island.has(answer.heavier) == island.has(answer.lighter) })
+    and (every side: List<Bool> {
+      if side.size == count and is_cut_off(side, answers) {
+        every priority in island { side[priority] == side[island[0]] }
+      }
+    })
+}
+
 // The fewest further answers that could connect every priority.
 pub fn links_needed(count: Size, answers: [Answer]) -> Int {
   require are_within(count, answers)

@@ -62,7 +62,13 @@ pub fn Weights.percentages(self) -> List<Int> {
 // A priority's unrounded share, from 0 to 1.
 pub fn Weights.share(self, priority: Size) -> F64 { F64(@parts[priority]) / F64(@parts.sum()) }
 
+// It's well clear of zero and infinity, so it's safe to divide by.
+pub spec fn is_ratio(value: F64) -> Bool { 1e-20 <= value <= 1e20 }
+
 pub fn Weights.ratio(self, over: Size, under: Size) -> F64 {
+  require over < @parts.size and under < @parts.size
+  claim is_ratio(result)
+
   F64(@parts[over]) / F64(@parts[under])
 }
 
