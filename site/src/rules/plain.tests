@@ -1,0 +1,29 @@
+// A slow way to weigh answers, for tests to compare with. It shares no code with the real one.
+import ./answers { Answer }
+
+// Each priority's weight when `anchor` weighs 1, or none if no chain of answers reaches it. It
+// moves each logarithm to the mean of what its answers ask for, until they all settle.
+pub fn weights_from(anchor: Size, count: Size, answers: [Answer]) -> List<F64?> {
+  var logs: List<F64?> = List.filled(count, none)
+  logs[anchor] = 0.0
+  var is_moving = true
+  while is_moving {
+    is_moving = false
+    for priority in 0..count {
+      asked = answers.filter_map(answer => asked_of(priority, answer, logs))
+      if asked.is_empty() { continue }
+      mean = asked.sum() / F64(asked.size)
+      if not (logs[priority] is some(was) and (was - mean).abs() < 1e-12) { is_moving = true }
+      logs[priority] = mean
+    }
+  }
+
+  base = logs[anchor] else panic("the anchor was set first")
+  logs.map(log => log.map(it => (it - base).exp()))
+}
+
+fn asked_of(priority: Size, answer: Answer, logs: [F64?]) -> F64? {
+  if answer.heavier == priority { return (try logs[answer.lighter]) + F64(answer.times).ln() }
+  if answer.lighter == priority { return (try logs[answer.heavier]) - F64(answer.times).ln() }
+  none
+}
