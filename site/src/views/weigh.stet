@@ -78,7 +78,7 @@ view Interview(names: List<Text>, member: Member) {
         doubt = @doubted.first_where(it => it.answer.is_about(pair))
         given = answer_to(pair, member.answers)
         <Question
-          key={"{pair.left} {pair.right} {given is none}"}
+          key={"{pair.left} {pair.right} {given is none} {doubt is none}"}
           caption="{member.name} · {if given is none { @progress } else { "a second look" }}"
           names={names}
           pair={pair}

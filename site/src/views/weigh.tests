@@ -58,3 +58,20 @@ test "a double click keeps one answer, and not the next too" {
   tab.double_click("Keep my answer")
   expect ends(tab) == ["Cost", "Speed"]
 }
+
+test "an answer that Undo brings back is asked again, though its pair was skipped" {
+  tab = start_three()
+  answer(tab, [-3, 2, -3])
+  for step in ["Forget: Quality matters 2× as much as Cost", "Skip", "Undo"] { tab.click(step) }
+  expect ends(tab) == ["Cost", "Quality"] and tab.is_visible("Are you sure about this one?")
+}
+
+test "saving a changed answer twice doesn't settle the doubt that it raises" {
+  tab = start_three()
+  answer(tab, [-3, -9, -3])
+  tab.click("Change: Cost matters 9× as much as Quality")
+  tab.type("Tilt", "1")
+  tab.focus("Tilt")
+  for key in ["enter", "enter"] { tab.press(key) }
+  expect ends(tab) == ["Cost", "Quality"] and tab.is_visible("Are you sure about this one?")
+}
