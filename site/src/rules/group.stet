@@ -8,7 +8,9 @@ import ./weights { Weights }
 // A member who's counted, and their own weights.
 pub data Voice { member: Member, weights: Weights }
 
-pub data Group { voices: List<Voice>, weights: Weights }
+pub type Group { pub readonly voices: List<Voice>, pub readonly weights: Weights }
+  claim not @voices.is_empty()
+  claim every voice in @voices { voice.weights.parts.size == @weights.parts.size }
 
 pub fn gather(decided: Decision) -> Group? {
   spec count = decided.priorities.size
@@ -33,6 +35,31 @@ pub fn gather(decided: Decision) -> Group? {
     }
   }
 
+  // Nobody is counted twice.
+  claim if result is some(group) {
+    group.voices.map(voice => voice.member)
+      == decided.members.filter(member => is_connected(count, member.answers))
+  }
+
+  // A member has the same weights here as on their own screen, which come from their answers alone.
+  claim if result is some(group) {
+    every voice in group.voices { weights.derive(count, voice.member.answers) == voice.weights }
+  }
+
+  claim if result is some(group) {
+    every voice in group.voices {
+      if is_consistent(count, voice.member.answers) {
+        fits(voice.weights.parts, count, voice.member.answers)
+      }
+    }
+  }
+
+  // The group's weights are called exact just when all of those members' answers agree.
+  claim if result is some(group) {
+    group.weights.parts.size == count
+      and group.weights.is_exact == is_consistent(count, pooled(group.voices))
+  }
+
   // If those members agree perfectly, the group gets exactly their ratios.
   claim if result is some(group) and is_consistent(count, pooled(group.voices)) {
     fits(group.weights.parts, count, pooled(group.voices))
@@ -44,8 +71,12 @@ pub fn gather(decided: Decision) -> Group? {
 }
 
 fn voices_of(decided: Decision) -> List<Voice> {
+  spec count = decided.priorities.size
   var voices = List<Voice>()
-  for member in decided.members {
+  for seat, member in decided.members {
+    invariant voices.map(voice => voice.member)
+      == decided.members[..seat].filter(it => count >= 2 and is_connected(count, it.answers))
+
     own = weights.derive(decided.priorities.size, member.answers) else continue
     voices.push(Voice { member, weights: own })
   }
@@ -55,9 +86,18 @@ fn voices_of(decided: Decision) -> List<Voice> {
 
 // An average of equal weights is those weights, but floating point would round them.
 fn combine(count: Count, voices: [Voice]) -> Weights {
-  proved require every voice in voices { voice.weights.parts.size == count }
+  proved require count >= 2 and (every voice in voices { voice.weights.parts.size == count })
+  proved require every voice in voices { are_within(count, voice.member.answers) }
+  proved require voices.first() is some(voice) and is_connected(count, voice.member.answers)
+  claim result.parts.size == count and result.is_exact == is_consistent(count, pooled(voices))
+  claim if result.is_exact { fits(result.parts, count, pooled(voices)) }
 
-  if weights.derive(count, pooled(voices)) is some(shared) and shared.is_exact { return shared }
+  everyone = pooled(voices)
+
+  // One member's answers connect, so everyone's together do.
+  prove every answer in voices[0].member.answers { everyone.has(answer) }
+  prove is_connected(count, everyone)
+  if weights.derive(count, everyone) is some(shared) and shared.is_exact { return shared }
   weights.average(count, voices.map(voice => voice.weights))
 }
 

@@ -79,6 +79,7 @@ pub fn Weights.heaviest_first(self) -> List<Size> {
   // Each priority is listed once, so what's shown in this order still totals 100.
   claim result.size == @parts.size and (every at in 0..@parts.size { result.has(at) })
   claim every at in result { at < @parts.size }
+  claim is_permutation(result, range_list(0, @parts.size))
   claim every at in 1..result.size { @parts[result[at - 1]] >= @parts[result[at]] }
 
   places: List<Size> = List.filled_by(@parts.size, at => at)
