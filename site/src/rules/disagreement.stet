@@ -1,5 +1,5 @@
 // Where the members of a group are furthest apart.
-import ./answers { Answer, Pair, answer_to }
+import ./answers { Answer, Count, Pair, answer_to }
 import ./group { Voice }
 import ./questions
 
@@ -13,7 +13,31 @@ pub fn Spread.highest(self) -> Mark { @marks[@marks.size - 1] }
 pub fn Spread.width(self) -> Int { @highest().percent - @lowest().percent }
 
 // The widest comes first. It goes by the rounded percentages, so that a reader can check it.
-pub fn spreads(count: Size, voices: [Voice]) -> List<Spread> {
+pub fn spreads(count: Count, voices: [Voice]) -> List<Spread> {
+  require not voices.is_empty() and voices.all(voice => voice.weights.parts.size == count)
+  claim never panics
+  claim terminates
+  claim result.size == count
+  claim every priority in 0..count {
+    any spread in result { spread.priority == priority }
+  }
+
+  claim every at in 1..result.size { result[at - 1].width() >= result[at].width() }
+
+  // Each member has one mark, at their own percentage.
+  claim every spread in result {
+    spread.marks.size == voices.size and every voice in voices {
+      any mark in spread.marks { is_mark_of(voice, spread.priority, mark) }
+    }
+  }
+
+  // No two members are further apart than the page says.
+  claim every spread in result {
+    every a in spread.marks {
+      every b in spread.marks { a.percent - b.percent <= spread.width() }
+    }
+  }
+
   shown = voices.map(voice => (voice.member.name, voice.weights.percentages()))
   found = List.filled_by(count, priority => {
     marks = shown.map(((member, percentages)) => Mark { member, percent: percentages[priority] })
@@ -23,21 +47,69 @@ pub fn spreads(count: Size, voices: [Voice]) -> List<Spread> {
   found.sorted_by(spread => -spread.width())
 }
 
+spec fn is_mark_of(voice: Voice, priority: Size, mark: Mark) -> Bool {
+  mark.member == voice.member.name and voice.weights.percentages().get(priority) == mark.percent
+}
+
 pub data Stand { member: Text, answer: Answer }
 
 // The two members who tilted one seesaw furthest from each other, and the factor between them.
-pub data Split { pair: Pair, leftmost: Stand, rightmost: Stand, gap: F64 }
+pub data Split { pair: Pair, leftmost: Stand, rightmost: Stand, gap: F64 } where gap > 0.0
 
 // The widest comes first, and pairs on which everyone agrees are left out.
-pub fn splits(count: Size, voices: [Voice]) -> List<Split> {
+pub fn splits(count: Count, voices: [Voice]) -> List<Split> {
+  claim never panics
+  claim terminates
+  claim every at in 1..result.size { result[at - 1].gap >= result[at].gap }
+  claim every split in result { names_the_extremes(split, voices) }
+  claim every pair in questions.all_pairs(count) {
+    is_agreed(pair, voices) or any split in result { split.pair == pair }
+  }
+
   found = questions.all_pairs(count).filter_map(pair => split_on(pair, voices))
-  found.filter(split => split.gap > 1.0).sorted_by(split => -split.gap)
+  found.sorted_by(split => -split.gap)
+}
+
+spec fn tilt_of(voice: Voice, pair: Pair) -> Int? {
+  (try answer_to(pair, voice.member.answers)).tilt(pair)
+}
+
+spec fn is_agreed(pair: Pair, voices: [Voice]) -> Bool {
+  every a in voices {
+    every b in voices {
+      if tilt_of(a, pair) is some(one) and tilt_of(b, pair) is some(other) { one == other }
+    }
+  }
+}
+
+// Both members gave these answers, which differ, and nobody tilted further either way.
+spec fn names_the_extremes(split: Split, voices: [Voice]) -> Bool {
+  (left, right) = (split.leftmost.answer.tilt(split.pair), split.rightmost.answer.tilt(split.pair))
+  was_taken(split.leftmost, split.pair, voices)
+    and was_taken(split.rightmost, split.pair, voices)
+    and left < right
+    and (every voice in voices {
+      if tilt_of(voice, split.pair) is some(tilt) { left <= tilt <= right }
+    })
+}
+
+spec fn was_taken(stand: Stand, pair: Pair, voices: [Voice]) -> Bool {
+  stand.answer.is_about(pair) and any voice in voices {
+    voice.member.name == stand.member and voice.member.answers.has(stand.answer)
+  }
 }
 
 fn split_on(pair: Pair, voices: [Voice]) -> Split? {
+  claim if result is some(split) {
+    split.pair == pair and names_the_extremes(split, voices)
+  } else {
+    is_agreed(pair, voices)
+  }
+
   stands = voices.filter_map(voice => stand_on(pair, voice))
   leftmost = try stands.min_by(stand => stand.answer.tilt(pair))
   rightmost = try stands.max_by(stand => stand.answer.tilt(pair))
+  if leftmost.answer.tilt(pair) == rightmost.answer.tilt(pair) { return none }
   gap = left_to_right(pair, leftmost.answer) / left_to_right(pair, rightmost.answer)
   Split { pair, leftmost, rightmost, gap }
 }
@@ -47,5 +119,7 @@ fn stand_on(pair: Pair, voice: Voice) -> Stand? {
 }
 
 fn left_to_right(pair: Pair, answer: Answer) -> F64 {
+  claim 0.1 <= result <= 9.0
+
   if answer.heavier == pair.left { F64(answer.times) } else { 1.0 / F64(answer.times) }
 }

@@ -49,6 +49,7 @@ pub fn Weights.percentages(self) -> List<Int> {
   claim never panics
   claim terminates
   claim result.size == @parts.size and result.sum() == 100
+  claim every percent in result { 0 <= percent <= 100 }
 
   // Each is less than one point from its true share.
   claim every at in 0..@parts.size {
