@@ -1,4 +1,5 @@
-import ./samples { committee, over }
+import ./plain
+import ./samples { PriorityCount, Sheet, Sheets, committee, committee_from, over }
 
 test "members whose answers connect count equally, however many they gave" {
   // A has 60, 30 and 10, and B has 20, 20 and 60. C's answers don't connect.
@@ -19,4 +20,29 @@ test "members who agree get their exact ratios, even from different questions" {
 
 test "halves from different members don't make a whole" {
   expect gather(committee([[over(0, 1, 2)], [over(1, 2, 2)]])) is none
+}
+
+test "the group's weights are a plain model's average" (count: PriorityCount, sheets: Sheets) {
+  set_time_limit(120s)
+  decided = committee_from(count, sheets)
+  counted = decided.members.filter_map(member => plain.shares(count, member.answers))
+  gathered = gather(decided)
+  expect (gathered?.voices.size else 0) == counted.size
+  found = gathered else return
+  for priority in 0..count {
+    for at, own in counted {
+      expect (found.voices[at].weights.share(priority) - own[priority]).abs() < 1e-9
+    }
+
+    mean = counted.sum(own => own[priority]) / F64(counted.size)
+    expect (found.weights.share(priority) - mean).abs() < 1e-9
+  }
+}
+
+test "one member of a hundred has a hundredth of the say, however far they tilt" {
+  // On the steepest chain, the shares fall from 88.9% to 9.9% and 1.1%.
+  sheets =
+    List.filled_by(100, seat => Sheet { chain: [if seat == 0 { 8 } else { -8 }; 11], more: [] })
+  expect gather(committee_from(12, sheets))?.weights.percentages()
+    == [88, 10, 1, 0, 0, 0, 0, 0, 0, 0, 0, 1]
 }

@@ -27,3 +27,10 @@ fn asked_of(priority: Size, answer: Answer, logs: [F64?]) -> F64? {
   if answer.lighter == priority { return (try logs[answer.heavier]) - F64(answer.times).ln() }
   none
 }
+
+// Each priority's share of the whole, or none if the answers don't connect.
+pub fn shares(count: Size, answers: [Answer]) -> List<F64>? {
+  reached = weights_from(0, count, answers).filter_map(weight => weight)
+  if reached.size < count { return none }
+  reached.map(weight => weight / reached.sum())
+}

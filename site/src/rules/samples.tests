@@ -1,5 +1,5 @@
 // Helpers that the tests of the rules share.
-import ./answers { Answer, Pair, Tilt, Times }
+import ./answers { Answer, Pair, Tilt, Times, max_priorities }
 import ./decision { Decision }
 
 pub const sample_count = 5
@@ -29,6 +29,33 @@ pub fn committee(sheets: [List<Answer>]) -> Decision {
   for seat, sheet in sheets {
     made.add_member("ABCDEF"[seat..seat + 1])
     for answer in sheet { made.record(seat, answer) }
+  }
+
+  made
+}
+
+pub type PriorityCount = Size where 2 <= it <= max_priorities
+
+// One member's generated answers. Few would connect without `chain`, which tilts each priority
+// against the next.
+pub data Sheet { chain: [Tilt; 11]?, more: List<(u8, u8, Tilt)> }
+pub type Sheets = List<Sheet> where it.size <= 10
+
+pub fn committee_from(count: PriorityCount, sheets: [Sheet]) -> Decision {
+  var made = Decision()
+  for priority in 0..count { made.add_priority("Priority {priority}") }
+  for seat, sheet in sheets {
+    made.add_member("Member {seat}")
+    if sheet.chain is some(tilts) {
+      for right in 1..count {
+        made.record(seat, Pair { left: right - 1, right }.answer(tilts[right - 1]))
+      }
+    }
+
+    for (one, other, tilt) in sheet.more {
+      (left, right) = (Int(one) % count, Int(other) % count)
+      if left != right { made.record(seat, Pair { left, right }.answer(tilt)) }
+    }
   }
 
   made
