@@ -40,6 +40,8 @@ pub fn Answer.tilt(self, pair: Pair) -> Tilt {
 
 // The earlier priority always sits on the left.
 pub fn Answer.pair(self) -> Pair {
+  claim @is_about(result) and result.left < result.right
+
   Pair { left: min(@heavier, @lighter), right: max(@heavier, @lighter) }
 }
 
@@ -54,6 +56,9 @@ pub fn Answer.is_about(self, pair: Pair) -> Bool {
 }
 
 pub fn answer_to(pair: Pair, answers: [Answer]) -> Answer? {
+  claim (result is not none) == are_compared(pair.left, pair.right, answers)
+  claim if result is some(answer) { answers.has(answer) and answer.is_about(pair) }
+
   answers.first_where(answer => answer.is_about(pair))
 }
 

@@ -64,6 +64,8 @@ pub fn Decision.is_ready(self) -> Bool { @priorities.size >= 2 and not @members.
 pub fn Decision.member_names(self) -> List<Text> { @members.map(member => member.name) }
 
 pub fn Decision.add_priority(edit self, typed: Str) {
+  claim never panics
+  claim terminates
   claim @members == old @members
   claim if fails {
     self == old self
@@ -77,6 +79,8 @@ pub fn Decision.add_priority(edit self, typed: Str) {
 
 pub fn Decision.rename_priority(edit self, priority: Size, typed: Str) {
   require priority < @priorities.size
+  claim never panics
+  claim terminates
   claim @members == old @members
   claim if fails {
     self == old self
@@ -90,6 +94,8 @@ pub fn Decision.rename_priority(edit self, priority: Size, typed: Str) {
 // The answers about the other priorities are kept, and follow them to their new places.
 pub fn Decision.remove_priority(edit self, priority: Size) {
   require priority < @priorities.size
+  claim never panics
+  claim terminates
   claim @priorities == (old @priorities).without(priority)
   claim every at, name in old @priorities {
     at == priority or @priorities[closed_up(at, priority)] == name
@@ -131,6 +137,8 @@ fn closed_up(priority: Size, gone: Size) -> Size {
 }
 
 pub fn Decision.add_member(edit self, typed: Str) {
+  claim never panics
+  claim terminates
   claim @priorities == old @priorities
   claim if fails {
     self == old self
@@ -144,6 +152,8 @@ pub fn Decision.add_member(edit self, typed: Str) {
 pub fn Decision.rename_member(edit self, member: Size, typed: Str) {
   require member < @members.size
   spec renamed = Member { ..(old @members)[member], name: unicode.trim(typed) }
+  claim never panics
+  claim terminates
   claim @priorities == old @priorities
   claim if fails {
     self == old self
@@ -156,6 +166,8 @@ pub fn Decision.rename_member(edit self, member: Size, typed: Str) {
 
 pub fn Decision.remove_member(edit self, member: Size) {
   require member < @members.size
+  claim never panics
+  claim terminates
   claim @priorities == old @priorities and @members == (old @members).without(member)
 
   _ = @members.remove(member)
@@ -164,6 +176,8 @@ pub fn Decision.remove_member(edit self, member: Size) {
 // Takes the place of any answer that the member gave about the same pair.
 pub fn Decision.record(edit self, member: Size, answer: Answer) {
   require member < @members.size and max(answer.heavier, answer.lighter) < @priorities.size
+  claim never panics
+  claim terminates
   claim @members[member].answers.has(answer)
   claim if not (old @members[member].answers).any(given => given.is_about(answer.pair())) {
     @members[member].answers == old @members[member].answers + [answer]
@@ -185,6 +199,8 @@ pub fn Decision.record(edit self, member: Size, answer: Answer) {
 
 pub fn Decision.forget(edit self, member: Size, pair: Pair) {
   require member < @members.size
+  claim never panics
+  claim terminates
   claim differs_only_in(member, old self, self)
 
   // The answer about this pair goes, whichever way round it is, and every other one stays.
@@ -199,6 +215,8 @@ pub fn Decision.forget(edit self, member: Size, pair: Pair) {
 
 // The same decision, without the other members.
 pub fn Decision.only(self, name: Str) -> Decision {
+  claim never panics
+  claim terminates
   claim result.title == @title and result.priorities == @priorities
   claim every member in result.members { member.name == name and @members.has(member) }
   claim every member in @members { member.name != name or result.members.has(member) }
@@ -210,6 +228,8 @@ pub fn Decision.only(self, name: Str) -> Decision {
 pub fn Decision.adopt(edit self, member: Member) {
   require are_within(@priorities.size, member.answers)
   spec namesake = find_name(old @member_names(), member.name)
+  claim never panics
+  claim terminates
   claim @title == old @title and @priorities == old @priorities
   claim @members.size == old @members.size + (if namesake is none { 1 } else { 0 })
 

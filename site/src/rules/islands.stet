@@ -92,6 +92,8 @@ pub spec fn is_one_piece(island: [Int], count: Int, answers: [Answer]) -> Bool {
 // The fewest further answers that could connect every priority.
 pub fn links_needed(count: Size, answers: [Answer]) -> Int {
   require are_within(count, answers)
+  claim never panics
+  claim terminates
 
   max(Set.of(labels(count, answers)).size - 1, 0)
 }

@@ -16,6 +16,9 @@ data Packed {
 Packed is Json
 
 pub fn write(shared: Decision) -> Text {
+  claim never panics
+  claim terminates
+
   members = shared.members.map(member => {
     (member.name, member.answers.map(it => (it.heavier, it.lighter, it.times, it.is_confirmed)))
   })
@@ -30,6 +33,7 @@ pub fn write(shared: Decision) -> Text {
 // Anyone can write a link, so its decision is built up with the same checks as one that's typed.
 pub fn read(code: Str) -> Decision? {
   claim never panics
+  claim terminates
 
   bytes = try codec.from_base64(code)
   packed = try json.try_decode<Packed>(try bytes.utf8())
@@ -56,6 +60,7 @@ pub data Offer { member: Member, replaces: Int }
 // What's new in a link. It's none if the link has a priority that this decision lacks.
 pub fn offers(mine: Decision, theirs: Decision) -> List<Offer>? {
   claim never panics
+  claim terminates
   claim (result is not none)
     == every name in theirs.priorities { find_name(mine.priorities, name) is not none }
 

@@ -87,6 +87,7 @@ spec fn reads_as(line: [Text], row: Row) -> Bool {
 pub fn to_csv(names: [Text], found: Group) -> Text {
   require names.size == found.weights.parts.size
   claim never panics
+  claim terminates
 
   var sheet = csv.Writer.for_people(',')
   for line in cells(names, found) { sheet.write_row(line) }
