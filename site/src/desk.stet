@@ -53,6 +53,13 @@ pub fn change<E>(make_change: pure fn(edit Decision) fails E) fails E {
   if before != @saved.value { @history.record(before) }
 }
 
+// The turn is kept by name, so it has to follow the new one.
+pub fn rename_member(member: Size, typed: Str) {
+  has_turn = member == @seat
+  change(it => it.rename_member(member, typed))
+  if has_turn { @place.set(Place { ..@place.value, member: typed }) }
+}
+
 pub fn open(next: Decision, first_stage: Stage) {
   change(it => it = next)
   move_to(Place { stage: first_stage })

@@ -23,3 +23,15 @@ test "a member's circles are in the results, and lead back to the question" {
   tab.click("Review as Ann")
   expect tab.is_visible("Are you sure about this one?")
 }
+
+test "a member who isn't counted doesn't shift the columns of those after them" {
+  tab = start_three(members: ["Ann", "Bo", "Cy"])
+  tab.click("Answer as Bo")
+  answer(tab, [1, 3])
+  tab.click("Answer as Cy")
+  answer(tab, [-2, -6])
+  tab.click("Results")
+  expect tab.texts(css("thead th")) == ["Priority", "Group", "Bo", "Cy"]
+  expect tab.texts(css("tbody td")).join(" ")
+    == "Cost 40% 20% 60% Quality 35% 60% 10% Speed 25% 20% 30%"
+}

@@ -26,10 +26,10 @@ pub fn add(kind: Kind, typed: Str) -> NewName {
 }
 
 fn rename(kind: Kind, at: Size, typed: Str) {
-  desk.change(it => match kind {
-    :priority => it.rename_priority(at, typed)
-    :member => it.rename_member(at, typed)
-  }) catch refusal {
+  match kind {
+    :priority => desk.change(it => it.rename_priority(at, typed))
+    :member => desk.rename_member(at, typed)
+  } catch refusal {
     toasts.show(explain(refusal), kind: :error)
   }
 }

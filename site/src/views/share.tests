@@ -1,6 +1,6 @@
 import test_tabs { BrowserTab, css, open_tab }
 import ../rules/example
-import ../steps { answer, bars, set_up, split_committee, start_three }
+import ../steps { add_names, answer, bars, set_up, split_committee, start_three }
 
 with test_tabs
 
@@ -65,4 +65,17 @@ test "a damaged link says so, and changes nothing" {
   tab.visit("/#decision=eyJ0aXRs")
   expect tab.is_visible("That link is damaged. It may have been cut short.")
   expect tab.is_visible("Remove Price")
+}
+
+test "several members arrive at once, though the names here are in another order and case" {
+  sender = split_committee()
+  sender.click("Share")
+  other = open_tab("/", browser: "phone")
+  add_names(other, "New priority", ["quality", "cost", "speed"])
+  add_names(other, "New member", ["BO"])
+  other.visit(copy_address(sender))
+  other.click("Add answers")
+  expect other.texts(css("thead th")) == ["Priority", "Group", "BO", "Ann"]
+  expect other.texts(css("tbody td")).join(" ")
+    == "cost 40% 20% 60% quality 35% 60% 10% speed 25% 20% 30%"
 }

@@ -75,3 +75,13 @@ test "saving a changed answer twice doesn't settle the doubt that it raises" {
   for key in ["enter", "enter"] { tab.press(key) }
   expect ends(tab) == ["Cost", "Quality"] and tab.is_visible("Are you sure about this one?")
 }
+
+test "a member keeps their turn when they, or someone else, are renamed" {
+  tab = start_three(members: ["Ann", "Bo"])
+  for step in ["Answer as Bo", "Set up"] { tab.click(step) }
+  tab.type(each("Rename Ann", "Rename Bo"), "Robin")
+  tab.press("enter")
+  tab.click("Weigh")
+  answer(tab, [2])
+  expect tab.texts(css(".seats small")) == ["0/3", "1/3"]
+}
