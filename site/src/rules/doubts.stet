@@ -129,6 +129,8 @@ fn among(island: [Int], answers: [Answer], count: Count) -> List<Answer> {
   } by {
     spec whole = List.filled_by(count, priority => island.find(priority) is some(at) and side[at])
     prove every at, priority in island { whole[priority] == side[at] }
+
+    // No answer leaves the island, so none crosses this split either.
     prove is_cut_off(whole, answers)
   }
 

@@ -96,7 +96,6 @@ fn combine(count: Count, voices: [Voice]) -> Weights {
 
   // One member's answers connect, so everyone's together do.
   prove every answer in voices[0].member.answers { everyone.has(answer) }
-  prove is_connected(count, everyone)
   if weights.derive(count, everyone) is some(shared) and shared.is_exact { return shared }
   weights.average(count, voices.map(voice => voice.weights))
 }

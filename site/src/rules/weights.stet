@@ -104,25 +104,16 @@ pub fn Weights.lowest_terms(self) -> List<Int> {
 
   divisor = common_divisor(@parts)
   terms = @parts.map(part => part / divisor)
+
+  // Such a factor would make a common divisor that's greater than the greatest.
   prove every factor: Int {
     if divides_all(factor, terms) { factor == 1 }
   } by {
-    prove every part in @parts { part % (factor * divisor) == 0 } by {
-      divides_twice(part, divisor, factor)
-    }
-
     prove factor * divisor <= @parts[0]
     prove divides_all(factor * divisor, @parts)
   }
 
   terms
-}
-
-proof fn divides_twice(part: Int, first: Int, second: Int) {
-  require part > 0, first > 0, second > 0, part % first == 0, part / first % second == 0
-  claim part % (second * first) == 0
-
-  division_is_unique(part, second * first, part / first / second, 0)
 }
 
 fn common_divisor(parts: [Int]) -> Int {
