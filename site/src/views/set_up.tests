@@ -29,6 +29,14 @@ test "a name that's wiped out comes back" {
   expect tab.value("Rename Cost") == "Cost"
 }
 
+test "a member can't be renamed to another's name" {
+  tab = set_up([], ["Ann", "Bo"])
+  tab.type("Rename Ann", "bo")
+  tab.press("enter")
+  expect tab.is_visible("That name is already on the list.")
+  expect tab.value("Rename Ann") == "Ann"
+}
+
 test "a double click removes one name, and that can be undone and redone" {
   tab = set_up(["Cost", "Speed"], [])
   tab.double_click("Remove Cost")
