@@ -21,29 +21,74 @@ browser holds one decision at a time, so keep the link to an old one if you want
 
 ## The rules, and what's proved
 
-These are proved of the functions in `site/src/rules`, for every call that returns.
+These are proved of the functions in `site/src/rules`.
 
 - **No weights appear until the answers connect every priority to the rest,** and then they always
-  do. The group counts just the members whose own answers connect. (`islands`, `weights`, `group`)
+  do. The group counts just the members whose own answers connect, once each. (`islands`, `weights`,
+  `group`)
 - **Perfectly consistent answers give back exactly their ratios before rounding.** If any
   whole-number weights fit all of a member's answers, the page's weights do, with no floating point.
-  The same goes for the group, if the counted members' answers all fit together. (`exact`, `group`)
-- **Percentages total 100,** and each is less than a point from its unrounded share. (`weights`)
-- **Every circle of three contradictory answers is found,** and nothing else is called one.
+  The same goes for the group, if the counted members' answers all fit together. The numbers in
+  "Exactly 6 : 3 : 1" fit those answers too, and have no common factor. (`exact`, `weights`, `group`)
+- **Percentages total 100,** and each is less than a point from its unrounded share. Every column of
+  the member table, and of the CSV file's cells, totals 100. A member's column has the percentages
+  that come from their own answers. (`weights`, `group`, `summary`)
+- **Every circle of three contradictory answers is found,** once, and nothing else is called one.
   (`circles`)
-- A member has at most one answer for a pair, and none about a priority that isn't on the list.
-  Saving an answer loses none about another pair, and none of anyone else's. (`decision`)
+- **The worst offender is asked about again.** Every answer in a circle is doubted, and the doubts
+  are ranked worst first. Once each pair is answered or skipped, the next question is the worst doubt
+  that hasn't had a second look, and the questions can't end while there is one. (`doubts`,
+  `questions`)
+- **No disagreement between counted members is left out.** Priorities are ranked by the spread of
+  their percentages, and no two members are further apart than that. Every pair that they tilted
+  differently is found, with two members who tilted it furthest each way, and those pairs are ranked
+  by their gaps. (`disagreement`)
+- **Answers stay with their member and their priorities.** A member has at most one answer for a
+  pair, and none about a priority that isn't on the list. Saving or forgetting an answer, or adding,
+  renaming or removing a priority or a member, keeps every other answer, still about the same two
+  priorities. (`decision`)
+- **A link's answers arrive as they were sent,** about the priorities of the same names, once the
+  link has been read. Adding a member's answers changes nobody else's. (`links`, `decision`)
+- **No two priorities share a name, nor do two members,** so a name always finds its owner.
+  (`decision`)
+- **Nothing overflows, panics or runs forever** in working out the weights, percentages, circles,
+  doubts, next question, disagreements, table or CSV file, in changing a decision, or in writing or
+  reading a link. That's for up to 12 priorities, and any number of members.
+
+## Where the proofs stop
+
+- They don't cover the views, `desk.stet` or `wording.stet`: what's drawn, and what's passed to the
+  rules.
+- They don't say what a floating-point calculation comes to. So the rankings are proved to follow
+  the gaps, but a doubt's gap and a pair's gap are only tested.
+- The CSV file is proved as far as its cells, and a link from the decision that's read out of it.
+- They take Stet's libraries as given, including which spellings count as one name, and suppose that
+  memory doesn't run out.
+
+These are checked at run time, on every call: that a view gives the rules at most 12 priorities, only
+members and priorities that exist, and as many names as weights. A saved decision is checked when
+it's read, and isn't opened if it has a repeated name or answer, or an answer about a missing
+priority.
 
 ## What's only tested
 
-- All that the page draws, including that it shows the proved weights and circles, and reduces the
-  exact ratios to their lowest terms.
-- That the arithmetic doesn't overflow, which is tried on the steepest chain of 12 priorities.
-- The values of the weights when answers don't agree, and the group's average.
-- That each circle is listed only once, and that rounding never puts a lighter priority ahead.
-- Which answer is the worst offender, the order of the questions, and the disagreements.
-- That answers follow their priorities when one is removed.
-- Saving, undo, several tabs, links and the CSV file.
+On generated input:
+
+- The weights of answers that don't agree, and the group's average, against a slow model that shares
+  no code with them, for up to 12 priorities and 10 members.
+- The size of each disagreement, on the same committees.
+- What the other answers imply, how far off an answer is, and which answers in no circle are doubted,
+  against that model, for five priorities. Consistent answers raise no doubts.
+- That a link reads back as it was written, and that two devices which edit and swap links end up
+  with the right answers.
+- That rounding never puts a lighter priority ahead.
+
+On examples:
+
+- All that the page draws and words, including that it shows the proved weights, circles and tables.
+- That an answer counts as having had a second look only when the page has asked about its doubt.
+- The order of new questions, and whose turn it is.
+- Saving, undo, several tabs, damaged links, and the CSV file's quoting.
 
 ## Choices where the brief is silent
 
@@ -54,9 +99,17 @@ These are proved of the functions in `site/src/rules`, for every call that retur
 - A level answer can be in a circle: A over B contradicts both being level with C. Circles are
   within one member's answers, since a difference between members is a disagreement.
 - The worst offender is the answer in the most circles, then the one furthest from what the others
-  imply, then the gentlest tilt. An answer in no circle is questioned if it's off by 3× or more.
+  imply, then the gentlest tilt. An answer in no circle is questioned if it's off by 3× or more,
+  counting only as far as the seesaw goes. With A 6× B, B 6× C and A 9× C, the others make the last
+  36×, so it's off by 4×. It isn't questioned, since 9× is a full tilt, but the first two are.
 - A member may keep a doubted answer. The page then stops asking, but still reports its circles.
 - Rounding is by largest remainder, and a tie goes to the earlier priority, so thirds are 34, 33, 33.
+  In a compromise or an average, floating point can settle a tie between unequal weights either way,
+  so 4 : 1 : 1 may show as 66, 17, 17 where exact weights show 67, 17, 16.
+- A member's answers from a link replace all of theirs here, even about a priority that the link
+  lacks. The page first says how many that is.
+- A turn follows its member when they're renamed in that tab. If their name goes in any other way,
+  as by Undo or from another tab, the turn passes to the first member.
 - Links aren't signed or secret. Whoever has one can read it, and answer under any name in it.
 
 ## The code
