@@ -87,7 +87,7 @@ On examples:
 
 - All that the page draws and words, including that it shows the proved weights, circles and tables.
 - That an answer counts as having had a second look only when the page has asked about its doubt.
-- The order of new questions, and whose turn it is.
+- Which names are accepted, the order of new questions, and whose turn it is.
 - Saving, undo, several tabs, damaged links, and the CSV file's quoting.
 
 ## Choices where the brief is silent
