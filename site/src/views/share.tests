@@ -79,3 +79,10 @@ test "several members arrive at once, though the names here are in another order
   expect other.texts(css("tbody td")).join(" ")
     == "cost 40% 20% 60% quality 35% 60% 10% speed 25% 20% 30%"
 }
+
+test "whoever opens a link to a whole committee isn't taken for its first member" {
+  chair = start_three(members: ["Ann", "Bo"])
+  chair.click("Share")
+  phone = open_tab(copy_address(chair), browser: "phone")
+  expect phone.is_visible("Who is answering?") and not phone.is_visible("Save answer")
+}

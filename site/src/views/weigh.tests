@@ -85,3 +85,15 @@ test "a member keeps their turn when they, or someone else, are renamed" {
   answer(tab, [2])
   expect tab.texts(css(".seats small")) == ["0/3", "1/3"]
 }
+
+test "undoing a rename doesn't give the turn to the first member" {
+  tab = start_three(members: ["Ann", "Bo"])
+  for step in ["Answer as Bo", "Set up"] { tab.click(step) }
+  tab.type("Rename Bo", "Robin")
+  tab.press("enter")
+  for step in ["Undo", "Start weighing"] { tab.click(step) }
+  expect tab.is_visible("Who is answering?") and not tab.is_visible("Save answer")
+  tab.click("Answer as Bo")
+  answer(tab, [2])
+  expect tab.texts(css(".seats small")) == ["0/3", "1/3"]
+}
