@@ -109,7 +109,8 @@ On examples:
 - A member's answers from a link replace all of theirs here, even about a priority that the link
   lacks. The page first says how many that is.
 - A turn follows its member when they're renamed in that tab. If their name goes in any other way,
-  as by Undo or from another tab, the turn passes to the first member.
+  as by Undo or from another tab, the page asks who is answering. It also asks when a link or a new
+  tab opens a decision with several members.
 - Links aren't signed or secret. Whoever has one can read it, and answer under any name in it.
 
 ## The code

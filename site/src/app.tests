@@ -30,6 +30,7 @@ test "the largest decision fits a phone, totals 100 and shows every circle" {
   tab = open_tab(crowded())
   tab.resize(360, 740)
   expect tab.texts(css(".bars b")).sum(figure => figure.replace("%", "").to_int() else 0) == 100
+  tab.click("Review as Wolfeschlegelsteinhausenbergerdorff 0")
   for stage in ["Results", "Weigh", "Set up"] {
     tab.click(stage)
     expect not tab.overflows_horizontally(css("html"))

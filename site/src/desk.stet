@@ -2,6 +2,7 @@
 import json { Json }
 import storage
 import extra/undo
+import ./rules/answers { Answer, Pair }
 import ./rules/decision { Decision, find_name }
 import ./rules/example
 
@@ -17,7 +18,7 @@ live saved =
 var history = undo.History<Decision>.new(max_steps: 200)
 
 // Each tab keeps its own place. It knows the member by name, since another tab may remove the ones
-// that come before.
+// that come before. The name is empty until someone has had a turn.
 data Place { stage: Stage = :set_up, member: Text = "" }
 Place is Json
 
@@ -26,7 +27,7 @@ live place = storage.slot("place", Place {}, area: :tab)
 pub live decision = @saved.value
 pub live title = if @decision.title.is_empty() { "What matters most?" } else { @decision.title }
 pub live stage = @place.value.stage
-pub live seat = find_name(@decision.member_names(), @place.value.member) else 0
+pub live seat = find_name(@decision.member_names(), @place.value.member)
 pub live is_example = @decision == example.office()
 pub live has_own_work = @decision != Decision() and not @is_example
 pub live is_unreadable = @saved.is_unreadable
@@ -38,7 +39,16 @@ fn move_to(next: Place) {
   Window.scroll_to("top")
 }
 
-pub fn go_to(next: Stage) { move_to(Place { ..@place.value, stage: next }) }
+pub fn go_to(next: Stage) {
+  if next == :weigh and @decision.members.size == 1 { return start_weighing() }
+  move_to(Place { ..@place.value, stage: next })
+}
+
+// The first turn goes to the first member. After that, it only moves when it's handed over.
+pub fn start_weighing() {
+  held = @place.value.member
+  hand_to(if held.is_empty() { @decision.members[0].name } else { held })
+}
 
 pub fn hand_to(member: Str) { move_to(Place { stage: :weigh, member }) }
 
@@ -53,6 +63,10 @@ pub fn change<E>(make_change: pure fn(edit Decision) fails E) fails E {
   if before != @saved.value { @history.record(before) }
 }
 
+pub fn record(member: Size, answer: Answer) { change(it => it.record(member, answer)) }
+
+pub fn forget(member: Size, pair: Pair) { change(it => it.forget(member, pair)) }
+
 // The turn is kept by name, so it has to follow the new one.
 pub fn rename_member(member: Size, typed: Str) {
   has_turn = member == @seat
@@ -62,7 +76,8 @@ pub fn rename_member(member: Size, typed: Str) {
 
 pub fn open(next: Decision, first_stage: Stage) {
   change(it => it = next)
-  move_to(Place { stage: first_stage })
+  @place.set(Place {})
+  go_to(first_stage)
 }
 
 pub fn step_back() {

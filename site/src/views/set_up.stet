@@ -20,7 +20,7 @@ pub view SetUp() {
 
     if not @new_member.text.is_blank() { @new_member = name_list.add(:member, @new_member.text) }
     if not (@new_priority.text.is_blank() and @new_member.text.is_blank()) { return }
-    if desk.decision.is_ready() { desk.go_to(:weigh) } else { @was_too_soon = true }
+    if desk.decision.is_ready() { desk.start_weighing() } else { @was_too_soon = true }
   }
 
   <div class="screen">

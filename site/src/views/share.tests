@@ -37,7 +37,12 @@ test "answers that are already here can be kept" {
   address = copy_address(sender)
   other = open_tab(address, browser: "phone")
   expect bars(other) == bars(sender)
-  for step in ["Set up", "Remove Bo", "Weigh", "Forget: Cost matters 2× as much as Speed"] {
+  for step in [
+    "Set up",
+    "Remove Bo",
+    "Start weighing",
+    "Forget: Cost matters 2× as much as Speed",
+  ] {
     other.click(step)
   }
 

@@ -12,15 +12,27 @@ import ./share { ShareDialog }
 
 pub view Weigh() {
   names = desk.decision.priorities
-  member = desk.decision.members.get(desk.seat) else return
 
   <div class="screen">
     <header class="heading">
       <h1>{desk.title}</h1>
       <Seats/>
     </header>
-    // A half-made answer must never pass to another member, or to other priorities.
-    <Interview key={"{member.name}\n{names.join("\n")}"} names={names} member={member}/>
+    if desk.seat is some(seat) {
+      member = desk.decision.members[seat]
+      // A half-made answer must never pass to another member, or to other priorities.
+      <Interview
+        key={"{member.name}\n{names.join("\n")}"}
+        names={names}
+        seat={seat}
+        member={member}
+      />
+    } else {
+      <section class="card empty">
+        <h2>"Who is answering?"</h2>
+        <p>"Choose your name above."</p>
+      </section>
+    }
   </div>
 }
 
@@ -42,7 +54,7 @@ view Seats() {
   </div>
 }
 
-view Interview(names: List<Text>, member: Member) {
+view Interview(names: List<Text>, seat: Size, member: Member) {
   var skipped = List<Pair>()
   var revisited: Pair? = none
   live doubted = doubts.find(names.size, member.answers)
@@ -57,19 +69,13 @@ view Interview(names: List<Text>, member: Member) {
   }
 
   fn record(answer: Answer) {
-    seat = desk.seat
-    desk.change(it => it.record(seat, answer))
+    desk.record(seat, answer)
     ask(none)
   }
 
   fn skip_over(pair: Pair) {
     @skipped.push(pair)
     ask(none)
-  }
-
-  fn forget(answer: Answer) {
-    seat = desk.seat
-    desk.change(it => it.forget(seat, answer.pair()))
   }
 
   <div class="interview">
@@ -88,7 +94,7 @@ view Interview(names: List<Text>, member: Member) {
           on.skip={skip_over(pair)}
         />
       } else {
-        <Finished member={member} on.resume={@skipped.clear()}/>
+        <Finished seat={seat} member={member} on.resume={@skipped.clear()}/>
       }
     </div>
     <div class="screen findings">
@@ -107,20 +113,20 @@ view Interview(names: List<Text>, member: Member) {
           answers={member.answers}
           doubted={@doubted}
           on.revisit={ask(value.pair())}
-          on.forget={forget(value)}
+          on.forget={desk.forget(seat, value.pair())}
         />
       }
     </div>
   </div>
 }
 
-view Finished(member: Member, on.resume) {
+view Finished(seat: Size, member: Member, on.resume) {
   var is_sharing = false
 
   total = pair_count(desk.decision.priorities.size)
   left = total - member.answers.size
   members = desk.decision.members
-  others = members[min(desk.seat + 1, members.size)..] + members[..desk.seat]
+  others = members[seat + 1..] + members[..seat]
   waiting = others.first_where(other => other.answers.size < total)?.name
 
   <section class="card finished" id="prompt" tabindex="-1">
