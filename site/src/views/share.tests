@@ -91,3 +91,20 @@ test "whoever opens a link to a whole committee isn't taken for its first member
   phone = open_tab(copy_address(chair), browser: "phone")
   expect phone.is_visible("Who is answering?") and not phone.is_visible("Save answer")
 }
+
+test "a reply keeps the answers that its member has given here since the invitation" {
+  chair = start_three()
+  chair.click("Share")
+  phone = open_tab(copy_address(chair), browser: "phone")
+  answer(phone, [-2, -6, -3])
+  phone.click("Send my answers")
+  chair.click("Set up")
+  add_names(chair, "New priority", ["Looks"])
+  chair.click("Weigh")
+  answer(chair, [-5, 1])
+  chair.visit(copy_address(phone))
+  offered = chair.texts(css("dialog label"))
+  chair.click("Add answers")
+  expect chair.is_visible("Exactly 6 : 3 : 1 : 1 before rounding.")
+  expect offered == ["Ann: 3 answers, changing 1 here"]
+}
