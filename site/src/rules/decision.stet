@@ -239,6 +239,13 @@ pub fn Decision.adopt(edit self, member: Member) {
       and (is_same_name(was.name, member.name) or @members[seat] == was)
   }
 
+  // Nobody loses an answer, unless another about the same pair arrives.
+  claim every seat, was in old @members {
+    every given in was.answers {
+      @members[seat].answers.has(given) or member.answers.any(sent => given.is_about(sent.pair()))
+    }
+  }
+
   // Whoever has that name now has just these answers.
   claim if has_no_repeats(member.answers) {
     @members[namesake else old @members.size].answers == member.answers
