@@ -48,7 +48,8 @@ These are proved of the functions in `site/src/rules`.
   renaming or removing a priority or a member, keeps every other answer, still about the same two
   priorities. (`decision`)
 - **A link's answers arrive as they were sent,** about the priorities of the same names, once the
-  link has been read. Adding a member's answers changes nobody else's. (`links`, `decision`)
+  link has been read. Adding a member's answers keeps theirs about every other pair, and changes
+  nobody else's. (`links`, `decision`)
 - **No two priorities share a name, nor do two members,** so a name always finds its owner.
   (`decision`)
 - **Nothing overflows, panics or runs forever** in working out the weights, percentages, circles,
@@ -106,8 +107,9 @@ On examples:
 - Rounding is by largest remainder, and a tie goes to the earlier priority, so thirds are 34, 33, 33.
   In a compromise or an average, floating point can settle a tie between unequal weights either way,
   so 4 : 1 : 1 may show as 66, 17, 17 where exact weights show 67, 17, 16.
-- A member's answers from a link replace all of theirs here, even about a priority that the link
-  lacks. The page first says how many that is.
+- A member's answers from a link replace theirs here about the same pairs, and the page first says
+  how many would change. It can't tell which are newer. A link never takes an answer away, so to get
+  just what's in one, remove its member first.
 - A turn follows its member when they're renamed in that tab. If their name goes in any other way,
   as by Undo or from another tab, the page asks who is answering. It also asks when a link or a new
   tab opens a decision with several members.

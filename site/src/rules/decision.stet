@@ -224,7 +224,7 @@ pub fn Decision.only(self, name: Str) -> Decision {
   Decision { ..self, members: @members.filter(member => member.name == name) }
 }
 
-// Adds a member with their answers, which replace those of any member who has that name.
+// Adds a member with their answers, or records them for the member who already has that name.
 pub fn Decision.adopt(edit self, member: Member) {
   require are_within(@priorities.size, member.answers)
   spec namesake = find_name(old @member_names(), member.name)
@@ -246,20 +246,25 @@ pub fn Decision.adopt(edit self, member: Member) {
     }
   }
 
-  // Whoever has that name now has just these answers.
+  // Whoever has that name now has all of these answers, and no others that are new.
   claim if has_no_repeats(member.answers) {
-    @members[namesake else old @members.size].answers == member.answers
+    every sent in member.answers { @members[namesake else old @members.size].answers.has(sent) }
+  }
+
+  claim every kept in @members[namesake else old @members.size].answers {
+    member.answers.has(kept) or (namesake is some(seat) and (old @members)[seat].answers.has(kept))
   }
 
   claim if namesake is none { @members[old @members.size].name == member.name }
 
   seat = find_name(@member_names(), member.name) else @members.size
   if seat == @members.size { @members.push(Member { name: member.name }) }
-  @members[seat].answers.clear()
-  spec cleared = self
+  spec seated = self
   for at, answer in member.answers {
-    invariant differs_only_in(seat, cleared, self)
-    invariant if has_no_repeats(member.answers) { @members[seat].answers == member.answers[..at] }
+    invariant differs_only_in(seat, seated, self)
+    invariant if has_no_repeats(member.answers) {
+      every sent in member.answers[..at] { @members[seat].answers.has(sent) }
+    }
 
     @record(seat, answer)
   }

@@ -54,8 +54,8 @@ pub fn read(code: Str) -> Decision? {
   made
 }
 
-// A member from a link, and how many of their answers here that would replace.
-pub data Offer { member: Member, replaces: Int }
+// A member from a link, and how many of their answers here that would change.
+pub data Offer { member: Member, changes: Int }
 
 // What's new in a link. It's none if the link has a priority that this decision lacks.
 pub fn offers(mine: Decision, theirs: Decision) -> List<Offer>? {
@@ -131,7 +131,13 @@ fn offer_from(member: Member, theirs: Decision, places: [Size], mine: Decision) 
 
   // An invitation, or an earlier part of the same answers, has nothing to add.
   if held is some(known) and sheet.all(answer => known.has(answer)) { return none }
-  Offer { member: Member { name: member.name, answers: sheet }, replaces: held?.size else 0 }
+  changes = (held else []).count(given => sheet.any(sent => contradicts(sent, given)))
+  Offer { member: Member { name: member.name, answers: sheet }, changes }
+}
+
+fn contradicts(a: Answer, b: Answer) -> Bool {
+  pair = a.pair()
+  b.is_about(pair) and a.tilt(pair) != b.tilt(pair)
 }
 
 spec fn are_places(places: [Size], names: [Text], among: [Text]) -> Bool {

@@ -20,12 +20,19 @@ test "answers follow their priorities' names, and not their places" {
   theirs.record(0, over(0, 1, 5))
   var mine = committee([[over(0, 1, 2)], [over(1, 2, 3)]])
   for offer in offers(mine, theirs) else [] { mine.adopt(offer.member) }
-  expect mine == committee([[over(2, 0, 5)], [over(1, 2, 3)]])
+  expect mine == committee([[over(0, 1, 2), over(2, 0, 5)], [over(1, 2, 3)]])
   expect offers(theirs, mine) is none
 }
 
 test "an old invitation doesn't offer to wipe out the answers given since" {
   expect offers(committee([[over(0, 1, 2)]]), committee([[]]))?.size == 0
+}
+
+test "an offer counts just the answers here whose tilt it would change" {
+  kept = Answer { ..over(0, 2, 4), is_confirmed: true }
+  mine = committee([[over(0, 1, 1), kept, over(1, 2, 3)]])
+  theirs = committee([[over(1, 0, 1), over(0, 2, 4), over(2, 1, 3)]])
+  expect (offers(mine, theirs) else []).map(offer => offer.changes) == [1]
 }
 
 // With so few names, random steps often use the same one.
@@ -97,12 +104,7 @@ fn Device.take_link(edit self, sender: Device) {
   found = offers(@real, sender.real)
   expect (found is none) == sender.real.priorities.any(name => not @real.priorities.has(name))
   for offer in found else return { @real.adopt(offer.member) }
-  for member in Name.all {
-    sent = sender.facts.filter(fact => fact.member == member)
-    if sent.any(fact => not @facts.has(fact)) {
-      @facts = @facts.filter(fact => fact.member != member) + sent
-    }
-  }
+  @facts = @facts.filter(held => not sender.facts.any(sent => sent.clashes(held))) + sender.facts
 }
 
 fn device_with(order: [Name], facts: [Fact]) -> Device {

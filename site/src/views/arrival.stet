@@ -94,5 +94,5 @@ view OfferList(offers: List<Offer>, edit declined: List<Text>) {
 
 fn describe(offer: Offer) -> Text {
   brought = "{offer.member.name}: {offer.member.answers.size.with_noun("answer", "answers")}"
-  if offer.replaces == 0 { brought } else { "{brought}, in place of the {offer.replaces} here" }
+  if offer.changes == 0 { brought } else { "{brought}, changing {offer.changes} here" }
 }

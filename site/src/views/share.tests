@@ -47,9 +47,7 @@ test "answers that are already here can be kept" {
   }
 
   other.visit(address)
-  for step in ["Ann: 3 answers, in place of the 2 here", "Add answers", "Weigh"] {
-    other.click(step)
-  }
+  for step in ["Ann: 3 answers", "Add answers", "Weigh"] { other.click(step) }
 
   expect other.texts(css(".seats small")) == ["2/3", "1/3", "2/3"]
 }
