@@ -76,6 +76,23 @@ test "saving a changed answer twice doesn't settle the doubt that it raises" {
   expect ends(tab) == ["Cost", "Quality"] and tab.is_visible("Are you sure about this one?")
 }
 
+test "a circle that's made on the last second look is asked about" {
+  tab = start_three()
+  answer(tab, [1, -9, -2])
+  for _ in 0..2 { tab.click("Keep my answer") }
+  answer(tab, [2])
+  expect tab.is_visible("1 circle") and ends(tab) == ["Cost", "Speed"]
+}
+
+test "a second look that makes an answer the worst offender doesn't settle it" {
+  tab = start_three()
+  answer(tab, [-4, -2, -3])
+  tab.type("Tilt", "1")
+  tab.focus("Tilt")
+  for key in ["enter", "enter"] { tab.press(key) }
+  expect tab.is_visible("1 circle") and ends(tab) == ["Cost", "Quality"]
+}
+
 test "a member keeps their turn when they, or someone else, are renamed" {
   tab = start_three(members: ["Ann", "Bo"])
   for step in ["Answer as Bo", "Set up"] { tab.click(step) }
