@@ -63,7 +63,7 @@ pub fn change<E>(make_change: pure fn(edit Decision) fails E) fails E {
   if before != @saved.value { @history.record(before) }
 }
 
-pub fn record(member: Size, answer: Answer) { change(it => it.record(member, answer)) }
+pub fn give(member: Size, answer: Answer) { change(it => it.give(member, answer)) }
 
 pub fn forget(member: Size, pair: Pair) { change(it => it.forget(member, pair)) }
 

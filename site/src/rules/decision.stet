@@ -2,6 +2,7 @@
 import json { Json }
 import unicode
 import ./answers { Answer, Pair, are_within, max_priorities }
+import ./circles { Circle }
 
 pub const max_name_length = 40
 pub const max_title_length = 120
@@ -197,6 +198,29 @@ pub fn Decision.record(edit self, member: Size, answer: Answer) {
   @members[member].answers.push(answer)
 }
 
+// Records an answer that the member has just given.
+pub fn Decision.give(edit self, member: Size, answer: Answer) {
+  require member < @members.size and max(answer.heavier, answer.lighter) < @priorities.size
+  claim are_open_to_question(self, member, old @circles_of(member))
+
+  @record(member, answer)
+}
+
+fn Decision.circles_of(self, member: Size) -> List<Circle> {
+  proved require member < @members.size
+
+  circles.find(@priorities.size, @members[member].answers)
+}
+
+// Nobody is taken to have stood by a circle that they've never seen.
+spec fn are_open_to_question(decided: Decision, member: Size, seen: [Circle]) -> Bool {
+  member < decided.members.size and every circle in decided.circles_of(member) {
+    seen.has(circle) or every answer in decided.members[member].answers {
+      not (circle.has(answer) and answer.is_confirmed)
+    }
+  }
+}
+
 pub fn Decision.forget(edit self, member: Size, pair: Pair) {
   require member < @members.size
   claim never panics
@@ -228,6 +252,7 @@ pub fn Decision.only(self, name: Str) -> Decision {
 pub fn Decision.adopt(edit self, member: Member) {
   require are_within(@priorities.size, member.answers)
   spec namesake = find_name(old @member_names(), member.name)
+  spec seen = old @circles_seen_by(member)
   claim never panics
   claim terminates
   claim @title == old @title and @priorities == old @priorities
@@ -256,6 +281,7 @@ pub fn Decision.adopt(edit self, member: Member) {
   }
 
   claim if namesake is none { @members[old @members.size].name == member.name }
+  claim are_open_to_question(self, namesake else old @members.size, seen)
 
   seat = find_name(@member_names(), member.name) else @members.size
   if seat == @members.size { @members.push(Member { name: member.name }) }
@@ -268,6 +294,13 @@ pub fn Decision.adopt(edit self, member: Member) {
 
     @record(seat, answer)
   }
+}
+
+// The circles that a member from a link has had in front of them, there or here.
+fn Decision.circles_seen_by(self, member: Member) -> List<Circle> {
+  there = circles.find(@priorities.size, member.answers)
+  seat = find_name(@member_names(), member.name) else return there
+  there + @circles_of(seat)
 }
 
 pub fn is_same_name(a: Str, b: Str) -> Bool { unicode.name_key(a) == unicode.name_key(b) }

@@ -69,7 +69,7 @@ view Interview(names: List<Text>, seat: Size, member: Member) {
   }
 
   fn record(answer: Answer) {
-    desk.record(seat, answer)
+    desk.give(seat, answer)
     ask(none)
   }
 
