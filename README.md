@@ -37,8 +37,9 @@ These are proved of the functions in `site/src/rules`.
   (`circles`)
 - **The worst offender is asked about again.** Every answer in a circle is doubted, and the doubts
   are ranked worst first. Once each pair is answered or skipped, the next question is the worst doubt
-  that hasn't had a second look, and the questions can't end while there is one. (`doubts`,
-  `questions`)
+  that hasn't had a second look, and the questions can't end while there is one. When an answer or a
+  link makes a circle that the member hasn't had before, none of its three answers counts as having
+  had a second look. (`doubts`, `questions`, `second_looks`, `decision`)
 - **No disagreement between counted members is left out.** Priorities are ranked by the spread of
   their percentages, and no two members are further apart than that. Every pair that they tilted
   differently is found, with two members who tilted it furthest each way, and those pairs are ranked
@@ -103,7 +104,8 @@ On examples:
   imply, then the gentlest tilt. An answer in no circle is questioned if it's off by 3× or more,
   counting only as far as the seesaw goes. With A 6× B, B 6× C and A 9× C, the others make the last
   36×, so it's off by 4×. It isn't questioned, since 9× is a full tilt, but the first two are.
-- A member may keep a doubted answer. The page then stops asking, but still reports its circles.
+- A member may keep a doubted answer. The page still reports its circles, but stops asking about it
+  until it's in a new one.
 - Rounding is by largest remainder, and a tie goes to the earlier priority, so thirds are 34, 33, 33.
   In a compromise or an average, floating point can settle a tie between unequal weights either way,
   so 4 : 1 : 1 may show as 66, 17, 17 where exact weights show 67, 17, 16.

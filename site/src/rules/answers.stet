@@ -18,7 +18,8 @@ pub type Tilt = Int where -max_tilt <= it <= max_tilt
 pub data Pair { left: Size, right: Size } where left != right
 
 // `heavier` matters `times` as much as `lighter`. If that's 1, their order means nothing. An
-// answer is confirmed if it was given when the page asked a second time.
+// answer is confirmed if it was given when the page asked a second time, until it's in a new
+// circle.
 pub data Answer { heavier: Size, lighter: Size, times: Times, is_confirmed: Bool = false }
   where heavier != lighter
 
@@ -44,6 +45,8 @@ pub fn Answer.pair(self) -> Pair {
 
   Pair { left: min(@heavier, @lighter), right: max(@heavier, @lighter) }
 }
+
+pub fn Answer.unconfirmed(self) -> Answer { Answer { ..self, is_confirmed: false } }
 
 pub fn Answer.mentions(self, priority: Int) -> Bool { @heavier == priority or @lighter == priority }
 

@@ -79,6 +79,8 @@ pub fn find(count: Count, answers: [Answer]) -> List<Circle> {
   // So each two of its corners have an answer.
   claim every circle in result { is_answered(circle, answers) }
 
+  claim every circle in result { circle.second < count and circle.third < count }
+
   // No circle is listed twice, so counting them is fair.
   claim every later in 0..result.size {
     every earlier in 0..later { result[earlier] != result[later] }
@@ -100,6 +102,18 @@ pub fn find(count: Count, answers: [Answer]) -> List<Circle> {
   }
 
   found
+}
+
+pub spec fn have_same_tilts(a: [Answer], b: [Answer]) -> Bool {
+  a.size == b.size and (every at in 0..a.size { a[at].unconfirmed() == b[at].unconfirmed() })
+}
+
+// Standing by an answer neither hides a circle nor makes one.
+pub proof fn follow_from_tilts(count: Count, a: [Answer], b: [Answer]) {
+  require have_same_tilts(a, b)
+  claim every circle in find(count, a) { find(count, b).has(circle) }
+
+  prove every circle in find(count, a) { is_circular(b, circle.first, circle.second, circle.third) }
 }
 
 spec fn all_come_before(found: [Circle], a: Int, b: Int, c: Int) -> Bool {

@@ -1,8 +1,9 @@
 // All that's known about one decision: its priorities, its members and their answers.
 import json { Json }
 import unicode
-import ./answers { Answer, Pair, are_within, max_priorities }
+import ./answers { Answer, Count, Pair, are_within, max_priorities }
 import ./circles { Circle }
+import ./second_looks { are_open_to_question, comes_from, is_kept, reopened }
 
 pub const max_name_length = 40
 pub const max_title_length = 120
@@ -198,27 +199,36 @@ pub fn Decision.record(edit self, member: Size, answer: Answer) {
   @members[member].answers.push(answer)
 }
 
-// Records an answer that the member has just given.
+// Records an answer that the member has just given, and opens any circle that it makes to question.
 pub fn Decision.give(edit self, member: Size, answer: Answer) {
   require member < @members.size and max(answer.heavier, answer.lighter) < @priorities.size
-  claim are_open_to_question(self, member, old @circles_of(member))
-
-  @record(member, answer)
-}
-
-fn Decision.circles_of(self, member: Size) -> List<Circle> {
-  proved require member < @members.size
-
-  circles.find(@priorities.size, @members[member].answers)
-}
-
-// Nobody is taken to have stood by a circle that they've never seen.
-spec fn are_open_to_question(decided: Decision, member: Size, seen: [Circle]) -> Bool {
-  member < decided.members.size and every circle in decided.circles_of(member) {
-    seen.has(circle) or every answer in decided.members[member].answers {
-      not (circle.has(answer) and answer.is_confirmed)
-    }
+  spec count = old @priorities.size
+  spec held = old @members[member].answers
+  spec seen = circles.find(count, held)
+  claim never panics
+  claim terminates
+  claim differs_only_in(member, old self, self)
+  claim are_open_to_question(count, @members[member].answers, seen)
+  claim is_kept(answer, count, @members[member].answers, seen)
+  claim every given in held {
+    given.is_about(answer.pair()) or is_kept(given, count, @members[member].answers, seen)
   }
+
+  claim every kept in @members[member].answers {
+    comes_from(kept, [answer]) or comes_from(kept, held)
+  }
+
+  before = circles.find(@priorities.size, @members[member].answers)
+  @record(member, answer)
+  @reopen(member, before)
+}
+
+fn Decision.reopen(edit self, member: Size, seen: [Circle]) {
+  proved require member < @members.size
+  claim differs_only_in(member, old self, self)
+  claim @members[member].answers == reopened(@priorities.size, old @members[member].answers, seen)
+
+  @members[member].answers = reopened(@priorities.size, @members[member].answers, seen)
 }
 
 pub fn Decision.forget(edit self, member: Size, pair: Pair) {
@@ -251,8 +261,11 @@ pub fn Decision.only(self, name: Str) -> Decision {
 // Adds a member with their answers, or records them for the member who already has that name.
 pub fn Decision.adopt(edit self, member: Member) {
   require are_within(@priorities.size, member.answers)
+  spec count = old @priorities.size
   spec namesake = find_name(old @member_names(), member.name)
-  spec seen = old @circles_seen_by(member)
+  spec held = old @answers_of(member.name)
+  spec own_seat = namesake else old @members.size
+  spec seen = circles_in_either(count, held, member.answers)
   claim never panics
   claim terminates
   claim @title == old @title and @priorities == old @priorities
@@ -264,43 +277,66 @@ pub fn Decision.adopt(edit self, member: Member) {
       and (is_same_name(was.name, member.name) or @members[seat] == was)
   }
 
-  // Nobody loses an answer, unless another about the same pair arrives.
-  claim every seat, was in old @members {
-    every given in was.answers {
-      @members[seat].answers.has(given) or member.answers.any(sent => given.is_about(sent.pair()))
-    }
+  // Whoever has that name loses no answer, unless another about the same pair arrives.
+  claim every given in held {
+    is_kept(given, count, @members[own_seat].answers, seen)
+      or member.answers.any(sent => given.is_about(sent.pair()))
   }
 
-  // Whoever has that name now has all of these answers, and no others that are new.
+  // They now have all of these answers, and no others that are new.
   claim if has_no_repeats(member.answers) {
-    every sent in member.answers { @members[namesake else old @members.size].answers.has(sent) }
+    every sent in member.answers { is_kept(sent, count, @members[own_seat].answers, seen) }
   }
 
-  claim every kept in @members[namesake else old @members.size].answers {
-    member.answers.has(kept) or (namesake is some(seat) and (old @members)[seat].answers.has(kept))
+  claim every kept in @members[own_seat].answers {
+    comes_from(kept, member.answers) or comes_from(kept, held)
   }
 
+  claim are_open_to_question(count, @members[own_seat].answers, seen)
   claim if namesake is none { @members[old @members.size].name == member.name }
-  claim are_open_to_question(self, namesake else old @members.size, seen)
 
+  before = circles_in_either(@priorities.size, @answers_of(member.name), member.answers)
   seat = find_name(@member_names(), member.name) else @members.size
   if seat == @members.size { @members.push(Member { name: member.name }) }
-  spec seated = self
-  for at, answer in member.answers {
-    invariant differs_only_in(seat, seated, self)
-    invariant if has_no_repeats(member.answers) {
-      every sent in member.answers[..at] { @members[seat].answers.has(sent) }
+  @record_all(seat, member.answers)
+  @reopen(seat, before)
+}
+
+fn Decision.answers_of(self, name: Str) -> List<Answer> {
+  claim every member in @members {
+    not is_same_name(member.name, name) or result == member.answers
+  }
+
+  seat = find_name(@member_names(), name) else return []
+  @members[seat].answers
+}
+
+fn Decision.record_all(edit self, member: Size, answers: [Answer]) {
+  proved require member < @members.size and are_within(@priorities.size, answers)
+  spec held = old @members[member].answers
+  claim differs_only_in(member, old self, self)
+  claim every given in held {
+    @members[member].answers.has(given) or answers.any(sent => given.is_about(sent.pair()))
+  }
+
+  claim if has_no_repeats(answers) {
+    every sent in answers { @members[member].answers.has(sent) }
+  }
+
+  claim every kept in @members[member].answers { answers.has(kept) or held.has(kept) }
+
+  for at, answer in answers {
+    invariant differs_only_in(member, old self, self)
+    invariant if has_no_repeats(answers) {
+      every sent in answers[..at] { @members[member].answers.has(sent) }
     }
 
-    @record(seat, answer)
+    @record(member, answer)
   }
 }
 
-// The circles that a member from a link has had in front of them, there or here.
-fn Decision.circles_seen_by(self, member: Member) -> List<Circle> {
-  there = circles.find(@priorities.size, member.answers)
-  seat = find_name(@member_names(), member.name) else return there
-  there + @circles_of(seat)
+fn circles_in_either(count: Count, here: [Answer], there: [Answer]) -> List<Circle> {
+  circles.find(count, here) + circles.find(count, there)
 }
 
 pub fn is_same_name(a: Str, b: Str) -> Bool { unicode.name_key(a) == unicode.name_key(b) }

@@ -35,6 +35,20 @@ test "an offer counts just the answers here whose tilt it would change" {
   expect (offers(mine, theirs) else []).map(offer => offer.changes) == [1]
 }
 
+test "a circle that's only made by adding a link's answers has had no second look" {
+  round = [over(0, 1, 2), over(1, 2, 3), over(2, 0, 4)]
+  kept = round.map(answer => Answer { ..answer, is_confirmed: true })
+  for (here, there, expected) in [
+    (kept[..2], kept[2..], round[..]),
+    (kept[..2], kept[..], kept[..]),
+    (kept[..], kept[2..], kept[..]),
+  ] {
+    var mine = committee([here])
+    mine.adopt(Member { name: "A", answers: there })
+    expect mine == committee([expected])
+  }
+}
+
 // With so few names, random steps often use the same one.
 type Name = a | b | c | d
 
@@ -104,7 +118,28 @@ fn Device.take_link(edit self, sender: Device) {
   found = offers(@real, sender.real)
   expect (found is none) == sender.real.priorities.any(name => not @real.priorities.has(name))
   for offer in found else return { @real.adopt(offer.member) }
-  @facts = @facts.filter(held => not sender.facts.any(sent => sent.clashes(held))) + sender.facts
+  both = @facts.filter(held => not sender.facts.any(sent => sent.clashes(held))) + sender.facts
+  @facts = both.map(fact => {
+    seen = fact.circles_among(@facts) + fact.circles_among(sender.facts)
+    is_settled = fact.circles_among(both).all(circle => seen.has(circle))
+    Fact { ..fact, is_confirmed: fact.is_confirmed and is_settled }
+  })
+}
+
+// The member's circles through this pair, whichever way round they go.
+fn Fact.circles_among(self, facts: [Fact]) -> List<(Name, Name, Name)> {
+  own = facts.filter(fact => fact.member == @member)
+  rounds = Name.all.flat_map(third => [(@heavier, @lighter, third), (@lighter, @heavier, third)])
+  rounds.filter(((first, second, third)) => {
+    steps = [(first, second), (second, third), (third, first)].filter_map(
+      step => own.first_where(fact => fact.allows(step))
+    )
+    steps.size == 3 and steps.any(fact => fact.times > 1)
+  })
+}
+
+fn Fact.allows(self, step: (Name, Name)) -> Bool {
+  step == (@heavier, @lighter) or (@times == 1 and step == (@lighter, @heavier))
 }
 
 fn device_with(order: [Name], facts: [Fact]) -> Device {

@@ -83,8 +83,9 @@ view Interview(names: List<Text>, seat: Size, member: Member) {
       if @asked is some(pair) {
         doubt = @doubted.first_where(it => it.answer.is_about(pair))
         given = answer_to(pair, member.answers)
+        tilted = if given is some(answer) { "{answer.tilt(pair)}" } else { "unanswered" }
         <Question
-          key={"{pair.left} {pair.right} {given is none} {doubt is none}"}
+          key={"{pair.left} {pair.right} {tilted} {doubt is none}"}
           caption="{member.name} · {if given is none { @progress } else { "a second look" }}"
           names={names}
           pair={pair}
