@@ -1,3 +1,4 @@
+import ./answers { Tilt }
 import ./plain
 import ./samples { PriorityCount, Sheet, Sheets, committee, committee_from, over }
 
@@ -16,6 +17,16 @@ test "members whose answers connect count equally, however many they gave" {
 test "members who agree get their exact ratios, even from different questions" {
   found = gather(committee([[over(0, 1, 2), over(1, 2, 2)], [over(0, 2, 4), over(1, 2, 2)]]))
   expect found?.weights.lowest_terms() == [4, 2, 1]
+}
+
+test "a group of one has that member's percentages, even when rounding has a tie to settle" {
+  // The best fit is 4 : 1 : 2 : 1 : 8 : 8, so the third, fifth and sixth have equal remainders.
+  more: List<(u8, u8, Tilt)> = [
+    (0, 1, 0), (0, 3, -7), (0, 4, 0), (1, 2, 0), (1, 3, 7), (1, 4, 7),
+    (1, 5, 7), (2, 3, -7), (2, 4, 7), (3, 4, 7), (3, 5, 7), (4, 5, 0),
+  ]
+  found = gather(committee_from(6, [Sheet { chain: none, more }])) else panic("they connect")
+  expect found.weights.percentages() == found.voices[0].weights.percentages()
 }
 
 test "halves from different members don't make a whole" {
