@@ -65,9 +65,20 @@ pub fn gather(decided: Decision) -> Group? {
     fits(group.weights.parts, count, pooled(group.voices))
   }
 
+  // If they all reach the same compromise, the group has it too.
+  claim if result is some(group) and share_a_compromise(group.voices) {
+    every voice in group.voices { voice.weights == group.weights }
+  }
+
   voices = voices_of(decided)
   if voices.is_empty() { return none }
   Group { weights: combine(decided.priorities.size, voices), voices }
+}
+
+spec fn share_a_compromise(voices: [Voice]) -> Bool {
+  every a in voices {
+    every b in voices { a.weights == b.weights and not a.weights.is_exact }
+  }
 }
 
 fn voices_of(decided: Decision) -> List<Voice> {
