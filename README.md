@@ -30,6 +30,7 @@ These are proved of the functions in `site/src/rules`.
   whole-number weights fit all of a member's answers, the page's weights do, with no floating point.
   The same goes for the group, if the counted members' answers all fit together. The numbers in
   "Exactly 6 : 3 : 1" fit those answers too, and have no common factor. (`exact`, `weights`, `group`)
+- **If every counted member reaches the same compromise, the group has it too.** (`group`)
 - **Percentages total 100,** and each is less than a point from its unrounded share. Every column of
   the member table, and of the CSV file's cells, totals 100. A member's column has the percentages
   that come from their own answers. (`weights`, `group`, `summary`)

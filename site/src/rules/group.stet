@@ -100,14 +100,18 @@ fn combine(count: Count, voices: [Voice]) -> Weights {
   proved require count >= 2 and (every voice in voices { voice.weights.parts.size == count })
   proved require every voice in voices { are_within(count, voice.member.answers) }
   proved require voices.first() is some(voice) and is_connected(count, voice.member.answers)
+  proved require voices[0].weights.is_exact == is_consistent(count, voices[0].member.answers)
   claim result.parts.size == count and result.is_exact == is_consistent(count, pooled(voices))
   claim if result.is_exact { fits(result.parts, count, pooled(voices)) }
+  claim if share_a_compromise(voices) { result == voices[0].weights }
 
   everyone = pooled(voices)
 
   // One member's answers connect, so everyone's together do.
   prove every answer in voices[0].member.answers { everyone.has(answer) }
   if weights.derive(count, everyone) is some(shared) and shared.is_exact { return shared }
+  first = voices[0].weights
+  if not first.is_exact and voices.all(voice => voice.weights == first) { return first }
   weights.average(count, voices.map(voice => voice.weights))
 }
 
