@@ -66,3 +66,12 @@ test "starting adds the names that were typed and not yet added" {
   tab.click("Start weighing")
   expect tab.is_visible("Tilt toward Speed") and tab.is_visible("Answer as Ann")
 }
+
+test "a rename stays with its priority when another tab removes an earlier one" {
+  tab = set_up(["Cost", "Speed", "Quality"], [])
+  other = open_tab("/")
+  tab.type("Rename Speed", "Pace")
+  other.click("Remove Cost")
+  tab.press("enter")
+  expect tab.value("Rename Pace") == "Pace" and tab.value("Rename Quality") == "Quality"
+}

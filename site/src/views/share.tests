@@ -1,5 +1,6 @@
 import test_tabs { BrowserTab, css, open_tab }
 import ../rules/example
+import ../rules/samples { committee, over }
 import ../steps { add_names, answer, bars, set_up, split_committee, start_three }
 
 with test_tabs
@@ -105,4 +106,25 @@ test "a reply keeps the answers that its member has given here since the invitat
   chair.click("Add answers")
   expect chair.is_visible("Exactly 6 : 3 : 1 : 1 before rounding.")
   expect offered == ["Ann: 3 answers, changing 1 here"]
+}
+
+test "there's no link to the part of a member whom another tab has renamed" {
+  tab = start_three()
+  answer(tab, [-2, -6, -3])
+  tab.click("Share")
+  tab.type("What to share", "Only Ann's part")
+  other = open_tab("/")
+  other.type("Rename Ann", "Anna")
+  other.press("enter")
+  expect not tab.is_visible("Copy link")
+  tab.type("What to share", "Only Anna's part")
+  expect bars(open_tab(copy_address(tab), browser: "phone"))[0] == "Cost 60%"
+}
+
+test "declining one link's answers doesn't decline those of a link that takes its place" {
+  tab = start_three(members: ["A"])
+  tab.visit("/#{links.prefix}{links.write(committee([[over(0, 1, 3)]]))}")
+  tab.click("A: 1 answer")
+  tab.visit("/#{links.prefix}{links.write(committee([[over(0, 1, 3), over(2, 0, 2)]]))}")
+  expect tab.is_checked("A: 2 answers")
 }
