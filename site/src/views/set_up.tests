@@ -75,3 +75,18 @@ test "a rename stays with its priority when another tab removes an earlier one" 
   tab.press("enter")
   expect tab.value("Rename Pace") == "Pace" and tab.value("Rename Quality") == "Quality"
 }
+
+test "a rename changes only the name that was typed over, whichever one goes meanwhile" {
+  names: List<Str> = ["One", "Two", "Three"]
+  tab = if each(true, false) { set_up(names, []) } else { set_up([], names) }
+  other = open_tab("/")
+  (renamed, removed) = (names[each(0..3)], names[each(0..3)])
+  tab.type("Rename {renamed}", "New")
+  other.click("Remove {removed}")
+  tab.press("enter")
+  for name in names {
+    if name != renamed {
+      expect other.is_visible("Remove {name}") == (name != removed)
+    }
+  }
+}
