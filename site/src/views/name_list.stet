@@ -56,7 +56,7 @@ pub view NameList(kind: Kind, names: List<Text>, edit draft: NewName) {
   <div class="names">
     <h2>{kind.heading}</h2>
     <ul tabindex="-1">
-      for at, name in names key at { <Row kind={kind} at={at} name={name}/> }
+      for at, name in names key at { <Row kind={kind} at={at} name={name} names={names}/> }
     </ul>
     <form on.submit={@draft = add(kind, @draft.text)}>
       <input
@@ -71,13 +71,23 @@ pub view NameList(kind: Kind, names: List<Text>, edit draft: NewName) {
   </div>
 }
 
-view Row(kind: Kind, at: Size, name: Text) {
+// It has the old name, since another tab may move or remove that while the new one is being typed.
+data Renaming { was: Text, text: Text }
+
+view Row(kind: Kind, at: Size, name: Text, names: List<Text>) {
+  var renaming: Renaming? = none
+
+  fn save() {
+    typed = @renaming.take() else return
+    if names.find(typed.was) is some(place) { rename(kind, place, typed.text) }
+  }
+
   <li>
     match kind {
       :priority => <span class="swatch tone-{at}"></span>
       :member => <Avatar name={name}/>
     }
-    <input aria-label="Rename {name}" value={name} on.change={rename(kind, at, value)}/>
+    <input aria-label="Rename {name}" value={@renaming?.text else name} on.input={@renaming = Renaming { was: @renaming?.was else name, text: value }} on.change={save()} on.blur={@renaming = none}/>
     <button
       class="ghost icon"
       aria-label="Remove {name}"

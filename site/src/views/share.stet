@@ -23,16 +23,21 @@ pub view ShareDialog(member: Text, on.close) {
           }
         </select>
       </label>
-      <p class="muted">
-        if @chosen.is_empty() {
-          "The link holds everyone's answers as they are now. "
-          "To let a member answer on their own device, share only their part."
-        } else {
-          "{@chosen} can answer from this link, and send a new one back. "
-          "Opening a link with their answers adds them to the group's."
-        }
-      </p>
-      <LinkField key={@chosen} code={links.write(@shared)} on.close={on.close()}/>
+      if @shared.members.is_empty() {
+        <p role="alert">"That member is no longer on the list."</p>
+        <button type="button" on.click={on.close()}>"Close"</button>
+      } else {
+        <p class="muted">
+          if @chosen.is_empty() {
+            "The link holds everyone's answers as they are now. "
+            "To let a member answer on their own device, share only their part."
+          } else {
+            "{@chosen} can answer from this link, and send a new one back. "
+            "Opening a link with their answers adds them to the group's."
+          }
+        </p>
+        <LinkField key={@chosen} code={links.write(@shared)} on.close={on.close()}/>
+      }
     </div>
   </dialog.Dialog>
 }
