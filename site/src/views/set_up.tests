@@ -90,3 +90,11 @@ test "a rename changes only the name that was typed over, whichever one goes mea
     }
   }
 }
+
+test "a name that's typed and not yet added is still there after a look at another stage" {
+  tab = set_up(["Cost", "Speed"], ["Ann"])
+  field = each("New priority", "New member")
+  tab.type(field, "Robin")
+  for stage in [each("Weigh", "Results"), "Set up"] { tab.click(stage) }
+  expect tab.value(field) == "Robin"
+}
