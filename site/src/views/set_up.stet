@@ -6,9 +6,11 @@ import ../rules/questions { pair_count }
 import ./name_list { NameList, NewName }
 import ./welcome { Welcome }
 
+// These are outside the view, so that they outlast a look at another stage.
+var new_priority = NewName {}
+var new_member = NewName {}
+
 pub view SetUp() {
-  var new_priority = NewName {}
-  var new_member = NewName {}
   var was_too_soon = false
   live count = desk.decision.priorities.size
 
