@@ -1,5 +1,5 @@
 import test_tabs { css }
-import ../steps { split_committee }
+import ../steps { answer, split_committee, start_three }
 
 expect lanes_for([10, 10, 12, 30].map(percent => Mark { member: "", percent }), 50) == [0, 1, 2, 0]
 
@@ -26,4 +26,19 @@ test "marks are drawn where their weights are on the scale" with test_tabs {
   span = tab.bounding_boxes(css(".span"))[0]
   expect marks[0].x < span.x < marks[0].x + marks[0].width
   expect span.width.is_near(marks[1].x - marks[0].x, 1.0)
+}
+
+test "the page doesn't say that all agree when it hasn't counted someone" with test_tabs {
+  tab = start_three(members: ["Ann", "Bo", "Cy"])
+  for next in ["Bo", "Cy"] {
+    answer(tab, [-2, -6])
+    tab.click("Answer as {next}")
+  }
+
+  answer(tab, [9])
+  tab.click("Results")
+  expect tab.texts(css(".disputes p")) == [
+    "Nowhere. Everyone who's counted has the same percentages.",
+    "No two of you who are counted answered a question differently.",
+  ]
 }
