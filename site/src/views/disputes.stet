@@ -18,7 +18,7 @@ pub view Spreads(names: List<Text>, found: Group) {
   <section class="card screen">
     <h2>"Where you disagree most"</h2>
     if spreads.all(spread => spread.width() == 0) {
-      <p class="muted">"Nowhere. Everyone has the same percentages."</p>
+      <p class="muted">"Nowhere. Everyone who's counted has the same percentages."</p>
     } else {
       <small class="muted">
         "Each member's weight, from 0 to {scale}%. The upright line is the group's."
@@ -92,7 +92,7 @@ pub view Splits(names: List<Text>, found: Group) {
   <section class="card screen">
     <h2>"Questions to talk over"</h2>
     if splits.is_empty() {
-      <p class="muted">"No two of you answered a question differently."</p>
+      <p class="muted">"No two of you who are counted answered a question differently."</p>
     }
     for at, split in splits[..min(splits.size, min(names.size, splits_shown))] key at {
       <SplitRow names={names} split={split}/>

@@ -28,5 +28,5 @@ test "members who agree are told so, and get their exact ratios" {
   tab.click("See the results")
   expect bars(tab) == ["Cost 57%", "Speed 29%", "Quality 14%"]
   expect tab.is_visible("Exactly 4 : 2 : 1 before rounding.")
-  expect tab.is_visible("Nowhere. Everyone has the same percentages.")
+  expect tab.is_visible("Nowhere. Everyone who's counted has the same percentages.")
 }
