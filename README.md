@@ -41,8 +41,8 @@ These are proved of the functions in `site/src/rules`.
   that hasn't had a second look, and the questions can't end while there is one. When an answer or a
   link makes a circle that the member hasn't had before, none of its three answers counts as having
   had a second look. (`doubts`, `questions`, `second_looks`, `decision`)
-- **No disagreement between counted members is left out.** Priorities are ranked by the spread of
-  their percentages, and no two members are further apart than that. Every pair that they tilted
+- **No disagreement between counted members is left out.** Priorities are ranked by how far apart the
+  highest and lowest of the members' percentages are. Every pair that they tilted
   differently is found, with two members who tilted it furthest each way, and those pairs are ranked
   by their gaps. (`disagreement`)
 - **Answers stay with their member and their priorities.** A member has at most one answer for a
@@ -52,8 +52,8 @@ These are proved of the functions in `site/src/rules`.
 - **A link's answers arrive as they were sent,** about the priorities of the same names, once the
   link has been read. Adding a member's answers keeps theirs about every other pair, and changes
   nobody else's. (`links`, `decision`)
-- **No two priorities share a name, nor do two members,** so a name always finds its owner.
-  (`decision`)
+- **No two priorities share a name, nor do two members,** so a name always finds its owner. A name is
+  only refused if it's taken, blank or too long, or would be a thirteenth priority. (`decision`)
 - **Nothing overflows, panics or runs forever** in working out the weights, percentages, circles,
   doubts, next question, disagreements, table or CSV file, in changing a decision, or in writing or
   reading a link. That's for up to 12 priorities, and any number of members.
@@ -90,7 +90,7 @@ On examples:
 
 - All that the page draws and words, including that it shows the proved weights, circles and tables.
 - That an answer counts as having had a second look only when the page has asked about its doubt.
-- Which names are accepted, the order of new questions, and whose turn it is.
+- The limit on a name's length, the order of new questions, and whose turn it is.
 - Saving, undo, several tabs, damaged links, and the CSV file's quoting.
 
 ## Choices where the brief is silent

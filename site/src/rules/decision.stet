@@ -68,6 +68,8 @@ pub fn Decision.member_names(self) -> List<Text> { @members.map(member => member
 pub fn Decision.add_priority(edit self, typed: Str) {
   claim never panics
   claim terminates
+  claim succeeds
+    == (old @priorities.size < max_priorities and is_free(typed, old @priorities, none))
   claim @members == old @members
   claim if fails {
     self == old self
@@ -83,6 +85,7 @@ pub fn Decision.rename_priority(edit self, priority: Size, typed: Str) {
   require priority < @priorities.size
   claim never panics
   claim terminates
+  claim succeeds == is_free(typed, old @priorities, priority)
   claim @members == old @members
   claim if fails {
     self == old self
@@ -141,6 +144,7 @@ fn closed_up(priority: Size, gone: Size) -> Size {
 pub fn Decision.add_member(edit self, typed: Str) {
   claim never panics
   claim terminates
+  claim succeeds == is_free(typed, old @member_names(), none)
   claim @priorities == old @priorities
   claim if fails {
     self == old self
@@ -156,6 +160,7 @@ pub fn Decision.rename_member(edit self, member: Size, typed: Str) {
   spec renamed = Member { ..(old @members)[member], name: unicode.trim(typed) }
   claim never panics
   claim terminates
+  claim succeeds == is_free(typed, old @member_names(), member)
   claim @priorities == old @priorities
   claim if fails {
     self == old self
@@ -354,6 +359,14 @@ pub proof fn names_find_their_owners(decided: Decision, at: Size) {
   claim if at < decided.priorities.size {
     find_name(decided.priorities, decided.priorities[at]) == at
   }
+}
+
+// The name is neither blank nor too long, and nobody has it but the one who's being renamed.
+spec fn is_free(typed: Str, names: [Text], renamed: Size?) -> Bool {
+  name = unicode.trim(typed)
+  not name.is_empty()
+    and name.char_count() <= max_name_length
+    and (every at, other in names { at == renamed or not is_same_name(other, name) })
 }
 
 fn checked_name(typed: Str, names: [Text], replaces: Size? = none) -> Text {

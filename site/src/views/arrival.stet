@@ -24,7 +24,9 @@ pub view Arrival() {
     }
   }
 
-  if @arrived is some(theirs) { <Choice key={links.write(theirs)} theirs={theirs} on.close={@arrived = none}/> }
+  if @arrived is some(theirs) {
+    <Choice key={links.write(theirs)} theirs={theirs} on.close={@arrived = none}/>
+  }
 }
 
 fn open(theirs: Decision) {

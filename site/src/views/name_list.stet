@@ -87,7 +87,13 @@ view Row(kind: Kind, at: Size, name: Text, names: List<Text>) {
       :priority => <span class="swatch tone-{at}"></span>
       :member => <Avatar name={name}/>
     }
-    <input aria-label="Rename {name}" value={@renaming?.text else name} on.input={@renaming = Renaming { was: @renaming?.was else name, text: value }} on.change={save()} on.blur={@renaming = none}/>
+    <input
+      aria-label="Rename {name}"
+      value={@renaming?.text else name}
+      on.input={@renaming = Renaming { was: @renaming?.was else name, text: value }}
+      on.change={save()}
+      on.blur={@renaming = none}
+    />
     <button
       class="ghost icon"
       aria-label="Remove {name}"
