@@ -37,21 +37,21 @@ These are proved of the functions in `site/src/rules`.
 - **Every circle of three contradictory answers is found,** once, and nothing else is called one.
   (`circles`)
 - **The worst offender is asked about again.** Every answer in a circle is doubted, and the doubts
-  are ranked worst first. Once each pair is answered or skipped, the next question is the worst doubt
-  that hasn't had a second look, and the questions can't end while there is one. When an answer or a
-  link makes a circle that the member hasn't had before, none of its three answers counts as having
-  had a second look. (`doubts`, `questions`, `second_looks`, `decision`)
-- **No disagreement between counted members is left out.** Priorities are ranked by how far apart the
-  highest and lowest of the members' percentages are. Every pair that they tilted
-  differently is found, with two members who tilted it furthest each way, and those pairs are ranked
-  by their gaps. (`disagreement`)
+  are ranked worst first. Once each pair is answered or skipped, the next question is the worst
+  doubt that hasn't had a second look, and the questions can't end while there is one. When an
+  answer or a link makes a circle that the member hasn't had before, none of its three answers
+  counts as having had a second look. (`doubts`, `questions`, `second_looks`, `decision`)
+- **No disagreement between counted members is left out.** Priorities are ranked by how far apart
+  the highest and lowest of the members' percentages are. Every pair that they tilted differently is
+  found, with two members who tilted it furthest each way, and those pairs are ranked by their gaps.
+  (`disagreement`)
 - **Answers stay with their member and their priorities.** A member has at most one answer for a
   pair, and none about a priority that isn't on the list. Saving or forgetting an answer, or adding,
   renaming or removing a priority or a member, keeps every other answer, still about the same two
   priorities. (`decision`)
 - **A link's answers arrive as they were sent,** about the priorities of the same names, once the
-  link has been read. Adding a member's answers keeps theirs about every other pair, and changes
-  nobody else's. (`links`, `decision`)
+  link has been read. Only a second look can lapse, as above. Adding a member's answers keeps theirs
+  about every other pair, and changes nobody else's. (`links`, `decision`)
 - **No two priorities share a name, nor do two members,** so a name always finds its owner. A name is
   only refused if it's taken, blank or too long, or would be a thirteenth priority. (`decision`)
 - **Nothing overflows, panics or runs forever** in working out the weights, percentages, circles,
@@ -62,6 +62,8 @@ These are proved of the functions in `site/src/rules`.
 
 - They don't cover the views, `desk.stet` or `wording.stet`: what's drawn, and what's passed to the
   rules.
+- Every pair that's tilted differently is found, but the page only shows the widest: five, or as many
+  as there are priorities if that's fewer.
 - They don't say what a floating-point calculation comes to. So the rankings are proved to follow
   the gaps, but a doubt's gap and a pair's gap are only tested.
 - The CSV file is proved as far as its cells, and a link from the decision that's read out of it.
@@ -84,13 +86,15 @@ On generated input:
   against that model, for five priorities. Consistent answers raise no doubts.
 - That a link reads back as it was written, and that two devices which edit and swap links end up
   with the right answers.
+- That renaming, removing, undoing and redoing, in two tabs, never pass a turn to another member.
 - That rounding never puts a lighter priority ahead.
 
 On examples:
 
 - All that the page draws and words, including that it shows the proved weights, circles and tables.
 - That an answer counts as having had a second look only when the page has asked about its doubt.
-- The limit on a name's length, the order of new questions, and whose turn it is.
+- The limit on a name's length, the order of new questions, and who gets the first turn.
+- How many answers the page says that a link would change.
 - Saving, undo, several tabs, damaged links, and the CSV file's quoting.
 
 ## Choices where the brief is silent

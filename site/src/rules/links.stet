@@ -30,7 +30,7 @@ pub fn write(shared: Decision) -> Text {
   }))
 }
 
-// Anyone can write a link, so its decision is built up with the same checks as one that's typed.
+// Anyone can write a link, so its names and answers get the same checks as those that are typed.
 pub fn read(code: Str) -> Decision? {
   claim never panics
   claim terminates
