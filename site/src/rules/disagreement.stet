@@ -10,14 +10,15 @@ pub data Spread { key priority: Size, marks: List<Mark> } where not marks.is_emp
 
 pub fn Spread.lowest(self) -> Mark { @marks[0] }
 pub fn Spread.highest(self) -> Mark { @marks[@marks.size - 1] }
+pub fn Spread.width(self) -> Int { @highest().percent - @lowest().percent }
 
-pub fn Spread.width(self) -> Int {
-  // Two members really are this far apart.
-  claim any a in @marks {
-    any b in @marks { a.percent - b.percent == result }
+// Two members really are as far apart as the page says.
+pub proof fn width_is_reached(spread: Spread) {
+  claim if spread.width() returns width {
+    any a in spread.marks {
+      any b in spread.marks { a.percent - b.percent == width }
+    }
   }
-
-  @highest().percent - @lowest().percent
 }
 
 // The widest comes first. It goes by the rounded percentages, so that a reader can check it.
