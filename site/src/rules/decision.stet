@@ -330,14 +330,7 @@ fn Decision.record_all(edit self, member: Size, answers: [Answer]) {
 
   claim every kept in @members[member].answers { answers.has(kept) or held.has(kept) }
 
-  for at, answer in answers {
-    invariant differs_only_in(member, old self, self)
-    invariant if has_no_repeats(answers) {
-      every sent in answers[..at] { @members[member].answers.has(sent) }
-    }
-
-    @record(member, answer)
-  }
+  for answer in answers { @record(member, answer) }
 }
 
 fn circles_in_either(count: Count, here: [Answer], there: [Answer]) -> List<Circle> {

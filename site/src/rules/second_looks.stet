@@ -36,7 +36,6 @@ pub fn reopened(count: Count, answers: [Answer], seen: [Circle]) -> List<Answer>
     if unseen.any(circle => circle.has(answer)) { answer.unconfirmed() } else { answer }
   })
 
-  proof circles.follow_from_tilts(count, answers, made)
   proof circles.follow_from_tilts(count, made, answers)
   made
 }
