@@ -19,6 +19,20 @@ browser holds one decision at a time, so keep the link to an old one if you want
     stet test --thorough --scripts     # runs the tests, some of them in Chromium
     stet release                       # writes the site to site/dist
 
+## Open questions for the owner
+
+- **Should a link know when its answers were given?** It doesn't, so an old one offers to change newer
+  answers back, and an answer that's forgotten on one device stays on the other.
+- **Should a reply be accepted in part?** If a priority is renamed or removed after the invitations go
+  out, no reply can be added until that name is back on the list.
+- **Which answer is to blame when the seesaw runs out?** With A 9× B, B 9× C and A 4× C, the page
+  questions both 9×s and never the 4×. It could ask about the one that has room to move.
+- **Should Undo stop at a handover?** In Bo's turn it can take back Ann's last answer, and only her
+  count shows that.
+- **Should the title and a rename be saved at each key?** They're saved on Enter or on leaving the
+  field, so a reload before then loses the typing.
+- **Must a rounding tie always go to the earlier priority?** That's only so for exact weights.
+
 ## The rules, and what's proved
 
 These are proved of the functions in `site/src/rules`.
