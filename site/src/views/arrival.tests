@@ -1,0 +1,52 @@
+import test_tabs { BrowserTab, css }
+import ../rules/answers { Answer }
+import ../rules/samples { committee, over }
+import ../steps { answer, bars, start_three }
+
+with test_tabs
+
+// Ann has 60, 30 and 10, and Bo has no answers here.
+fn chair_tab() -> BrowserTab {
+  tab = start_three(members: ["Ann", "Bo"])
+  answer(tab, [-2, -6, -3])
+  tab
+}
+
+fn link_from_bo(answers: List<Answer>) -> Text {
+  var sent = committee([answers])
+  sent.rename_member(0, "Bo")
+  "/#{links.prefix}{links.write(sent)}"
+}
+
+// Bo has 20, 20 and 60.
+fn reply() -> Text { link_from_bo([over(0, 1, 1), over(2, 0, 3), over(2, 1, 3)]) }
+
+fn rename(tab: BrowserTab, from: Str, to: Str) {
+  tab.click("Set up")
+  tab.type("Rename {from}", to)
+  tab.press("enter")
+}
+
+test "a reply comes in without the answers about a priority that was removed" {
+  tab = chair_tab()
+  for step in ["Set up", "Remove Speed"] { tab.click(step) }
+  tab.visit(reply())
+  expect tab.is_checked("Bo: 1 answer coming in, 2 left out")
+  tab.click("Add answers")
+  expect bars(tab) == ["Cost 55%", "Quality 45%"]
+  tab.click("Set up")
+  expect tab.is_visible("Remove Cost") and not tab.is_visible("Remove Speed")
+}
+
+test "the answers that were left out of a reply are still on offer" {
+  tab = chair_tab()
+  rename(tab, "Cost", "Price")
+  tab.visit(reply())
+  tab.click("Add answers")
+  expect bars(tab) == ["Price 60%", "Speed 30%", "Quality 10%"]
+  tab.click("Weigh")
+  expect tab.texts(css(".seats small")) == ["3/3", "1/3"]
+  tab.visit(reply())
+  expect tab.is_checked("Bo: 1 answer coming in, 2 left out")
+  expect not tab.is_visible("You already have all of its answers.")
+}
