@@ -79,11 +79,10 @@ pub fn offers(mine: Decision, theirs: Decision) -> List<Offer>? {
     }
   }
 
-  // A member is only left out if all of their answers are here already.
-  claim if result is some(found) {
-    every member in theirs.members {
-      is_known(member, theirs, mine) or any offer in found { offer.member.name == member.name }
-    }
+  // However the two lists differ, a member is only passed over if all their answers are here.
+  claim every member in theirs.members {
+    is_known(member, theirs, mine)
+      or (result is some(found) and any offer in found { offer.member.name == member.name })
   }
 
   places = try places_in(mine, theirs)
