@@ -23,8 +23,6 @@ browser holds one decision at a time, so keep the link to an old one if you want
 
 - **Should a link know when its answers were given?** It doesn't, so an old one offers to change newer
   answers back, and an answer that's forgotten on one device stays on the other.
-- **Should a reply be accepted in part?** If a priority is renamed or removed after the invitations go
-  out, no reply can be added until that name is back on the list.
 - **Which answer is to blame when the seesaw runs out?** With A 9× B, B 9× C and A 4× C, the page
   questions both 9×s and never the 4×. It could ask about the one that has room to move.
 - **Should Undo stop at a handover?** In Bo's turn it can take back Ann's last answer, and only her
@@ -128,6 +126,10 @@ On examples:
 - Rounding is by largest remainder, and a tie goes to the earlier priority, so thirds are 34, 33, 33.
   In a compromise or an average, floating point can settle a tie between unequal weights either way,
   so 4 : 1 : 1 may show as 66, 17, 17 where exact weights show 67, 17, 16.
+- A link is accepted in part if it has priorities that aren't on the list here, and that list never
+  changes. The page first says how many of each member's answers would come in, counting any that
+  are here already, and how many are left out. With fewer than two priorities matched, nothing can
+  be added.
 - A member's answers from a link replace theirs here about the same pairs, and the page first says
   how many would change. It can't tell which are newer. A link never takes an answer away, so to get
   just what's in one, remove its member first.

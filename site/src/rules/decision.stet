@@ -40,7 +40,7 @@ fn are_distinct(names: [Text]) -> Bool {
 }
 
 // Two answers say the same thing about priorities of the same names, each in its own list.
-pub spec fn says_the_same(a: Answer, a_names: [Text], b: Answer, b_names: [Text]) -> Bool {
+spec fn says_the_same(a: Answer, a_names: [Text], b: Answer, b_names: [Text]) -> Bool {
   max(a.heavier, a.lighter) < a_names.size
     and max(b.heavier, b.lighter) < b_names.size
     and is_same_name(a_names[a.heavier], b_names[b.heavier])

@@ -2,7 +2,7 @@
 import codec
 import json { Json }
 import ./answers { Answer, Times, are_within }
-import ./decision { Decision, Member, find_name, has_no_repeats, is_same_name, says_the_same }
+import ./decision { Decision, Member, find_name, has_no_repeats, is_same_name }
 
 pub const prefix = "decision="
 
@@ -54,38 +54,53 @@ pub fn read(code: Str) -> Decision? {
   made
 }
 
-// A member from a link, and how many of their answers here that would change.
-pub data Offer { member: Member, changes: Int }
-
-// What's new in a link. It's none if the link has a priority that this decision lacks.
-pub fn offers(mine: Decision, theirs: Decision) -> List<Offer>? {
+// Where each of their priorities is in my list. It's none for one that's left out.
+pub fn places_in(mine: Decision, theirs: Decision) -> List<Size?> {
   claim never panics
   claim terminates
-  claim (result is not none)
-    == every name in theirs.priorities { find_name(mine.priorities, name) is not none }
+  claim are_places(result, theirs, mine)
+  claim every at, name in theirs.priorities { result[at] == find_name(mine.priorities, name) }
 
-  // Each offer is all that one of their members said, about the same priorities, and can be
-  // adopted.
-  claim if result is some(found) {
-    every offer in found {
-      any member in theirs.members { is_carried_over(member, theirs, offer.member, mine) }
-    }
+  theirs.priorities.map(name => find_name(mine.priorities, name))
+}
+
+// No two of their priorities share a place.
+spec fn are_places(places: [Size?], theirs: Decision, mine: Decision) -> Bool {
+  places.size == theirs.priorities.size
+    and (every later in 0..places.size {
+      if places[later] is some(place) {
+        place < mine.priorities.size and (every earlier in 0..later { places[earlier] != place })
+      }
+    })
+}
+
+pub fn has_a_pair(places: [Size?]) -> Bool { places.count(place => place is not none) >= 2 }
+
+// A member from a link, with the answers that would come in. It counts those that are left out,
+// and the answers here that would change.
+pub data Offer { member: Member, left_out: Size, changes: Int }
+
+// What's new in a link.
+pub fn offers(mine: Decision, theirs: Decision) -> List<Offer> {
+  spec matched = places_in(mine, theirs)
+  claim never panics
+  claim terminates
+
+  // Each offer accounts for all that one of their members said, and can be adopted.
+  claim every offer in result {
+    any member in theirs.members { accounts_for(member, matched, offer) }
   }
 
-  claim if result is some(found) {
-    every offer in found {
-      are_within(mine.priorities.size, offer.member.answers)
-        and has_no_repeats(offer.member.answers)
-    }
+  claim every offer in result {
+    are_within(mine.priorities.size, offer.member.answers) and has_no_repeats(offer.member.answers)
   }
 
   // However the two lists differ, a member is only passed over if all their answers are here.
   claim every member in theirs.members {
-    is_known(member, theirs, mine)
-      or (result is some(found) and any offer in found { offer.member.name == member.name })
+    is_known(member, matched, mine) or any offer in result { offer.member.name == member.name }
   }
 
-  places = try places_in(mine, theirs)
+  places = places_in(mine, theirs)
   var found = List<Offer>()
   for member in theirs.members {
     if offer_from(member, theirs, places, mine) is some(offer) { found.push(offer) }
@@ -94,44 +109,31 @@ pub fn offers(mine: Decision, theirs: Decision) -> List<Offer>? {
   found
 }
 
-// Where each of their priorities is in my list.
-fn places_in(mine: Decision, theirs: Decision) -> List<Size>? {
-  claim (result is not none)
-    == every name in theirs.priorities { find_name(mine.priorities, name) is not none }
-  claim if result is some(places) { are_places(places, theirs.priorities, mine.priorities) }
-
-  var places = List<Size>()
-  for at, name in theirs.priorities {
-    invariant are_places(places, theirs.priorities[..at], mine.priorities)
-
-    places.push(try find_name(mine.priorities, name))
-  }
-
-  places
-}
-
-fn offer_from(member: Member, theirs: Decision, places: [Size], mine: Decision) -> Offer? {
-  proved require theirs.members.has(member)
-    and are_places(places, theirs.priorities, mine.priorities)
-  claim if result is none { is_known(member, theirs, mine) }
+fn offer_from(member: Member, theirs: Decision, places: [Size?], mine: Decision) -> Offer? {
+  proved require theirs.members.has(member) and are_places(places, theirs, mine)
+  claim if result is none { is_known(member, places, mine) }
   claim if result is some(offer) {
-    is_carried_over(member, theirs, offer.member, mine)
+    accounts_for(member, places, offer)
       and are_within(mine.priorities.size, offer.member.answers)
       and has_no_repeats(offer.member.answers)
   }
 
-  sheet = member.answers.map(it => Answer {
+  sheet = member.answers.filter_map(it => some(Answer {
     ..it,
-    heavier: places[it.heavier],
-    lighter: places[it.lighter],
-  })
+    heavier: try places[it.heavier],
+    lighter: try places[it.lighter],
+  }))
 
+  left_out = member.answers.size - sheet.size
   held = find_name(mine.member_names(), member.name).map(seat => mine.members[seat].answers)
 
   // An invitation, or an earlier part of the same answers, has nothing to add.
-  if held is some(known) and sheet.all(answer => known.has(answer)) { return none }
+  if left_out == 0 and held is some(known) and sheet.all(answer => known.has(answer)) {
+    return none
+  }
+
   changes = (held else []).count(given => sheet.any(sent => contradicts(sent, given)))
-  Offer { member: Member { name: member.name, answers: sheet }, changes }
+  Offer { member: Member { name: member.name, answers: sheet }, left_out, changes }
 }
 
 fn contradicts(a: Answer, b: Answer) -> Bool {
@@ -139,28 +141,35 @@ fn contradicts(a: Answer, b: Answer) -> Bool {
   b.is_about(pair) and a.tilt(pair) != b.tilt(pair)
 }
 
-spec fn are_places(places: [Size], names: [Text], among: [Text]) -> Bool {
-  places.size == names.size
-    and (every at, place in places { place < among.size and is_same_name(among[place], names[at]) })
-    and (every later in 0..places.size {
-      every earlier in 0..later { places[earlier] != places[later] }
+// It's the same answer, about the two priorities that its own are matched to.
+spec fn lands_as(sent: Answer, places: [Size?], arrived: Answer) -> Bool {
+  places.get(sent.heavier) == some(some(arrived.heavier))
+    and places.get(sent.lighter) == some(some(arrived.lighter))
+    and arrived.times == sent.times
+    and arrived.is_confirmed == sent.is_confirmed
+}
+
+spec fn is_left_out(sent: Answer, places: [Size?]) -> Bool {
+  places.get(sent.heavier) is some(none) or places.get(sent.lighter) is some(none)
+}
+
+// Each answer either comes in or is counted as left out, and nothing else comes in.
+spec fn accounts_for(sent: Member, places: [Size?], offer: Offer) -> Bool {
+  offer.member.name == sent.name
+    and offer.member.answers.size + offer.left_out == sent.answers.size
+    and (every given in sent.answers {
+      is_left_out(given, places)
+        or any arrived in offer.member.answers { lands_as(given, places, arrived) }
+    })
+    and (every arrived in offer.member.answers {
+      any given in sent.answers { lands_as(given, places, arrived) }
     })
 }
 
-spec fn is_carried_over(sent: Member, theirs: Decision, arrived: Member, mine: Decision) -> Bool {
-  arrived.name == sent.name
-    and arrived.answers.size == sent.answers.size
-    and (every at, given in sent.answers {
-      says_the_same(given, theirs.priorities, arrived.answers[at], mine.priorities)
-    })
-}
-
-spec fn is_known(sent: Member, theirs: Decision, mine: Decision) -> Bool {
+spec fn is_known(sent: Member, places: [Size?], mine: Decision) -> Bool {
   any held in mine.members {
     is_same_name(held.name, sent.name) and every given in sent.answers {
-      any known in held.answers {
-        says_the_same(given, theirs.priorities, known, mine.priorities)
-      }
+      any known in held.answers { lands_as(given, places, known) }
     }
   }
 }

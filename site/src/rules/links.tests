@@ -19,20 +19,21 @@ test "answers follow their priorities' names, and not their places" {
   theirs.add_member("a")
   theirs.record(0, over(0, 1, 5))
   var mine = committee([[over(0, 1, 2)], [over(1, 2, 3)]])
-  for offer in offers(mine, theirs) else [] { mine.adopt(offer.member) }
+  for offer in offers(mine, theirs) { mine.adopt(offer.member) }
   expect mine == committee([[over(0, 1, 2), over(2, 0, 5)], [over(1, 2, 3)]])
-  expect offers(theirs, mine) is none
+  expect offers(theirs, mine).map(offer => (offer.member.answers, offer.left_out))
+    == [([over(0, 1, 5)], 1), ([], 1)]
 }
 
 test "an old invitation doesn't offer to wipe out the answers given since" {
-  expect offers(committee([[over(0, 1, 2)]]), committee([[]]))?.size == 0
+  expect offers(committee([[over(0, 1, 2)]]), committee([[]])).is_empty()
 }
 
 test "an offer counts just the answers here whose tilt it would change" {
   kept = Answer { ..over(0, 2, 4), is_confirmed: true }
   mine = committee([[over(0, 1, 1), kept, over(1, 2, 3)]])
   theirs = committee([[over(1, 0, 1), over(0, 2, 4), over(2, 1, 3)]])
-  expect (offers(mine, theirs) else []).map(offer => offer.changes) == [1]
+  expect offers(mine, theirs).map(offer => offer.changes) == [1]
 }
 
 test "a circle that's only made by adding a link's answers has had no second look" {
@@ -116,11 +117,15 @@ fn Device.apply(edit self, step: Step, other: Device) {
 fn Device.take_link(edit self, sender: Device) {
   expect read(write(sender.real)) == sender.real
   found = offers(@real, sender.real)
-  expect (found is none) == sender.real.priorities.any(name => not @real.priorities.has(name))
-  for offer in found else return { @real.adopt(offer.member) }
-  both = @facts.filter(held => not sender.facts.any(sent => sent.clashes(held))) + sender.facts
+  arriving = sender.facts.filter(fact => {
+    @place(fact.heavier) is not none and @place(fact.lighter) is not none
+  })
+
+  expect found.sum(offer => offer.left_out) == sender.facts.size - arriving.size
+  for offer in found { @real.adopt(offer.member) }
+  both = @facts.filter(held => not arriving.any(sent => sent.clashes(held))) + arriving
   @facts = both.map(fact => {
-    seen = fact.circles_among(@facts) + fact.circles_among(sender.facts)
+    seen = fact.circles_among(@facts) + fact.circles_among(arriving)
     is_settled = fact.circles_among(both).all(circle => seen.has(circle))
     Fact { ..fact, is_confirmed: fact.is_confirmed and is_settled }
   })

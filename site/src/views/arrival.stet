@@ -38,7 +38,8 @@ fn open(theirs: Decision) {
 view Choice(theirs: Decision, on.close) {
   var declined = List<Text>()
   live offers = links.offers(desk.decision, theirs)
-  live accepted = (@offers else []).filter(offer => not @declined.has(offer.member.name))
+  live has_a_pair = links.has_a_pair(links.places_in(desk.decision, theirs))
+  live accepted = @offers.filter(offer => @has_a_pair and not @declined.has(offer.member.name))
 
   fn add_answers() {
     members = @accepted.map(offer => offer.member)
@@ -60,12 +61,11 @@ view Choice(theirs: Decision, on.close) {
       <h2>
         if theirs.title.is_empty() { "A shared link" } else { "A link to “{theirs.title}”" }
       </h2>
-      match @offers {
-        none => <p>
-          "Its priorities are different from yours, so its answers can't be added to yours."
-        </p>
-        some(found) if found.is_empty() => <p>"You already have all of its answers."</p>
-        some(found) => <OfferList offers={found} declined={edit @declined}/>
+      <OfferList offers={@offers} declined={edit @declined}/>
+      if not @has_a_pair {
+        <p>"Nothing can be added unless two of its priorities match yours."</p>
+      } else if @offers.is_empty() {
+        <p>"You already have all of its answers."</p>
       }
       <div class="row">
         <button type="button" on.click={on.close()}>"Cancel"</button>
@@ -95,6 +95,8 @@ view OfferList(offers: List<Offer>, edit declined: List<Text>) {
 }
 
 fn describe(offer: Offer) -> Text {
-  brought = "{offer.member.name}: {offer.member.answers.size.with_noun("answer", "answers")}"
+  coming_in = offer.member.answers.size.with_noun("answer", "answers")
+  left_out = if offer.left_out == 0 { "none" } else { "{offer.left_out}" }
+  brought = "{offer.member.name}: {coming_in} coming in, {left_out} left out"
   if offer.changes == 0 { brought } else { "{brought}, changing {offer.changes} here" }
 }

@@ -50,3 +50,12 @@ test "the answers that were left out of a reply are still on offer" {
   expect tab.is_checked("Bo: 1 answer coming in, 2 left out")
   expect not tab.is_visible("You already have all of its answers.")
 }
+
+test "with fewer than two priorities matched, not even a member can be added" {
+  tab = start_three()
+  for step in ["Set up", "Remove Speed", "Remove Cost"] { tab.click(step) }
+  tab.visit(reply())
+  expect tab.is_visible("Bo: 0 answers coming in, 3 left out")
+  expect tab.is_visible("Nothing can be added unless two of its priorities match yours.")
+  expect not tab.is_visible("Add answers")
+}

@@ -25,7 +25,7 @@ test "a member answers on another device, without seeing the others' answers" {
   phone.click("Send my answers")
   reply = copy_address(phone)
   chair.visit(reply)
-  expect chair.is_checked("Bo: 3 answers")
+  expect chair.is_checked("Bo: 3 answers coming in, none left out")
   chair.click("Add answers")
   expect bars(chair) == ["Cost 40%", "Quality 35%", "Speed 25%"]
   chair.visit(reply)
@@ -48,7 +48,9 @@ test "answers that are already here can be kept" {
   }
 
   other.visit(address)
-  for step in ["Ann: 3 answers", "Add answers", "Weigh"] { other.click(step) }
+  for step in ["Ann: 3 answers coming in, none left out", "Add answers", "Weigh"] {
+    other.click(step)
+  }
 
   expect other.texts(css(".seats small")) == ["2/3", "1/3", "2/3"]
 }
@@ -105,7 +107,7 @@ test "a reply keeps the answers that its member has given here since the invitat
   offered = chair.texts(css("dialog label"))
   chair.click("Add answers")
   expect chair.is_visible("Exactly 6 : 3 : 1 : 1 before rounding.")
-  expect offered == ["Ann: 3 answers, changing 1 here"]
+  expect offered == ["Ann: 3 answers coming in, none left out, changing 1 here"]
 }
 
 test "there's no link to the part of a member whom another tab has renamed" {
@@ -124,7 +126,7 @@ test "there's no link to the part of a member whom another tab has renamed" {
 test "declining one link's answers doesn't decline those of a link that takes its place" {
   tab = start_three(members: ["A"])
   tab.visit("/#{links.prefix}{links.write(committee([[over(0, 1, 3)]]))}")
-  tab.click("A: 1 answer")
+  tab.click("A: 1 answer coming in, none left out")
   tab.visit("/#{links.prefix}{links.write(committee([[over(0, 1, 3), over(2, 0, 2)]]))}")
-  expect tab.is_checked("A: 2 answers")
+  expect tab.is_checked("A: 2 answers coming in, none left out")
 }
