@@ -126,10 +126,10 @@ On examples:
 - Rounding is by largest remainder, and a tie goes to the earlier priority, so thirds are 34, 33, 33.
   In a compromise or an average, floating point can settle a tie between unequal weights either way,
   so 4 : 1 : 1 may show as 66, 17, 17 where exact weights show 67, 17, 16.
-- A link is accepted in part if it has priorities that aren't on the list here, and that list never
-  changes. The page first says how many of each member's answers would come in, counting any that
-  are here already, and how many are left out. With fewer than two priorities matched, nothing can
-  be added.
+- Each of a link's priorities that isn't on the list here is left out, unless the chair matches it to
+  one that nothing else in the link is matched to. The list here never changes. The page first says
+  how many of each member's answers would come in, counting any that are here already, and how many
+  are left out. With fewer than two priorities matched, nothing can be added.
 - A member's answers from a link replace theirs here about the same pairs, and the page first says
   how many would change. It can't tell which are newer. A link never takes an answer away, so to get
   just what's in one, remove its member first.

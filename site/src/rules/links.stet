@@ -54,14 +54,50 @@ pub fn read(code: Str) -> Decision? {
   made
 }
 
+// The chair's choices: for a name in the link, the name here that it stands for. They go by name,
+// since another tab may change the list while she's choosing.
+pub type Matches = Map<Text, Text>
+
 // Where each of their priorities is in my list. It's none for one that's left out.
-pub fn places_in(mine: Decision, theirs: Decision) -> List<Size?> {
+pub fn places_in(mine: Decision, theirs: Decision, matches: Matches) -> List<Size?> {
   claim never panics
   claim terminates
   claim are_places(result, theirs, mine)
-  claim every at, name in theirs.priorities { result[at] == find_name(mine.priorities, name) }
+  claim every at, name in theirs.priorities { is_no_guess(result[at], name, matches, result, mine) }
 
-  theirs.priorities.map(name => find_name(mine.priorities, name))
+  var places = theirs.priorities.map(name => find_name(mine.priorities, name))
+  for at, name in theirs.priorities {
+    invariant every done in 0..at {
+      is_no_guess(places[done], theirs.priorities[done], matches, places, mine)
+    }
+
+    invariant every next in at..places.size {
+      places[next] == find_name(mine.priorities, theirs.priorities[next])
+    }
+
+    chosen = chosen_for(name, matches, mine)
+    if places[at] is none and not places.has(chosen) { places[at] = chosen }
+  }
+
+  places
+}
+
+// A priority goes to its namesake, or else where the chair chose, unless that place is taken.
+spec fn is_no_guess(
+  place: Size?,
+  name: Str,
+  matches: Matches,
+  taken: [Size?],
+  mine: Decision,
+) -> Bool {
+  if find_name(mine.priorities, name) is some(namesake) { return place == namesake }
+  chosen = matches.get(name) else return place is none
+  wanted = find_name(mine.priorities, chosen)
+  place == wanted or (place is none and taken.has(wanted))
+}
+
+fn chosen_for(name: Str, matches: Matches, mine: Decision) -> Size? {
+  find_name(mine.priorities, try matches.get(name))
 }
 
 // No two of their priorities share a place.
@@ -81,8 +117,8 @@ pub fn has_a_pair(places: [Size?]) -> Bool { places.count(place => place is not 
 pub data Offer { member: Member, left_out: Size, changes: Int }
 
 // What's new in a link.
-pub fn offers(mine: Decision, theirs: Decision) -> List<Offer> {
-  spec matched = places_in(mine, theirs)
+pub fn offers(mine: Decision, theirs: Decision, matches: Matches) -> List<Offer> {
+  spec matched = places_in(mine, theirs, matches)
   claim never panics
   claim terminates
 
@@ -100,7 +136,7 @@ pub fn offers(mine: Decision, theirs: Decision) -> List<Offer> {
     is_known(member, matched, mine) or any offer in result { offer.member.name == member.name }
   }
 
-  places = places_in(mine, theirs)
+  places = places_in(mine, theirs, matches)
   var found = List<Offer>()
   for member in theirs.members {
     if offer_from(member, theirs, places, mine) is some(offer) { found.push(offer) }
@@ -118,12 +154,7 @@ fn offer_from(member: Member, theirs: Decision, places: [Size?], mine: Decision)
       and has_no_repeats(offer.member.answers)
   }
 
-  sheet = member.answers.filter_map(it => some(Answer {
-    ..it,
-    heavier: try places[it.heavier],
-    lighter: try places[it.lighter],
-  }))
-
+  sheet = carried_over(member, theirs, places, mine)
   left_out = member.answers.size - sheet.size
   held = find_name(mine.member_names(), member.name).map(seat => mine.members[seat].answers)
 
@@ -134,6 +165,24 @@ fn offer_from(member: Member, theirs: Decision, places: [Size?], mine: Decision)
 
   changes = (held else []).count(given => sheet.any(sent => contradicts(sent, given)))
   Offer { member: Member { name: member.name, answers: sheet }, left_out, changes }
+}
+
+fn carried_over(member: Member, theirs: Decision, places: [Size?], mine: Decision) -> List<Answer> {
+  proved require theirs.members.has(member) and are_places(places, theirs, mine)
+  claim is_carried_over(member.answers, places, result)
+  claim are_within(mine.priorities.size, result) and has_no_repeats(result)
+
+  var sheet = List<Answer>()
+  for at, sent in member.answers {
+    invariant has_no_repeats(sheet)
+    invariant is_carried_over(member.answers[..at], places, sheet)
+
+    heavier = places[sent.heavier] else continue
+    lighter = places[sent.lighter] else continue
+    sheet.push(Answer { ..sent, heavier, lighter })
+  }
+
+  sheet
 }
 
 fn contradicts(a: Answer, b: Answer) -> Bool {
@@ -153,17 +202,21 @@ spec fn is_left_out(sent: Answer, places: [Size?]) -> Bool {
   places.get(sent.heavier) is some(none) or places.get(sent.lighter) is some(none)
 }
 
-// Each answer either comes in or is counted as left out, and nothing else comes in.
+// Each answer either comes in, once, or is left out, and nothing else comes in.
+spec fn is_carried_over(sent: [Answer], places: [Size?], sheet: [Answer]) -> Bool {
+  sheet.size + sent.count(given => is_left_out(given, places)) == sent.size
+    and (every given in sent {
+      is_left_out(given, places) or any arrived in sheet { lands_as(given, places, arrived) }
+    })
+    and (every arrived in sheet {
+      any given in sent { lands_as(given, places, arrived) }
+    })
+}
+
 spec fn accounts_for(sent: Member, places: [Size?], offer: Offer) -> Bool {
   offer.member.name == sent.name
+    and is_carried_over(sent.answers, places, offer.member.answers)
     and offer.member.answers.size + offer.left_out == sent.answers.size
-    and (every given in sent.answers {
-      is_left_out(given, places)
-        or any arrived in offer.member.answers { lands_as(given, places, arrived) }
-    })
-    and (every arrived in offer.member.answers {
-      any given in sent.answers { lands_as(given, places, arrived) }
-    })
 }
 
 spec fn is_known(sent: Member, places: [Size?], mine: Decision) -> Bool {

@@ -19,21 +19,21 @@ test "answers follow their priorities' names, and not their places" {
   theirs.add_member("a")
   theirs.record(0, over(0, 1, 5))
   var mine = committee([[over(0, 1, 2)], [over(1, 2, 3)]])
-  for offer in offers(mine, theirs) { mine.adopt(offer.member) }
+  for offer in offers(mine, theirs, Matches()) { mine.adopt(offer.member) }
   expect mine == committee([[over(0, 1, 2), over(2, 0, 5)], [over(1, 2, 3)]])
-  expect offers(theirs, mine).map(offer => (offer.member.answers, offer.left_out))
+  expect offers(theirs, mine, Matches()).map(offer => (offer.member.answers, offer.left_out))
     == [([over(0, 1, 5)], 1), ([], 1)]
 }
 
 test "an old invitation doesn't offer to wipe out the answers given since" {
-  expect offers(committee([[over(0, 1, 2)]]), committee([[]])).is_empty()
+  expect offers(committee([[over(0, 1, 2)]]), committee([[]]), Matches()).is_empty()
 }
 
 test "an offer counts just the answers here whose tilt it would change" {
   kept = Answer { ..over(0, 2, 4), is_confirmed: true }
   mine = committee([[over(0, 1, 1), kept, over(1, 2, 3)]])
   theirs = committee([[over(1, 0, 1), over(0, 2, 4), over(2, 1, 3)]])
-  expect offers(mine, theirs).map(offer => offer.changes) == [1]
+  expect offers(mine, theirs, Matches()).map(offer => offer.changes) == [1]
 }
 
 test "a circle that's only made by adding a link's answers has had no second look" {
@@ -61,7 +61,7 @@ type Step =
   | remove_member(Name)
   | answer(Fact)
   | forget(Fact)
-  | take_link
+  | take_link(wishes: [Name?; 4])
 
 // The model knows everything by name, so it has no places to get wrong.
 data Fact { member: Name, heavier: Name, lighter: Name, times: Times, is_confirmed: Bool }
@@ -110,15 +110,33 @@ fn Device.apply(edit self, step: Step, other: Device) {
       @real.forget(seat, answer.pair())
       @facts.retain(held => not held.clashes(fact))
     }
-    :take_link => @take_link(other)
+    :take_link(wishes) => @take_link(other, wishes)
   }
 }
 
-fn Device.take_link(edit self, sender: Device) {
+// `wishes` has what the chair would match each name to. She can only choose what's on offer.
+fn Device.matches_for(self, sender: Device, wishes: [Name?]) -> Matches {
+  var matches = Matches()
+  for name in Name.all.filter(it => sender.place(it) is not none and @place(it) is none) {
+    wish = wishes[Int(name)] else continue
+    is_free = sender.place(wish) is none and not matches.values().has(wish.name)
+    if @place(wish) is not none and is_free { matches[name.name] = wish.name }
+  }
+
+  matches
+}
+
+fn Device.name_for(self, sent: Name, matches: Matches) -> Name? {
+  if @place(sent) is not none { sent } else { Name.from_name(try matches.get(sent.name)) }
+}
+
+fn Device.take_link(edit self, sender: Device, wishes: [Name?]) {
   expect read(write(sender.real)) == sender.real
-  found = offers(@real, sender.real)
-  arriving = sender.facts.filter(fact => {
-    @place(fact.heavier) is not none and @place(fact.lighter) is not none
+  matches = @matches_for(sender, wishes)
+  found = offers(@real, sender.real, matches)
+  arriving = sender.facts.filter_map(fact => {
+    heavier = try @name_for(fact.heavier, matches)
+    some(Fact { ..fact, heavier, lighter: try @name_for(fact.lighter, matches) })
   })
 
   expect found.sum(offer => offer.left_out) == sender.facts.size - arriving.size
@@ -160,9 +178,16 @@ fn device_with(order: [Name], facts: [Fact]) -> Device {
 test "two devices that edit and swap links agree with plain lists of facts" (
   here: [Fact; 8],
   there: [Fact; 8],
+  missing: [Name?; 2],
   steps: List<(Bool, Step)>,
 ) {
   var devices = [device_with([:a, :b, :c, :d], here), device_with([:c, :a, :d, :b], there)]
+
+  // There's only something to match if each list lacks a name that the other has.
+  for at, gone in missing {
+    if gone is some(name) { devices[at].apply(:remove_priority(name), Device {}) }
+  }
+
   for (is_there, step) in steps {
     other = copy devices[Int(not is_there)]
     edit device = devices[Int(is_there)]

@@ -3,8 +3,8 @@ import router
 import widgets/dialog
 import widgets/toasts
 import ../desk
-import ../rules/decision { Decision }
-import ../rules/links { Offer }
+import ../rules/decision { Decision, find_name }
+import ../rules/links { Matches, Offer }
 
 pub view Arrival() {
   var arrived: Decision? = none
@@ -37,8 +37,10 @@ fn open(theirs: Decision) {
 
 view Choice(theirs: Decision, on.close) {
   var declined = List<Text>()
-  live offers = links.offers(desk.decision, theirs)
-  live has_a_pair = links.has_a_pair(links.places_in(desk.decision, theirs))
+  var matches = Matches()
+  live places = links.places_in(desk.decision, theirs, @matches)
+  live offers = links.offers(desk.decision, theirs, @matches)
+  live has_a_pair = links.has_a_pair(@places)
   live accepted = @offers.filter(offer => @has_a_pair and not @declined.has(offer.member.name))
 
   fn add_answers() {
@@ -61,6 +63,7 @@ view Choice(theirs: Decision, on.close) {
       <h2>
         if theirs.title.is_empty() { "A shared link" } else { "A link to “{theirs.title}”" }
       </h2>
+      <MatchList sent={theirs.priorities} places={@places} matches={edit @matches}/>
       <OfferList offers={@offers} declined={edit @declined}/>
       if not @has_a_pair {
         <p>"Nothing can be added unless two of its priorities match yours."</p>
@@ -76,6 +79,30 @@ view Choice(theirs: Decision, on.close) {
       </div>
     </div>
   </dialog.AlertDialog>
+}
+
+view MatchList(sent: List<Text>, places: List<Size?>, edit matches: Matches) {
+  names = desk.decision.priorities
+
+  for at, name in sent key at {
+    if find_name(names, name) is not none { continue }
+    <label>
+      "{name} isn't on your list"
+      <select
+        value={places[at].map(place => names[place]) else ""}
+        on.change={
+          if value.is_empty() { _ = @matches.swap_remove(name) } else { @matches[name] = value }
+        }
+      >
+        <option value="">"Leave out"</option>
+        for place, here in names key here {
+          if places[at] == place or not places.has(Size(place)) {
+            <option value={here}>{here}</option>
+          }
+        }
+      </select>
+    </label>
+  }
 }
 
 view OfferList(offers: List<Offer>, edit declined: List<Text>) {

@@ -1,4 +1,4 @@
-import test_tabs { BrowserTab, css }
+import test_tabs { BrowserTab, css, open_tab }
 import ../rules/answers { Answer }
 import ../rules/samples { committee, over }
 import ../steps { answer, bars, start_three }
@@ -49,6 +49,9 @@ test "the answers that were left out of a reply are still on offer" {
   tab.visit(reply())
   expect tab.is_checked("Bo: 1 answer coming in, 2 left out")
   expect not tab.is_visible("You already have all of its answers.")
+  tab.type("Cost isn't on your list", "Price")
+  tab.click("Add answers")
+  expect bars(tab) == ["Price 40%", "Quality 35%", "Speed 25%"]
 }
 
 test "with fewer than two priorities matched, not even a member can be added" {
@@ -58,4 +61,39 @@ test "with fewer than two priorities matched, not even a member can be added" {
   expect tab.is_visible("Bo: 0 answers coming in, 3 left out")
   expect tab.is_visible("Nothing can be added unless two of its priorities match yours.")
   expect not tab.is_visible("Add answers")
+}
+
+test "a renamed priority is left out until the chair matches it" {
+  tab = chair_tab()
+  rename(tab, "Cost", "Price")
+  tab.visit(reply())
+  expect tab.texts(css("dialog option")) == ["Leave out", "Price"]
+  expect tab.value("Cost isn't on your list") == ""
+  expect tab.is_checked("Bo: 1 answer coming in, 2 left out")
+  tab.type("Cost isn't on your list", "Price")
+  expect tab.is_checked("Bo: 3 answers coming in, none left out")
+  tab.click("Add answers")
+  expect bars(tab) == ["Price 40%", "Quality 35%", "Speed 25%"]
+}
+
+test "a priority here is only on offer while nothing else is matched to it" {
+  tab = chair_tab()
+  rename(tab, "Cost", "Price")
+  rename(tab, "Speed", "Pace")
+  tab.visit(reply())
+  tab.type("Speed isn't on your list", "Price")
+  expect tab.texts(css("dialog option")) == ["Leave out", "Pace", "Leave out", "Price", "Pace"]
+  tab.type("Speed isn't on your list", "Leave out")
+  expect tab.count(css("dialog option")) == 6 and not tab.is_visible("Add answers")
+}
+
+test "a match stays with its priority when another tab changes the list" {
+  tab = chair_tab()
+  rename(tab, "Speed", "Pace")
+  tab.visit(reply())
+  tab.type("Speed isn't on your list", "Pace")
+  open_tab("/").click("Remove Cost")
+  expect tab.value("Speed isn't on your list") == "Pace"
+  tab.click("Add answers")
+  expect tab.texts(css("tbody td")).join(" ") == "Pace 50% 75% 25% Quality 50% 25% 75%"
 }
