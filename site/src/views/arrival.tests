@@ -97,3 +97,54 @@ test "a match stays with its priority when another tab changes the list" {
   tab.click("Add answers")
   expect tab.texts(css("tbody td")).join(" ") == "Pace 50% 75% 25% Quality 50% 25% 75%"
 }
+
+test "an old reply only changes a newer answer back if the chair ticks its member" {
+  tab = chair_tab()
+  tab.visit(reply())
+  for step in ["Add answers", "Weigh", "Answer as Bo"] { tab.click(step) }
+  tab.click("Change: Quality matters 3× as much as Cost")
+  answer(tab, [5])
+  tab.visit(reply())
+  expect not tab.is_checked(css("dialog input")) and not tab.is_visible("Add answers")
+  expect tab.texts(css(".changes p")) == [
+    "Here: Quality matters 5× as much as Cost",
+    "In the link: Quality matters 3× as much as Cost",
+  ]
+  tab.click("Bo: 3 answers coming in, none left out, changing 1 here")
+  tab.click("Add answers")
+  expect bars(tab) == ["Cost 40%", "Quality 35%", "Speed 25%"]
+}
+
+test "a match that would change an answer unticks its member, even if they were ticked by hand" {
+  tab = chair_tab()
+  tab.click("Answer as Bo")
+  answer(tab, [1, 5, each(3, 4)])
+  rename(tab, "Cost", "Price")
+  tab.visit(reply())
+  box = css("dialog input")
+  if each(false, true) { tab.click(box) }
+  if not tab.is_checked(box) { tab.click(box) }
+  tab.type("Cost isn't on your list", "Price")
+  expect not tab.is_checked(box) and not tab.is_visible("Add answers")
+  expect tab.is_visible("In the link: Quality matters 3× as much as Price")
+}
+
+test "an answer that's given in another tab unticks the member whose link would change it" {
+  tab = chair_tab()
+  tab.visit(reply())
+  other = open_tab("/")
+  for step in ["Weigh", "Answer as Bo"] { other.click(step) }
+  expect tab.is_checked(css("dialog input"))
+  answer(other, [2])
+  expect not tab.is_checked(css("dialog input"))
+}
+
+test "an old reply doesn't take back the second looks that were had since" {
+  tab = chair_tab()
+  circular = link_from_bo([over(0, 1, 2), over(1, 2, 2), over(2, 0, 2)])
+  tab.visit(circular)
+  for step in ["Add answers", "Review as Bo"] { tab.click(step) }
+  for _ in 0..3 { tab.click("Keep my answer") }
+  tab.visit(circular)
+  expect tab.is_visible("You already have all of its answers.")
+}
