@@ -112,9 +112,57 @@ spec fn are_places(places: [Size?], theirs: Decision, mine: Decision) -> Bool {
 
 pub fn has_a_pair(places: [Size?]) -> Bool { places.count(place => place is not none) >= 2 }
 
-// A member from a link, with the answers that would come in. It counts those that are left out,
-// and the answers here that would change.
-pub data Offer { member: Member, left_out: Size, changes: Int }
+// An answer here, and the link's about the same pair, which is tilted differently.
+pub data Change { here: Answer, sent: Answer }
+
+// A member from a link, with the answers that would come in, and a count of the rest.
+pub data Offer { member: Member, left_out: Size, changes: List<Change> }
+
+// What the chair last did to a member's box. A tick has the changes that were on show.
+pub type Tick = cleared | ticked(shown: List<Change>)
+pub type Ticks = Map<Text, Tick>
+
+pub fn Offer.is_ticked(self, ticks: Ticks) -> Bool { ticks.get(@member.name) != some(:cleared) }
+
+// Brings in the answers of the members who are ticked.
+pub fn add(edit mine: Decision, theirs: Decision, matches: Matches, ticks: Ticks) {
+  claim never panics
+  claim terminates
+  claim mine.title == old mine.title and mine.priorities == old mine.priorities
+  claim has_a_pair(places_in(old mine, theirs, matches)) or mine == old mine
+  claim changes_only_by_hand(old mine, mine, ticks)
+
+  if not has_a_pair(places_in(mine, theirs, matches)) { return }
+  for offer in offers(mine, theirs, matches) {
+    if offer.is_ticked(ticks) { mine.adopt(offer.member) }
+  }
+}
+
+// Every answer is tilted as it was, unless the chair ticked its member with that change on show.
+spec fn changes_only_by_hand(was: Decision, now: Decision, ticks: Ticks) -> Bool {
+  now.members.size >= was.members.size and every seat, member in was.members {
+    now.members[seat].name == member.name and every given in member.answers {
+      has_tilt(now.members[seat].answers, given) or is_given_up(member.name, given, ticks)
+    }
+  }
+}
+
+spec fn has_tilt(answers: [Answer], given: Answer) -> Bool {
+  any kept in answers {
+    kept.times == given.times
+      and kept.mentions(given.heavier)
+      and kept.mentions(given.lighter)
+      and (kept.heavier == given.heavier or given.times == 1)
+  }
+}
+
+spec fn is_given_up(member: Str, given: Answer, ticks: Ticks) -> Bool {
+  any name, tick in ticks {
+    is_same_name(name, member)
+      and tick is :ticked(shown)
+      and any change in shown { change.here == given }
+  }
+}
 
 // What's new in a link.
 pub fn offers(mine: Decision, theirs: Decision, matches: Matches) -> List<Offer> {
@@ -163,7 +211,7 @@ fn offer_from(member: Member, theirs: Decision, places: [Size?], mine: Decision)
     return none
   }
 
-  changes = (held else []).count(given => sheet.any(sent => contradicts(sent, given)))
+  changes = changes_between(held else [], sheet)
   Offer { member: Member { name: member.name, answers: sheet }, left_out, changes }
 }
 
@@ -183,6 +231,12 @@ fn carried_over(member: Member, theirs: Decision, places: [Size?], mine: Decisio
   }
 
   sheet
+}
+
+fn changes_between(held: [Answer], sheet: [Answer]) -> List<Change> {
+  held.flat_map(here => sheet
+    .filter(sent => contradicts(sent, here))
+    .map(sent => Change { here, sent }))
 }
 
 fn contradicts(a: Answer, b: Answer) -> Bool {

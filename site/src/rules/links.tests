@@ -33,7 +33,7 @@ test "an offer counts just the answers here whose tilt it would change" {
   kept = Answer { ..over(0, 2, 4), is_confirmed: true }
   mine = committee([[over(0, 1, 1), kept, over(1, 2, 3)]])
   theirs = committee([[over(1, 0, 1), over(0, 2, 4), over(2, 1, 3)]])
-  expect offers(mine, theirs, Matches()).map(offer => offer.changes) == [1]
+  expect offers(mine, theirs, Matches()).map(offer => offer.changes.size) == [1]
 }
 
 test "a circle that's only made by adding a link's answers has had no second look" {

@@ -4,7 +4,7 @@ import widgets/dialog
 import widgets/toasts
 import ../desk
 import ../rules/decision { Decision, find_name }
-import ../rules/links { Matches, Offer }
+import ../rules/links { Matches, Offer, Ticks }
 
 pub view Arrival() {
   var arrived: Decision? = none
@@ -36,19 +36,15 @@ fn open(theirs: Decision) {
 }
 
 view Choice(theirs: Decision, on.close) {
-  var declined = List<Text>()
   var matches = Matches()
+  var ticks = Ticks()
   live places = links.places_in(desk.decision, theirs, @matches)
   live offers = links.offers(desk.decision, theirs, @matches)
   live has_a_pair = links.has_a_pair(@places)
-  live accepted = @offers.filter(offer => @has_a_pair and not @declined.has(offer.member.name))
 
   fn add_answers() {
-    members = @accepted.map(offer => offer.member)
-    desk.change(it => {
-      for member in members { it.adopt(member) }
-    })
-
+    (sent, chosen, ticked) = (theirs, @matches, @ticks)
+    desk.change(it => links.add(edit it, sent, chosen, ticked))
     desk.go_to(:results)
     on.close()
   }
@@ -64,7 +60,7 @@ view Choice(theirs: Decision, on.close) {
         if theirs.title.is_empty() { "A shared link" } else { "A link to “{theirs.title}”" }
       </h2>
       <MatchList sent={theirs.priorities} places={@places} matches={edit @matches}/>
-      <OfferList offers={@offers} declined={edit @declined}/>
+      <OfferList offers={@offers} ticks={edit @ticks}/>
       if not @has_a_pair {
         <p>"Nothing can be added unless two of its priorities match yours."</p>
       } else if @offers.is_empty() {
@@ -73,7 +69,7 @@ view Choice(theirs: Decision, on.close) {
       <div class="row">
         <button type="button" on.click={on.close()}>"Cancel"</button>
         <button type="button" class="end" on.click={replace_mine()}>"Replace my decision"</button>
-        if not @accepted.is_empty() {
+        if @has_a_pair and @offers.any(offer => offer.is_ticked(@ticks)) {
           <button type="button" class="primary" on.click={add_answers()}>"Add answers"</button>
         }
       </div>
@@ -105,16 +101,13 @@ view MatchList(sent: List<Text>, places: List<Size?>, edit matches: Matches) {
   }
 }
 
-view OfferList(offers: List<Offer>, edit declined: List<Text>) {
+view OfferList(offers: List<Offer>, edit ticks: Ticks) {
   for at, offer in offers key at {
-    name = offer.member.name
     <label>
       <input
         type="checkbox"
-        checked={not @declined.has(name)}
-        on.change={
-          if checked { @declined.retain(other => other != name) } else { @declined.push(name) }
-        }
+        checked={offer.is_ticked(@ticks)}
+        on.change={@ticks[offer.member.name] = if checked { :ticked(offer.changes) } else { :cleared }}
       />
       {describe(offer)}
     </label>
@@ -125,5 +118,5 @@ fn describe(offer: Offer) -> Text {
   coming_in = offer.member.answers.size.with_noun("answer", "answers")
   left_out = if offer.left_out == 0 { "none" } else { "{offer.left_out}" }
   brought = "{offer.member.name}: {coming_in} coming in, {left_out} left out"
-  if offer.changes == 0 { brought } else { "{brought}, changing {offer.changes} here" }
+  if offer.changes.is_empty() { brought } else { "{brought}, changing {offer.changes.size} here" }
 }
