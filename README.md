@@ -21,8 +21,6 @@ browser holds one decision at a time, so keep the link to an old one if you want
 
 ## Open questions for the owner
 
-- **Should a link know when its answers were given?** It doesn't, so an old one offers to change newer
-  answers back, and an answer that's forgotten on one device stays on the other.
 - **Which answer is to blame when the seesaw runs out?** With A 9× B, B 9× C and A 4× C, the page
   questions both 9×s and never the 4×. It could ask about the one that has room to move.
 - **Should Undo stop at a handover?** In Bo's turn it can take back Ann's last answer, and only her
@@ -130,9 +128,13 @@ On examples:
   one that nothing else in the link is matched to. The list here never changes. The page first says
   how many of each member's answers would come in, counting any that are here already, and how many
   are left out. With fewer than two priorities matched, nothing can be added.
-- A member's answers from a link replace theirs here about the same pairs, and the page first says
-  how many would change. It can't tell which are newer. A link never takes an answer away, so to get
-  just what's in one, remove its member first.
+- Links carry no dates and no Forget, and have no limit on members. So the page can't tell which of
+  two answers is newer, and a link never takes one away. To get just what's in a link, remove its
+  member first.
+- A member's answers from a link replace theirs here about the same pairs. If that would change a
+  tilt, the page shows both answers, and the member is unticked until the chair ticks them. Her tick
+  covers the changes on show, so it lapses if a match or another tab brings up a new one. An answer
+  that a link only repeats keeps its second look, unless it's now in a new circle.
 - A turn follows its member when they're renamed in that tab. If their name goes in any other way,
   as by Undo or from another tab, the page asks who is answering. It also asks when a link or a new
   tab opens a decision with several members.

@@ -265,7 +265,7 @@ pub fn Decision.only(self, name: Str) -> Decision {
 
 // Adds a member with their answers, or records them for the member who already has that name.
 pub fn Decision.adopt(edit self, member: Member) {
-  require are_within(@priorities.size, member.answers)
+  proved require are_within(@priorities.size, member.answers)
   spec count = old @priorities.size
   spec namesake = find_name(old @member_names(), member.name)
   spec held = old @answers_of(member.name)
@@ -307,7 +307,7 @@ pub fn Decision.adopt(edit self, member: Member) {
   @reopen(seat, before)
 }
 
-fn Decision.answers_of(self, name: Str) -> List<Answer> {
+pub fn Decision.answers_of(self, name: Str) -> List<Answer> {
   claim every member in @members {
     not is_same_name(member.name, name) or result == member.answers
   }

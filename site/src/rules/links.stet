@@ -122,7 +122,13 @@ pub data Offer { member: Member, left_out: Size, changes: List<Change> }
 pub type Tick = cleared | ticked(shown: List<Change>)
 pub type Ticks = Map<Text, Tick>
 
-pub fn Offer.is_ticked(self, ticks: Ticks) -> Bool { ticks.get(@member.name) != some(:cleared) }
+pub fn Offer.is_ticked(self, ticks: Ticks) -> Bool {
+  match ticks.get(@member.name) {
+    none => @changes.is_empty()
+    some(:cleared) => false
+    some(:ticked(shown)) => @changes.all(change => shown.has(change))
+  }
+}
 
 // Brings in the answers of the members who are ticked.
 pub fn add(edit mine: Decision, theirs: Decision, matches: Matches, ticks: Ticks) {
@@ -131,11 +137,89 @@ pub fn add(edit mine: Decision, theirs: Decision, matches: Matches, ticks: Ticks
   claim mine.title == old mine.title and mine.priorities == old mine.priorities
   claim has_a_pair(places_in(old mine, theirs, matches)) or mine == old mine
   claim changes_only_by_hand(old mine, mine, ticks)
+  claim adds_only_the_ticked(old mine, mine, offers(old mine, theirs, matches), ticks)
+  claim if has_a_pair(places_in(old mine, theirs, matches)) {
+    every offer in offers(old mine, theirs, matches) {
+      if offer.is_ticked(ticks) { has_arrived(offer.member, mine) }
+    }
+  }
 
   if not has_a_pair(places_in(mine, theirs, matches)) { return }
-  for offer in offers(mine, theirs, matches) {
-    if offer.is_ticked(ticks) { mine.adopt(offer.member) }
+  found = offers(mine, theirs, matches)
+  for at, offer in found {
+    invariant changes_only_by_hand(old mine, mine, ticks)
+    invariant adds_only_the_ticked(old mine, mine, found, ticks)
+    invariant every done in found[..at] {
+      if done.is_ticked(ticks) { has_arrived(done.member, mine) }
+    }
+
+    if offer.is_ticked(ticks) { bring_in(edit mine, offer.member) }
   }
+}
+
+fn bring_in(edit mine: Decision, member: Member) {
+  proved require are_within(mine.priorities.size, member.answers) and has_no_repeats(member.answers)
+  claim mine.title == old mine.title and mine.priorities == old mine.priorities
+  claim has_arrived(member, mine)
+  claim mine.members.size >= old mine.members.size
+  claim every seat, was in old mine.members {
+    mine.members[seat].name == was.name
+      and (is_same_name(was.name, member.name) or mine.members[seat] == was)
+  }
+
+  claim every seat, was in old mine.members {
+    every given in was.answers {
+      has_tilt(mine.members[seat].answers, given)
+        or any sent in member.answers { contradicts(sent, given) }
+    }
+  }
+
+  claim every seat, now in mine.members {
+    every kept in now.answers {
+      was_here(kept, seat, old mine) or is_from(member, now.name, kept)
+    }
+  }
+
+  spec own_seat = find_name(mine.member_names(), member.name) else mine.members.size
+  spec held = mine.answers_of(member.name)
+  news = Member { ..member, answers: without_stale(member.answers, mine.answers_of(member.name)) }
+  mine.adopt(news)
+
+  spec now = mine.members[own_seat].answers
+  prove every sent in news.answers { has_tilt(now, sent) }
+  prove every given in held {
+    has_tilt(now, given) or news.answers.any(sent => given.is_about(sent.pair()))
+  }
+
+  prove every given in held {
+    has_tilt(now, given) or any sent in member.answers { contradicts(sent, given) }
+  }
+
+  proof repeated_tilts_stay(held, member.answers, now)
+  prove every sent in member.answers { has_tilt(now, sent) }
+}
+
+proof fn repeated_tilts_stay(held: [Answer], sheet: [Answer], now: [Answer]) {
+  require has_no_repeats(sheet)
+  require every given in held {
+    has_tilt(now, given) or any sent in sheet { contradicts(sent, given) }
+  }
+
+  claim every sent in sheet { has_tilt(now, sent) or not has_tilt(held, sent) }
+
+  prove every one in sheet {
+    every other in sheet { not contradicts(one, other) }
+  }
+}
+
+// A link's copy of an answer mustn't take the place of one that has had a second look since.
+fn without_stale(sheet: [Answer], held: [Answer]) -> List<Answer> {
+  proved require has_no_repeats(sheet)
+  claim has_no_repeats(result) and (every sent in result { sheet.has(sent) })
+  claim every sent in sheet { result.has(sent) or has_tilt(held, sent) }
+
+  kept = held.filter(here => here.is_confirmed)
+  sheet.filter(sent => sent.is_confirmed or not has_tilt(kept, sent))
 }
 
 // Every answer is tilted as it was, unless the chair ticked its member with that change on show.
@@ -147,13 +231,56 @@ spec fn changes_only_by_hand(was: Decision, now: Decision, ticks: Ticks) -> Bool
   }
 }
 
-spec fn has_tilt(answers: [Answer], given: Answer) -> Bool {
-  any kept in answers {
-    kept.times == given.times
-      and kept.mentions(given.heavier)
-      and kept.mentions(given.lighter)
-      and (kept.heavier == given.heavier or given.times == 1)
+spec fn adds_only_the_ticked(was: Decision, now: Decision, offered: [Offer], ticks: Ticks) -> Bool {
+  every seat, member in now.members {
+    every kept in member.answers {
+      was_here(kept, seat, was) or any offer in offered {
+        offer.is_ticked(ticks) and is_from(offer.member, member.name, kept)
+      }
+    }
   }
+}
+
+spec fn was_here(answer: Answer, seat: Int, was: Decision) -> Bool {
+  seat < was.members.size and has_tilt(was.members[seat].answers, answer)
+}
+
+spec fn is_from(sent: Member, name: Str, answer: Answer) -> Bool {
+  (name == sent.name or is_same_name(name, sent.name)) and has_tilt(sent.answers, answer)
+}
+
+spec fn has_arrived(sent: Member, mine: Decision) -> Bool {
+  any held in mine.members {
+    (held.name == sent.name or is_same_name(held.name, sent.name))
+      and every given in sent.answers { has_tilt(held.answers, given) }
+  }
+}
+
+spec fn lists_its_changes(offer: Offer, mine: Decision) -> Bool {
+  every held in mine.members {
+    if is_same_name(held.name, offer.member.name) {
+      are_all_changes(offer.changes, held.answers, offer.member.answers)
+    }
+  }
+}
+
+spec fn are_all_changes(changes: [Change], held: [Answer], sheet: [Answer]) -> Bool {
+  every here in held {
+    every sent in sheet {
+      if contradicts(sent, here) {
+        any change in changes { change.here == here and change.sent == sent }
+      }
+    }
+  }
+}
+
+fn has_tilt(answers: [Answer], given: Answer) -> Bool {
+  answers.any(it => {
+    it.times == given.times
+      and it.mentions(given.heavier)
+      and it.mentions(given.lighter)
+      and (it.heavier == given.heavier or given.times == 1)
+  })
 }
 
 spec fn is_given_up(member: Str, given: Answer, ticks: Ticks) -> Bool {
@@ -179,6 +306,13 @@ pub fn offers(mine: Decision, theirs: Decision, matches: Matches) -> List<Offer>
     are_within(mine.priorities.size, offer.member.answers) and has_no_repeats(offer.member.answers)
   }
 
+  claim every offer in result { lists_its_changes(offer, mine) }
+  claim every later in 0..result.size {
+    every earlier in 0..later {
+      not is_same_name(result[earlier].member.name, result[later].member.name)
+    }
+  }
+
   // However the two lists differ, a member is only passed over if all their answers are here.
   claim every member in theirs.members {
     is_known(member, matched, mine) or any offer in result { offer.member.name == member.name }
@@ -200,6 +334,7 @@ fn offer_from(member: Member, theirs: Decision, places: [Size?], mine: Decision)
     accounts_for(member, places, offer)
       and are_within(mine.priorities.size, offer.member.answers)
       and has_no_repeats(offer.member.answers)
+      and lists_its_changes(offer, mine)
   }
 
   sheet = carried_over(member, theirs, places, mine)
@@ -207,12 +342,16 @@ fn offer_from(member: Member, theirs: Decision, places: [Size?], mine: Decision)
   held = find_name(mine.member_names(), member.name).map(seat => mine.members[seat].answers)
 
   // An invitation, or an earlier part of the same answers, has nothing to add.
-  if left_out == 0 and held is some(known) and sheet.all(answer => known.has(answer)) {
+  if left_out == 0 and held is some(known) and sheet.all(sent => is_among(sent, known)) {
     return none
   }
 
   changes = changes_between(held else [], sheet)
   Offer { member: Member { name: member.name, answers: sheet }, left_out, changes }
+}
+
+fn is_among(sent: Answer, held: [Answer]) -> Bool {
+  held.any(here => sent == here or sent == here.unconfirmed())
 }
 
 fn carried_over(member: Member, theirs: Decision, places: [Size?], mine: Decision) -> List<Answer> {
@@ -234,6 +373,8 @@ fn carried_over(member: Member, theirs: Decision, places: [Size?], mine: Decisio
 }
 
 fn changes_between(held: [Answer], sheet: [Answer]) -> List<Change> {
+  claim are_all_changes(result, held, sheet)
+
   held.flat_map(here => sheet
     .filter(sent => contradicts(sent, here))
     .map(sent => Change { here, sent }))
@@ -276,7 +417,9 @@ spec fn accounts_for(sent: Member, places: [Size?], offer: Offer) -> Bool {
 spec fn is_known(sent: Member, places: [Size?], mine: Decision) -> Bool {
   any held in mine.members {
     is_same_name(held.name, sent.name) and every given in sent.answers {
-      any known in held.answers { lands_as(given, places, known) }
+      any known in held.answers {
+        lands_as(given, places, known) or lands_as(given, places, known.unconfirmed())
+      }
     }
   }
 }

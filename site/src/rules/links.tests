@@ -19,7 +19,7 @@ test "answers follow their priorities' names, and not their places" {
   theirs.add_member("a")
   theirs.record(0, over(0, 1, 5))
   var mine = committee([[over(0, 1, 2)], [over(1, 2, 3)]])
-  for offer in offers(mine, theirs, Matches()) { mine.adopt(offer.member) }
+  add(edit mine, theirs, Matches(), Ticks())
   expect mine == committee([[over(0, 1, 2), over(2, 0, 5)], [over(1, 2, 3)]])
   expect offers(theirs, mine, Matches()).map(offer => (offer.member.answers, offer.left_out))
     == [([over(0, 1, 5)], 1), ([], 1)]
@@ -50,6 +50,15 @@ test "a circle that's only made by adding a link's answers has had no second loo
   }
 }
 
+test "a second look outlasts a link that lacks it, unless the link brings a new circle" {
+  kept = Answer { ..over(0, 1, 1), is_confirmed: true }
+  for (third, expected) in [(over(0, 2, 3), kept), (over(2, 0, 3), kept.unconfirmed())] {
+    var mine = committee([[kept]])
+    add(edit mine, committee([[over(1, 0, 1), over(1, 2, 3), third]]), Matches(), Ticks())
+    expect mine == committee([[expected, over(1, 2, 3), third]])
+  }
+}
+
 // With so few names, random steps often use the same one.
 type Name = a | b | c | d
 
@@ -61,7 +70,7 @@ type Step =
   | remove_member(Name)
   | answer(Fact)
   | forget(Fact)
-  | take_link(wishes: [Name?; 4])
+  | take_link(wishes: [Name?; 4], boxes: [Bool?; 4])
 
 // The model knows everything by name, so it has no places to get wrong.
 data Fact { member: Name, heavier: Name, lighter: Name, times: Times, is_confirmed: Bool }
@@ -110,7 +119,7 @@ fn Device.apply(edit self, step: Step, other: Device) {
       @real.forget(seat, answer.pair())
       @facts.retain(held => not held.clashes(fact))
     }
-    :take_link(wishes) => @take_link(other, wishes)
+    :take_link(wishes, boxes) => @take_link(other, wishes, boxes)
   }
 }
 
@@ -130,7 +139,8 @@ fn Device.name_for(self, sent: Name, matches: Matches) -> Name? {
   if @place(sent) is not none { sent } else { Name.from_name(try matches.get(sent.name)) }
 }
 
-fn Device.take_link(edit self, sender: Device, wishes: [Name?]) {
+// `boxes` says whether the chair ticks or clears each member's box, if she touches it.
+fn Device.take_link(edit self, sender: Device, wishes: [Name?], boxes: [Bool?]) {
   expect read(write(sender.real)) == sender.real
   matches = @matches_for(sender, wishes)
   found = offers(@real, sender.real, matches)
@@ -140,7 +150,31 @@ fn Device.take_link(edit self, sender: Device, wishes: [Name?]) {
   })
 
   expect found.sum(offer => offer.left_out) == sender.facts.size - arriving.size
-  for offer in found { @real.adopt(offer.member) }
+  var ticks = Ticks()
+  for offer in found {
+    member = Name.from_name(offer.member.name) else panic("every member has one of these names")
+    is_ticked = boxes[Int(member)] else continue
+    ticks[member.name] = if is_ticked { :ticked(offer.changes) } else { :cleared }
+  }
+
+  add(edit @real, sender.real, matches, ticks)
+  changing =
+    arriving.filter(sent => @facts.any(held => held.clashes(sent) and not held.agrees(sent)))
+  expect found.sum(offer => offer.changes.size) == changing.size
+  @merge(arriving.filter(sent => {
+    boxes[Int(sent.member)] else changing.all(other => other.member != sent.member)
+  }))
+}
+
+fn Fact.agrees(self, other: Fact) -> Bool {
+  @member == other.member and @times == other.times and @allows((other.heavier, other.lighter))
+}
+
+fn Device.merge(edit self, ticked: [Fact]) {
+  arriving = ticked.filter(sent => {
+    not @facts.any(held => held.agrees(sent) and held.is_confirmed and not sent.is_confirmed)
+  })
+
   both = @facts.filter(held => not arriving.any(sent => sent.clashes(held))) + arriving
   @facts = both.map(fact => {
     seen = fact.circles_among(@facts) + fact.circles_among(arriving)

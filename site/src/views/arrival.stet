@@ -4,7 +4,8 @@ import widgets/dialog
 import widgets/toasts
 import ../desk
 import ../rules/decision { Decision, find_name }
-import ../rules/links { Matches, Offer, Ticks }
+import ../rules/links { Change, Matches, Offer, Ticks }
+import ../rules/wording
 
 pub view Arrival() {
   var arrived: Decision? = none
@@ -107,11 +108,27 @@ view OfferList(offers: List<Offer>, edit ticks: Ticks) {
       <input
         type="checkbox"
         checked={offer.is_ticked(@ticks)}
-        on.change={@ticks[offer.member.name] = if checked { :ticked(offer.changes) } else { :cleared }}
+        on.change={
+          @ticks[offer.member.name] = if checked { :ticked(offer.changes) } else { :cleared }
+        }
       />
       {describe(offer)}
     </label>
+    if not offer.changes.is_empty() { <ChangeList changes={offer.changes}/> }
   }
+}
+
+view ChangeList(changes: List<Change>) {
+  names = desk.decision.priorities
+
+  <ul class="changes">
+    for at, change in changes key at {
+      <li>
+        <p><b>"Here: "</b> {wording.said(names, change.here)}</p>
+        <p><b>"In the link: "</b> {wording.said(names, change.sent)}</p>
+      </li>
+    }
+  </ul>
 }
 
 fn describe(offer: Offer) -> Text {

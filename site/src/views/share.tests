@@ -105,6 +105,7 @@ test "a reply keeps the answers that its member has given here since the invitat
   answer(chair, [-5, 1])
   chair.visit(copy_address(phone))
   offered = chair.texts(css("dialog label"))
+  chair.click(css("dialog input"))
   chair.click("Add answers")
   expect chair.is_visible("Exactly 6 : 3 : 1 : 1 before rounding.")
   expect offered == ["Ann: 3 answers coming in, none left out, changing 1 here"]
