@@ -4,7 +4,10 @@ import widgets/dialog
 import widgets/toasts
 import ../desk
 import ../rules/decision { Decision, find_name }
-import ../rules/links { Change, Matches, Offer, Ticks }
+import ../rules/links
+import ../rules/matching { Matches }
+import ../rules/offers { Change, Offer, Ticks }
+import ../rules/replies
 import ../rules/wording
 
 pub view Arrival() {
@@ -39,13 +42,13 @@ fn open(theirs: Decision) {
 view Choice(theirs: Decision, on.close) {
   var matches = Matches()
   var ticks = Ticks()
-  live places = links.places_in(desk.decision, theirs, @matches)
-  live offers = links.offers(desk.decision, theirs, @matches)
-  live has_a_pair = links.has_a_pair(@places)
+  live places = matching.places_in(desk.decision, theirs, @matches)
+  live offered = offers.find(desk.decision, theirs, @matches)
+  live has_a_pair = matching.has_a_pair(@places)
 
   fn add_answers() {
     (sent, chosen, ticked) = (theirs, @matches, @ticks)
-    desk.change(it => links.add(edit it, sent, chosen, ticked))
+    desk.change(it => replies.add(edit it, sent, chosen, ticked))
     desk.go_to(:results)
     on.close()
   }
@@ -61,16 +64,16 @@ view Choice(theirs: Decision, on.close) {
         if theirs.title.is_empty() { "A shared link" } else { "A link to “{theirs.title}”" }
       </h2>
       <MatchList sent={theirs.priorities} places={@places} matches={edit @matches}/>
-      <OfferList offers={@offers} ticks={edit @ticks}/>
+      <OfferList offered={@offered} ticks={edit @ticks}/>
       if not @has_a_pair {
         <p>"Nothing can be added unless two of its priorities match yours."</p>
-      } else if @offers.is_empty() {
+      } else if @offered.is_empty() {
         <p>"You already have all of its answers."</p>
       }
       <div class="row">
         <button type="button" on.click={on.close()}>"Cancel"</button>
         <button type="button" class="end" on.click={replace_mine()}>"Replace my decision"</button>
-        if @has_a_pair and @offers.any(offer => offer.is_ticked(@ticks)) {
+        if @has_a_pair and @offered.any(offer => offer.is_ticked(@ticks)) {
           <button type="button" class="primary" on.click={add_answers()}>"Add answers"</button>
         }
       </div>
@@ -102,8 +105,8 @@ view MatchList(sent: List<Text>, places: List<Size?>, edit matches: Matches) {
   }
 }
 
-view OfferList(offers: List<Offer>, edit ticks: Ticks) {
-  for at, offer in offers key at {
+view OfferList(offered: List<Offer>, edit ticks: Ticks) {
+  for at, offer in offered key at {
     <label>
       <input
         type="checkbox"

@@ -1,0 +1,132 @@
+// What a link has to offer: for each member, what would come in, be left out and change.
+import ./answers { Answer, are_within }
+import ./decision { Decision, Member, find_name, has_no_repeats, is_same_name }
+import ./matching { Matches, are_places, carried_over, is_carried_over, lands_as, places_in }
+
+// An answer here, and the link's about the same pair, which is tilted differently.
+pub data Change { here: Answer, sent: Answer }
+
+// A member from a link, with the answers that would come in, and a count of the rest.
+pub data Offer { member: Member, left_out: Size, changes: List<Change> }
+
+// What the chair last did to a member's box. A tick has the changes that were on show.
+pub type Tick = cleared | ticked(shown: List<Change>)
+pub type Ticks = Map<Text, Tick>
+
+pub fn Offer.is_ticked(self, ticks: Ticks) -> Bool {
+  match ticks.get(@member.name) {
+    none => @changes.is_empty()
+    some(:cleared) => false
+    some(:ticked(shown)) => @changes.all(change => shown.has(change))
+  }
+}
+
+// What's new in a link.
+pub fn find(mine: Decision, theirs: Decision, matches: Matches) -> List<Offer> {
+  spec matched = places_in(mine, theirs, matches)
+  claim never panics
+  claim terminates
+
+  // Each offer accounts for all that one of their members said, and can be adopted.
+  claim every offer in result {
+    any member in theirs.members { accounts_for(member, matched, offer) }
+  }
+
+  claim every offer in result {
+    are_within(mine.priorities.size, offer.member.answers) and has_no_repeats(offer.member.answers)
+  }
+
+  claim every offer in result { lists_its_changes(offer, mine) }
+  claim every later in 0..result.size {
+    every earlier in 0..later {
+      not is_same_name(result[earlier].member.name, result[later].member.name)
+    }
+  }
+
+  // However the two lists differ, a member is only passed over if all their answers are here.
+  claim every member in theirs.members {
+    is_known(member, matched, mine) or any offer in result { offer.member.name == member.name }
+  }
+
+  places = places_in(mine, theirs, matches)
+  var found = List<Offer>()
+  for member in theirs.members {
+    if offer_from(member, theirs, places, mine) is some(offer) { found.push(offer) }
+  }
+
+  found
+}
+
+spec fn accounts_for(sent: Member, places: [Size?], offer: Offer) -> Bool {
+  offer.member.name == sent.name
+    and is_carried_over(sent.answers, places, offer.member.answers)
+    and offer.member.answers.size + offer.left_out == sent.answers.size
+}
+
+spec fn lists_its_changes(offer: Offer, mine: Decision) -> Bool {
+  every held in mine.members {
+    if is_same_name(held.name, offer.member.name) {
+      are_all_changes(offer.changes, held.answers, offer.member.answers)
+    }
+  }
+}
+
+spec fn is_known(sent: Member, places: [Size?], mine: Decision) -> Bool {
+  any held in mine.members {
+    is_same_name(held.name, sent.name) and every given in sent.answers {
+      any known in held.answers {
+        lands_as(given, places, known) or lands_as(given, places, known.unconfirmed())
+      }
+    }
+  }
+}
+
+fn offer_from(member: Member, theirs: Decision, places: [Size?], mine: Decision) -> Offer? {
+  proved require theirs.members.has(member) and are_places(places, theirs, mine)
+  claim if result is none { is_known(member, places, mine) }
+  claim if result is some(offer) {
+    accounts_for(member, places, offer)
+      and are_within(mine.priorities.size, offer.member.answers)
+      and has_no_repeats(offer.member.answers)
+      and lists_its_changes(offer, mine)
+  }
+
+  sheet = carried_over(member, theirs, places, mine)
+  left_out = member.answers.size - sheet.size
+  held = find_name(mine.member_names(), member.name).map(seat => mine.members[seat].answers)
+
+  // An invitation, or an earlier part of the same answers, has nothing to add.
+  if left_out == 0 and held is some(known) and sheet.all(sent => is_among(sent, known)) {
+    return none
+  }
+
+  changes = changes_between(held else [], sheet)
+  Offer { member: Member { name: member.name, answers: sheet }, left_out, changes }
+}
+
+fn is_among(sent: Answer, held: [Answer]) -> Bool {
+  held.any(here => sent == here or sent == here.unconfirmed())
+}
+
+fn changes_between(held: [Answer], sheet: [Answer]) -> List<Change> {
+  claim are_all_changes(result, held, sheet)
+
+  held.flat_map(here => sheet
+    .filter(sent => contradicts(sent, here))
+    .map(sent => Change { here, sent }))
+}
+
+spec fn are_all_changes(changes: [Change], held: [Answer], sheet: [Answer]) -> Bool {
+  every here in held {
+    every sent in sheet {
+      if contradicts(sent, here) {
+        any change in changes { change.here == here and change.sent == sent }
+      }
+    }
+  }
+}
+
+pub fn contradicts(a: Answer, b: Answer) -> Bool {
+  pair = a.pair()
+  b.is_about(pair) and a.tilt(pair) != b.tilt(pair)
+}

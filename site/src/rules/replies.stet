@@ -1,0 +1,148 @@
+// Adds a link's answers to the decision here, as the chair has matched and ticked them.
+import ./answers { Answer, are_within }
+import ./decision { Decision, Member, find_name, has_no_repeats, is_same_name }
+import ./matching { Matches, has_a_pair, places_in }
+import ./offers { Offer, Ticks, contradicts }
+
+// Brings in the answers of the members who are ticked.
+pub fn add(edit mine: Decision, theirs: Decision, matches: Matches, ticks: Ticks) {
+  claim never panics
+  claim terminates
+  claim mine.title == old mine.title and mine.priorities == old mine.priorities
+  claim has_a_pair(places_in(old mine, theirs, matches)) or mine == old mine
+  claim changes_only_by_hand(old mine, mine, ticks)
+  claim adds_only_the_ticked(old mine, mine, offers.find(old mine, theirs, matches), ticks)
+  claim if has_a_pair(places_in(old mine, theirs, matches)) {
+    every offer in offers.find(old mine, theirs, matches) {
+      if offer.is_ticked(ticks) { has_arrived(offer.member, mine) }
+    }
+  }
+
+  if not has_a_pair(places_in(mine, theirs, matches)) { return }
+  found = offers.find(mine, theirs, matches)
+  for at, offer in found {
+    invariant changes_only_by_hand(old mine, mine, ticks)
+    invariant adds_only_the_ticked(old mine, mine, found, ticks)
+    invariant every done in found[..at] {
+      if done.is_ticked(ticks) { has_arrived(done.member, mine) }
+    }
+
+    if offer.is_ticked(ticks) { bring_in(edit mine, offer.member) }
+  }
+}
+
+// Every answer is tilted as it was, unless the chair ticked its member with that change on show.
+spec fn changes_only_by_hand(was: Decision, now: Decision, ticks: Ticks) -> Bool {
+  now.members.size >= was.members.size and every seat, member in was.members {
+    now.members[seat].name == member.name and every given in member.answers {
+      has_tilt(now.members[seat].answers, given) or is_given_up(member.name, given, ticks)
+    }
+  }
+}
+
+spec fn is_given_up(member: Str, given: Answer, ticks: Ticks) -> Bool {
+  any name, tick in ticks {
+    is_same_name(name, member)
+      and tick is :ticked(shown)
+      and any change in shown { change.here == given }
+  }
+}
+
+spec fn adds_only_the_ticked(was: Decision, now: Decision, offered: [Offer], ticks: Ticks) -> Bool {
+  every seat, member in now.members {
+    every kept in member.answers {
+      was_here(kept, seat, was) or any offer in offered {
+        offer.is_ticked(ticks) and is_from(offer.member, member.name, kept)
+      }
+    }
+  }
+}
+
+spec fn was_here(answer: Answer, seat: Int, was: Decision) -> Bool {
+  seat < was.members.size and has_tilt(was.members[seat].answers, answer)
+}
+
+spec fn is_from(sent: Member, name: Str, answer: Answer) -> Bool {
+  (name == sent.name or is_same_name(name, sent.name)) and has_tilt(sent.answers, answer)
+}
+
+spec fn has_arrived(sent: Member, mine: Decision) -> Bool {
+  any held in mine.members {
+    (held.name == sent.name or is_same_name(held.name, sent.name))
+      and every given in sent.answers { has_tilt(held.answers, given) }
+  }
+}
+
+fn bring_in(edit mine: Decision, member: Member) {
+  proved require are_within(mine.priorities.size, member.answers) and has_no_repeats(member.answers)
+  claim mine.title == old mine.title and mine.priorities == old mine.priorities
+  claim has_arrived(member, mine)
+  claim mine.members.size >= old mine.members.size
+  claim every seat, was in old mine.members {
+    mine.members[seat].name == was.name
+      and (is_same_name(was.name, member.name) or mine.members[seat] == was)
+  }
+
+  claim every seat, was in old mine.members {
+    every given in was.answers {
+      has_tilt(mine.members[seat].answers, given)
+        or any sent in member.answers { contradicts(sent, given) }
+    }
+  }
+
+  claim every seat, now in mine.members {
+    every kept in now.answers {
+      was_here(kept, seat, old mine) or is_from(member, now.name, kept)
+    }
+  }
+
+  spec own_seat = find_name(mine.member_names(), member.name) else mine.members.size
+  spec held = mine.answers_of(member.name)
+  news = Member { ..member, answers: without_stale(member.answers, mine.answers_of(member.name)) }
+  mine.adopt(news)
+
+  spec now = mine.members[own_seat].answers
+  prove every sent in news.answers { has_tilt(now, sent) }
+  prove every given in held {
+    has_tilt(now, given) or news.answers.any(sent => given.is_about(sent.pair()))
+  }
+
+  prove every given in held {
+    has_tilt(now, given) or any sent in member.answers { contradicts(sent, given) }
+  }
+
+  proof repeated_tilts_stay(held, member.answers, now)
+  prove every sent in member.answers { has_tilt(now, sent) }
+}
+
+proof fn repeated_tilts_stay(held: [Answer], sheet: [Answer], now: [Answer]) {
+  require has_no_repeats(sheet)
+  require every given in held {
+    has_tilt(now, given) or any sent in sheet { contradicts(sent, given) }
+  }
+
+  claim every sent in sheet { has_tilt(now, sent) or not has_tilt(held, sent) }
+
+  prove every one in sheet {
+    every other in sheet { not contradicts(one, other) }
+  }
+}
+
+// A link's copy of an answer mustn't take the place of one that has had a second look since.
+fn without_stale(sheet: [Answer], held: [Answer]) -> List<Answer> {
+  proved require has_no_repeats(sheet)
+  claim has_no_repeats(result) and (every sent in result { sheet.has(sent) })
+  claim every sent in sheet { result.has(sent) or has_tilt(held, sent) }
+
+  kept = held.filter(here => here.is_confirmed)
+  sheet.filter(sent => sent.is_confirmed or not has_tilt(kept, sent))
+}
+
+fn has_tilt(answers: [Answer], given: Answer) -> Bool {
+  answers.any(it => {
+    it.times == given.times
+      and it.mentions(given.heavier)
+      and it.mentions(given.lighter)
+      and (it.heavier == given.heavier or given.times == 1)
+  })
+}
