@@ -148,3 +148,13 @@ test "an old reply doesn't take back the second looks that were had since" {
   tab.visit(circular)
   expect tab.is_visible("You already have all of its answers.")
 }
+
+test "the page says what replacing the decision would drop" {
+  tab = chair_tab()
+  rename(tab, "Cost", "Price")
+  tab.visit(reply())
+  expect tab.is_visible("You have 2 members and 3 answers here. Replacing drops them.")
+  tab.click("Add answers")
+  tab.visit(reply())
+  expect tab.is_visible("You have 2 members and 4 answers here. Replacing drops them.")
+}
