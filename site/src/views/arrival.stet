@@ -72,10 +72,15 @@ view Choice(theirs: Decision, on.close) {
       }
       <div class="row">
         <button type="button" on.click={on.close()}>"Cancel"</button>
-        <button type="button" class="end" on.click={replace_mine()}>"Replace my decision"</button>
         if @has_a_pair and @offered.any(offer => offer.is_ticked(@ticks)) {
-          <button type="button" class="primary" on.click={add_answers()}>"Add answers"</button>
+          <button type="button" class="primary end" on.click={add_answers()}>"Add answers"</button>
         }
+      </div>
+      <div class="replace">
+        <p id="loss">{describe_loss(desk.decision)}</p>
+        <button type="button" aria-describedby="loss" on.click={replace_mine()}>
+          "Replace my decision"
+        </button>
       </div>
     </div>
   </dialog.AlertDialog>
@@ -139,4 +144,10 @@ fn describe(offer: Offer) -> Text {
   left_out = if offer.left_out == 0 { "none" } else { "{offer.left_out}" }
   brought = "{offer.member.name}: {coming_in} coming in, {left_out} left out"
   if offer.changes.is_empty() { brought } else { "{brought}, changing {offer.changes.size} here" }
+}
+
+fn describe_loss(mine: Decision) -> Text {
+  members = mine.members.size.with_noun("member", "members")
+  answers = mine.members.sum(member => member.answers.size).with_noun("answer", "answers")
+  "You have {members} and {answers} here. Replacing drops them."
 }
