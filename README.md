@@ -23,8 +23,6 @@ browser holds one decision at a time, so keep the link to an old one if you want
 
 - **Which answer is to blame when the seesaw runs out?** With A 9× B, B 9× C and A 4× C, the page
   questions both 9×s and never the 4×. It could ask about the one that has room to move.
-- **Should Undo stop at a handover?** In Bo's turn it can take back Ann's last answer, and only her
-  count shows that.
 - **Should the title and a rename be saved at each key?** They're saved on Enter or on leaving the
   field, so a reload before then loses the typing.
 - **Must a rounding tie always go to the earlier priority?** That's only so for exact weights.
@@ -138,6 +136,9 @@ On examples:
 - A turn follows its member when they're renamed in that tab. If their name goes in any other way,
   as by Undo or from another tab, the page asks who is answering. It also asks when a link or a new
   tab opens a decision with several members.
+- On Weigh, Undo and Redo are disabled at an answer that was saved, kept or forgotten by anyone but
+  the member whose turn it is, so at every answer while it's nobody's turn. Adding a link's answers
+  isn't such a step, and the other stages can undo anything.
 - Links aren't signed or secret. Whoever has one can read it, and answer under any name in it.
 
 ## The code

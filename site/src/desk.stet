@@ -15,7 +15,12 @@ pub table Stage | label: Str {
 live saved =
   storage.slot("decision", Decision(), area: :unsent, on.outside_change: @history.clear())
 
-var history = undo.History<Decision>.new(max_steps: 200)
+// `author` is the seat of the member whose answer made this version, and none after any other step.
+// The decision is frozen so that the history is cheap to copy.
+data Version { decision: Frozen<Decision>, author: Size? }
+
+var history = undo.History<Version>.new(max_steps: 200)
+var last_author: Size? = none
 
 // Each tab keeps its own place. It knows the member by name, since another tab may remove the ones
 // that come before. The name is empty until someone has had a turn.
@@ -31,8 +36,18 @@ pub live seat = find_name(@decision.member_names(), @place.value.member)
 pub live is_example = @decision == example.office()
 pub live has_own_work = @decision != Decision() and not @is_example
 pub live is_unreadable = @saved.is_unreadable
-pub live can_undo = @history.can_undo()
-pub live can_redo = @history.can_redo()
+pub live can_undo = @history.can_undo() and is_allowed(@last_author)
+pub live can_redo = @history.can_redo() and is_allowed(next_author(copy @history))
+
+// On Weigh, an answer can only be undone or redone in its own member's turn.
+fn is_allowed(author: Size?) -> Bool { @stage != :weigh or author is none or author == @seat }
+
+// The only way to see the next version is to redo it, so this does that on a copy.
+fn next_author(take trial: undo.History<Version>) -> Size? {
+  var next = Version { decision: Frozen.of(Decision()), author: none }
+  trial.redo(edit next)
+  next.author
+}
 
 fn move_to(next: Place) {
   @place.set(next)
@@ -53,19 +68,21 @@ pub fn start_weighing() {
 pub fn hand_to(member: Str) { move_to(Place { stage: :weigh, member }) }
 
 // Saves a change as one step that can be undone.
-pub fn change<E>(make_change: pure fn(edit Decision) fails E) fails E {
+pub fn change<E>(make_change: pure fn(edit Decision) fails E, author: Size? = none) fails E {
   before = @saved.change(it => {
     was = copy it
     make_change(edit it)
     was
   })
 
-  if before != @saved.value { @history.record(before) }
+  if before == @saved.value { return }
+  @history.record(Version { decision: Frozen.of(before), author: @last_author })
+  @last_author = author
 }
 
-pub fn give(member: Size, answer: Answer) { change(it => it.give(member, answer)) }
+pub fn give(member: Size, answer: Answer) { change(it => it.give(member, answer), author: member) }
 
-pub fn forget(member: Size, pair: Pair) { change(it => it.forget(member, pair)) }
+pub fn forget(member: Size, pair: Pair) { change(it => it.forget(member, pair), author: member) }
 
 // The turn is kept by name, so it has to follow the new one.
 pub fn rename_member(member: Size, typed: Str) {
@@ -81,11 +98,20 @@ pub fn open(next: Decision, first_stage: Stage) {
 }
 
 pub fn step_back() {
-  var restored = copy @saved.value
-  if @history.undo(edit restored) { @saved.set(restored) }
+  var version = current_version()
+  if @history.undo(edit version) { restore(version) }
 }
 
 pub fn step_forward() {
-  var restored = copy @saved.value
-  if @history.redo(edit restored) { @saved.set(restored) }
+  var version = current_version()
+  if @history.redo(edit version) { restore(version) }
+}
+
+fn current_version() -> Version {
+  Version { decision: Frozen.of(@saved.value), author: @last_author }
+}
+
+fn restore(version: Version) {
+  @saved.set(version.decision)
+  @last_author = version.author
 }

@@ -29,13 +29,16 @@ fn tab_with_circles() -> BrowserTab {
   round: List<Answer> = [over(0, 1, 2), over(1, 2, 3), over(2, 0, 4)]
   tab = open_tab("/#{links.prefix}{links.write(committee([round, round]))}")
   tab.click("Review as A")
+
+  // Otherwise Undo could take back the link, and the members with it.
+  tab.reload()
   tab
 }
 
 fn make(move: Move, number: Int, tab: BrowserTab) {
   forget_button = css("tbody tr:first-child [data-tip=Forget]")
   match move {
-    :save if tab.is_visible("Save answer") => answer(tab, [5])
+    :save if tab.is_visible("Save answer") => answer(tab, [1])
     :keep if tab.is_visible("Keep my answer") => tab.click("Keep my answer")
     :forget if tab.is_visible(forget_button) => tab.click(forget_button)
     :add_member => {
@@ -53,7 +56,7 @@ fn may_take(steps: [Text], turn: Str) -> Bool { steps.last() == "" or steps.last
 test "on Weigh, a step can be undone or redone unless it's another member's answer" (moves: Moves) {
   set_time_limit(120s)
   tab = tab_with_circles()
-  var done: List<Text> = [""], undone = List<Text>(), turn = "A"
+  var done = List<Text>(), undone = List<Text>(), turn = "A"
   for number, move in moves {
     match move {
       :hand_over => {
