@@ -30,3 +30,26 @@ test "members who agree are told so, and get their exact ratios" {
   expect tab.is_visible("Exactly 4 : 2 : 1 before rounding.")
   expect tab.is_visible("Nowhere. Everyone who's counted has the same percentages.")
 }
+
+test "a tie in an average goes to the earlier priority, in the bars, the table and the file" {
+  tab = start_three(members: ["Ann", "Bo"])
+  answer(tab, [4])
+  tab.click("Skip")
+  answer(tab, [-4])
+  for step in ["Answer as Bo", "Skip"] { tab.click(step) }
+  answer(tab, [3, 3])
+  tab.click("Results")
+  expect bars(tab) == ["Speed 43%", "Quality 38%", "Cost 19%"]
+  expect tab.texts(css("tbody td")).join(" ")
+    == "Speed 43% 67% 20% Quality 38% 16% 60% Cost 19% 17% 20%"
+  tab.click("Download CSV")
+  expect tab.downloads()[0].text().replace("\"", "").lines()[1..]
+    == ["Speed,43,67,20", "Quality,38,16,60", "Cost,19,17,20"]
+}
+
+test "a tie in a compromise goes to the earlier priority, on Weigh and on Results" {
+  tab = start_three()
+  answer(tab, [-8, -2, -2])
+  tab.click(each("Weigh", "Results"))
+  expect bars(tab) == ["Cost 67%", "Speed 17%", "Quality 16%"]
+}
