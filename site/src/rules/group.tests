@@ -57,3 +57,40 @@ test "one member of a hundred has a hundredth of the say, however far they tilt"
   expect gather(committee_from(12, sheets))?.weights.percentages()
     == [88, 10, 1, 0, 0, 0, 0, 0, 0, 0, 0, 1]
 }
+
+fn expect_plain_percentages(decided: Decision) {
+  count = decided.priorities.size
+  found = gather(decided) else return
+  counted = decided.members.filter_map(member => plain.shares(count, member.answers))
+  means = List.filled_by(count, at => counted.sum(own => own[at]) / F64(counted.size))
+  shown = found.weights.percentages()
+  expect shown == plain.percentages(means)
+  expect found.weights.heaviest_first().map(at => shown[at]) == shown.sorted().reversed()
+  for at, own in counted {
+    expect found.voices[at].weights.percentages() == plain.percentages(own)
+  }
+}
+
+test "the percentages are a plain model's, from the largest down" (
+  count: PriorityCount,
+  sheets: Sheets,
+) {
+  set_time_limit(120s)
+  expect_plain_percentages(committee_from(count, sheets))
+}
+
+// Generated committees seldom tie, but small ones often do.
+test "any three answers get that model's percentages, alone or beside another member's" {
+  set_time_limit(120s)
+  tilts: List<Tilt> = List.filled_by(17, at => Tilt(at - 8))
+  others: List<List<(u8, u8, Tilt)>> = [[], [(0, 1, 3), (1, 2, -3)], [(0, 2, 2), (1, 2, 2)]]
+  other = Sheet { chain: none, more: others[each(0..3)] }
+  for first in tilts {
+    for second in tilts {
+      for third in tilts {
+        own = Sheet { chain: none, more: [(0, 1, first), (0, 2, second), (1, 2, third)] }
+        expect_plain_percentages(committee_from(3, [own, other]))
+      }
+    }
+  }
+}

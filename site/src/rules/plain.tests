@@ -34,3 +34,15 @@ pub fn shares(count: Size, answers: [Answer]) -> List<F64>? {
   if reached.size < count { return none }
   reached.map(weight => weight / reached.sum())
 }
+
+// Hands out the points one at a time, each to the first of those who are owed the most.
+pub fn percentages(fractions: [F64]) -> List<Int> {
+  var given = List.filled(fractions.size, 0)
+  for _ in 0..100 {
+    owed = List.filled_by(given.size, at => 100.0 * fractions[at] - F64(given[at]))
+    next = owed.find_where(own => owed.all(other => other - own <= 1e-6))
+    given[next else panic("someone is owed the most")] += 1
+  }
+
+  given
+}

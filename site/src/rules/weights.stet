@@ -56,8 +56,28 @@ pub fn Weights.percentages(self) -> List<Int> {
     (result[at] - 1) * @parts.sum() < 100 * @parts[at] < (result[at] + 1) * @parts.sum()
   }
 
+  // A tie goes to the earlier priority.
+  claim every later in 0..@parts.size {
+    every earlier in 0..later {
+      if @are_tied(earlier, later) and @is_rounded_up(later, result) {
+        @is_rounded_up(earlier, result)
+      }
+    }
+  }
+
   shares = Points.units(100).split_by_weights(@parts) else panic("every part is positive")
   shares.map(share => share.units)
+}
+
+// Two shares have the same fraction of a point left over. A whole share has none to tie with.
+spec fn Weights.are_tied(self, a: Int, b: Int) -> Bool {
+  point = @parts.sum()
+  (one, other) = (100 * @parts[a] % point, 100 * @parts[b] % point)
+  one > 0 and if @is_exact { one == other } else { (one - other).abs() * 1_000_000 <= point }
+}
+
+spec fn Weights.is_rounded_up(self, at: Int, shown: [Int]) -> Bool {
+  shown[at] * @parts.sum() > 100 * @parts[at]
 }
 
 // A priority's unrounded share, from 0 to 1.
