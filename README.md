@@ -25,7 +25,6 @@ browser holds one decision at a time, so keep the link to an old one if you want
   questions both 9×s and never the 4×. It could ask about the one that has room to move.
 - **Should the title and a rename be saved at each key?** They're saved on Enter or on leaving the
   field, so a reload before then loses the typing.
-- **Must a rounding tie always go to the earlier priority?** That's only so for exact weights.
 
 ## The rules, and what's proved
 
@@ -120,8 +119,8 @@ On examples:
 - A member may keep a doubted answer. The page still reports its circles, but stops asking about it
   until it's in a new one.
 - Rounding is by largest remainder, and a tie goes to the earlier priority, so thirds are 34, 33, 33.
-  In a compromise or an average, floating point can settle a tie between unequal weights either way,
-  so 4 : 1 : 1 may show as 66, 17, 17 where exact weights show 67, 17, 16.
+  In a compromise or an average, two remainders tie if they're within a millionth of a percentage
+  point. With exact weights, they have to be equal.
 - Each of a link's priorities that isn't on the list here is left out, unless the chair matches it to
   one that nothing else in the link is matched to. The list here never changes. The page first says
   how many of each member's answers would come in, counting any that are here already, and how many

@@ -94,3 +94,12 @@ test "any three answers get that model's percentages, alone or beside another me
     }
   }
 }
+
+test "the winner of a tie is listed first, though floating point makes it a little lighter" {
+  // A compromise of 4 : 1 : 1, with exactly 1 : 4 : 1 and 1 : 1 : 4, averages to thirds.
+  expect_plain_percentages(committee([
+    [over(0, 1, 8), over(0, 2, 2), over(1, 2, 2)],
+    [over(1, 0, 4), over(1, 2, 4)],
+    [over(2, 0, 4), over(2, 1, 4)],
+  ]))
+}

@@ -6,6 +6,9 @@ import ./islands { is_connected }
 
 type Points = Decimal(0)
 
+// Weights that aren't exact tie to within a millionth of a point, which is far above their error.
+const tie_precision = 1_000_000
+
 // Only the ratios between the parts mean anything.
 pub type Weights { pub readonly parts: List<Int>, pub readonly is_exact: Bool }
   claim @parts.size > 0 and (every part in @parts { part > 0 })
@@ -58,26 +61,69 @@ pub fn Weights.percentages(self) -> List<Int> {
 
   // A tie goes to the earlier priority.
   claim every later in 0..@parts.size {
-    every earlier in 0..later {
-      if @are_tied(earlier, later) and @is_rounded_up(later, result) {
-        @is_rounded_up(earlier, result)
+    every earlier in 0..later { not @is_lost_tie(earlier, later, result) }
+  }
+
+  shares = Points.units(100).split_by_weights(@parts) else panic("every part is positive")
+  var shown = shares.map(share => share.units)
+  while @lost_tie(shown) is some((earlier, later)) {
+    invariant shown.sum() == 100 and @is_rounded_to(shown)
+    decreases lateness(shown).sum()
+
+    spec before = lateness(shown)
+    shown[earlier] += 1
+    shown[later] -= 1
+    prove lateness(shown) == before
+      .with_item_at(earlier, before[earlier] + earlier)
+      .with_item_at(later, before[later] - later)
+  }
+
+  shown
+}
+
+// Each point counts for its priority's place, so moving one earlier brings the total down.
+spec fn lateness(shown: [Int]) -> List<Int> { range_list(0, shown.size).map(at => at * shown[at]) }
+
+// Two priorities that tie, of which only the later has been rounded up.
+fn Weights.lost_tie(self, shown: [Int]) -> (Size, Size)? {
+  proved require @is_rounded_to(shown)
+  claim if result is some((earlier, later)) {
+    earlier < later < shown.size and @is_lost_tie(earlier, later, shown)
+  } else {
+    every later in 0..shown.size {
+      every earlier in 0..later { not @is_lost_tie(earlier, later, shown) }
+    }
+  }
+
+  point = @parts.sum()
+  slack = if @is_exact { 0 } else { point / tie_precision }
+  for later in 0..shown.size {
+    for earlier in 0..later {
+      (first, second) = (100 * @parts[earlier], 100 * @parts[later])
+      is_later_ahead = shown[earlier] * point < first and shown[later] * point > second
+      if is_later_ahead and (first % point - second % point).abs() <= slack {
+        return (earlier, later)
       }
     }
   }
 
-  shares = Points.units(100).split_by_weights(@parts) else panic("every part is positive")
-  shares.map(share => share.units)
+  none
 }
 
-// Two shares have the same fraction of a point left over. A whole share has none to tie with.
-spec fn Weights.are_tied(self, a: Int, b: Int) -> Bool {
-  point = @parts.sum()
-  (one, other) = (100 * @parts[a] % point, 100 * @parts[b] % point)
-  one > 0 and if @is_exact { one == other } else { (one - other).abs() * 1_000_000 <= point }
+spec fn Weights.is_rounded_to(self, shown: [Int]) -> Bool {
+  shown.size == @parts.size and every at, percent in shown {
+    0 <= percent <= 100
+      and (percent - 1) * @parts.sum() < 100 * @parts[at] < (percent + 1) * @parts.sum()
+  }
 }
 
-spec fn Weights.is_rounded_up(self, at: Int, shown: [Int]) -> Bool {
-  shown[at] * @parts.sum() > 100 * @parts[at]
+// Both shares have the same fraction of a point over, yet the earlier went down and the later up.
+spec fn Weights.is_lost_tie(self, earlier: Int, later: Int, shown: [Int]) -> Bool {
+  total = @parts.sum()
+  apart = (100 * @parts[earlier] % total - 100 * @parts[later] % total).abs()
+  (apart == 0 or (not @is_exact and apart * 1_000_000 <= total))
+    and shown[earlier] * total < 100 * @parts[earlier]
+    and shown[later] * total > 100 * @parts[later]
 }
 
 // A priority's unrounded share, from 0 to 1.
@@ -101,10 +147,16 @@ pub fn Weights.heaviest_first(self) -> List<Size> {
   claim result.size == @parts.size and (every at in 0..@parts.size { result.has(at) })
   claim every at in result { at < @parts.size }
   claim is_permutation(result, range_list(0, @parts.size))
-  claim every at in 1..result.size { @parts[result[at - 1]] >= @parts[result[at]] }
 
+  // The percentages come first, since the winner of a tie may be a hair lighter than the loser.
+  claim every at in 1..result.size {
+    (above, below) = (@percentages()[result[at - 1]], @percentages()[result[at]])
+    above > below or (above == below and @parts[result[at - 1]] >= @parts[result[at]])
+  }
+
+  shown = @percentages()
   places: List<Size> = List.filled_by(@parts.size, at => at)
-  places.sorted_by(at => -@parts[at])
+  places.sorted_by(at => (-shown[at], -@parts[at]))
 }
 
 pub fn Weights.lowest_terms(self) -> List<Int> {

@@ -67,3 +67,11 @@ test "rounding never puts a lighter priority ahead" (first: u8, rest: List<u8>) 
     for b in 0..parts.size { expect parts[a] <= parts[b] or shown[a] >= shown[b] }
   }
 }
+
+test "a millionth of a point is a tie, unless the weights are exact" {
+  // A point is ten million parts.
+  (near, apart) = ([104_999_995, 895_000_005], [104_999_994, 895_000_006])
+  expect Weights { parts: near, is_exact: false }.percentages() == [11, 89]
+  expect Weights { parts: apart, is_exact: false }.percentages() == [10, 90]
+  expect Weights { parts: near, is_exact: true }.percentages() == [10, 90]
+}
