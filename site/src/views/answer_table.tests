@@ -20,6 +20,14 @@ test "answers that are out of line say what the rest suggest" {
   ]
 }
 
+test "an answer is questioned first, though the rest would push it past the seesaw's end" {
+  tab = start_three()
+  answer(tab, [-9, -4, -9])
+  expect tab.texts(css("td .badge")) == ["Off by 20×", "Off by 20×", "Off by 20×"]
+  expect tab.texts(css(".reminder strong"))
+    == ["Cost matters 4× as much as Quality", "Cost matters 81× as much as Quality"]
+}
+
 test "a member can change or forget an answer" {
   tab = start_three(members: ["Ann", "Bo"])
   tab.click("Answer as Bo")
