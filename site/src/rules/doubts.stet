@@ -22,6 +22,15 @@ pub spec fn is_worse(a: Doubt, b: Doubt) -> Bool {
   a.gap > b.gap or (a.gap == b.gap and a.answer.times < b.answer.times)
 }
 
+// It's off by 3× or more, and isn't a 9× that the others would push further.
+spec fn is_out_of_line(answer: Answer, count: Count, answers: [Answer]) -> Bool {
+  are_within(count, answers)
+    and answers.has(answer)
+    and implied_by_rest(count, answers, answer) is some(implied)
+    and gap_from(answer, implied) >= 3.0
+    and not (answer.times == 9 and implied > 9.0)
+}
+
 pub fn find(count: Count, answers: [Answer]) -> List<Doubt> {
   require are_within(count, answers)
   claim never panics
@@ -31,6 +40,13 @@ pub fn find(count: Count, answers: [Answer]) -> List<Doubt> {
   claim every answer in answers {
     if circles_through(answer, count, answers) > 0 {
       any doubt in result { doubt.answer == answer }
+    }
+  }
+
+  // Any other answer is doubted just if it's out of line with the rest.
+  claim every answer in answers {
+    if circles_through(answer, count, answers) == 0 {
+      is_out_of_line(answer, count, answers) == any doubt in result { doubt.answer == answer }
     }
   }
 
@@ -63,6 +79,8 @@ fn judge(count: Count, answers: [Answer], answer: Answer, all_circles: [Circle])
   } else {
     through == 0
   }
+
+  claim through > 0 or (result is not none) == is_out_of_line(answer, count, answers)
 
   // A circle's other two answers lead round by its third corner.
   prove every circle in all_circles {

@@ -70,9 +70,9 @@ test "the doubts are those of a plain model" (tilts: List<(Place, Place, Tilt)>)
       .filled_by(sample_count, third => third)
       .count(third => is_circle(answer.heavier, answer.lighter, third, answers))
 
-    // Only an answer of 3× or less has room on the seesaw to grow threefold.
+    // A 9× that the others would push further is the one exception.
     times = F64(answer.times)
-    is_far_out = times / implied >= 2.9995 or (implied / times >= 2.9995 and answer.times <= 3)
+    is_far_out = times / implied >= 2.9995 or (implied / times >= 2.9995 and answer.times != 9)
     expect listed.size == Int(circle_count > 0 or is_far_out)
     for doubt in listed {
       expect doubt.circle_count == circle_count
