@@ -21,8 +21,6 @@ browser holds one decision at a time, so keep the link to an old one if you want
 
 ## Open questions for the owner
 
-- **Which answer is to blame when the seesaw runs out?** With A 9× B, B 9× C and A 4× C, the page
-  questions both 9×s and never the 4×. It could ask about the one that has room to move.
 - **Should the title and a rename be saved at each key?** They're saved on Enter or on leaving the
   field, so a reload before then loses the typing.
 
@@ -114,8 +112,8 @@ On examples:
   within one member's answers, since a difference between members is a disagreement.
 - The worst offender is the answer in the most circles, then the one furthest from what the others
   imply, then the gentlest tilt. An answer in no circle is questioned if it's off by 3× or more,
-  counting only as far as the seesaw goes. With A 6× B, B 6× C and A 9× C, the others make the last
-  36×, so it's off by 4×. It isn't questioned, since 9× is a full tilt, but the first two are.
+  counting past the seesaw's end, unless it's a 9× that the others would push further. With A 6× B,
+  B 6× C and A 9× C, the others make the last 36×. It isn't questioned, but the first two are.
 - A member may keep a doubted answer. The page still reports its circles, but stops asking about it
   until it's in a new one.
 - Rounding is by largest remainder, and a tie goes to the earlier priority, so thirds are 34, 33, 33.

@@ -63,7 +63,17 @@ pub fn find(count: Count, answers: [Answer]) -> List<Doubt> {
 
   all_circles = circles.find(count, answers)
   var found = List<Doubt>()
-  for answer in answers {
+  for at, answer in answers {
+    invariant every doubt in found {
+      doubt.circle_count > 0 or is_out_of_line(doubt.answer, count, answers)
+    }
+
+    invariant every done in answers[..at] {
+      if is_out_of_line(done, count, answers) {
+        any doubt in found { doubt.answer == done }
+      }
+    }
+
     if judge(count, answers, answer, all_circles) is some(doubt) { found.push(doubt) }
   }
 
@@ -93,11 +103,12 @@ fn judge(count: Count, answers: [Answer], answer: Answer, all_circles: [Circle])
 
   implied = try implied_by_rest(count, answers, answer)
   circle_count = all_circles.count(circle => circle.has(answer))
+  gap = gap_from(answer, implied)
 
   // Nobody is blamed for not tilting further than the seesaw goes.
-  is_far_out = gap_from(answer, min(implied, F64(max_times))) >= doubtful_gap
-  if circle_count == 0 and not is_far_out { return none }
-  Doubt { answer, circle_count, implied, gap: gap_from(answer, implied) }
+  is_at_the_end = answer.times == max_times and implied > F64(max_times)
+  if circle_count == 0 and (gap < doubtful_gap or is_at_the_end) { return none }
+  Doubt { answer, circle_count, implied, gap }
 }
 
 fn worst_first(found: [Doubt]) -> List<Doubt> {
