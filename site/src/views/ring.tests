@@ -1,4 +1,4 @@
-import test_tabs { BrowserTab, css, open_tab }
+import test_tabs { BoundingBox, BrowserTab, css, open_tab }
 import ../rules/decision { Decision }
 import ../rules/links
 import ../rules/samples { over }
@@ -33,5 +33,67 @@ test "ordinary names stay inside their cards" {
   for stage in ["Weigh", "Results"] {
     tab.click(stage)
     expect not tab.overflows_horizontally(css("html, .card, .ring span"))
+  }
+}
+
+// After the first, each has 14 letters.
+const words: List<Text> = [
+  "Cost", "COMMUNICATIONS", "Recommendation", "WWWWWWWWWWWWWW", "Accommodations",
+  "(Implementation)", "Responsibility", "Umweltwirkung2", "Обслуживаемост", "mmmmmmmmmmmmmm",
+  "Infrastructure", "Sustainability",
+]
+
+const phrases: List<Text> = [
+  "WHAT WE WOULD WANT MOST WHEN WE MOVE NOW",
+  "Recommendation from management committee",
+  "Cost-effectiveness/maintainability",
+  "Wolfeschlegelsteinhausenbergerdorff risk",
+  "情報セキュリティと個人情報の保護に関する方針",
+  "Integration with finance",
+]
+
+fn is_inside(box: BoundingBox, outer: BoundingBox) -> Bool {
+  outer.x <= box.x <= outer.x + outer.width - box.width
+    and outer.y <= box.y <= outer.y + outer.height - box.height
+}
+
+fn overlap(a: BoundingBox, b: BoundingBox) -> Bool {
+  a.x - b.width < b.x < a.x + a.width and a.y - b.height < b.y < a.y + a.height
+}
+
+fn expect_room_for_names(tab: BrowserTab) {
+  expect not tab.overflows_horizontally(
+    css("html, .card, .ends, .ends button, .bars, .ring span *")
+  )
+  cards = tab.bounding_boxes(css(".card"))
+  drawn = tab.bounding_boxes(css(".ring span, .ring .corner, .ends button"))
+  for at, box in drawn {
+    expect cards.any(card => is_inside(box, card))
+    expect not drawn[..at].any(other => overlap(box, other))
+  }
+}
+
+test "words of 14 letters are whole, for any number of priorities and on any screen" {
+  set_time_limit(120s)
+  tab = tab_with(words[..each(3..=12)])
+  for width in [320, 390, 930, 1280] {
+    tab.resize(width, 800)
+    for names in [".map .ring span", ".circles span", ".bars span", ".ends span"] {
+      expect are_one_line(tab, names)
+    }
+
+    expect_room_for_names(tab)
+  }
+}
+
+test "long names stay inside their cards and clear of each other" {
+  set_time_limit(120s)
+  tab = tab_with(List.filled_by(each(3..=12), at => {
+    phrases.get(at) else "{at}. Accessibility for all of our guests"
+  }))
+
+  for width in [320, 390, 930, 1280] {
+    tab.resize(width, 800)
+    expect_room_for_names(tab)
   }
 }

@@ -51,7 +51,7 @@ pub view Seesaw(names: List<Text>, pair: Pair, rest: Tilt, edit draft: Tilt?) {
           aria-label="Tilt toward {names[priority]}"
           on.click={set(@tilt + side)}
         >
-          {names[priority]}
+          <span>{names[priority]}</span>
         </button>
       }
     </div>
