@@ -136,6 +136,9 @@ On examples:
 - On Weigh, Undo and Redo are disabled at an answer that was saved, kept or forgotten by anyone but
   the member whose turn it is, so at every answer while it's nobody's turn. Adding a link's answers
   isn't such a step, and the other stages can undo anything.
+- In the circles and the map, a name wraps between words, on up to three lines, and ends with "…" if
+  any is left off. A word of up to 14 letters stays whole there, on the bars and on the seesaw, in
+  smaller type if need be. Widths are estimated, so a very wide font could still cut one.
 - Links aren't signed or secret. Whoever has one can read it, and answer under any name in it.
 
 ## The code

@@ -2,6 +2,7 @@
 import ../rules/answers { Answer }
 import ../rules/circles { Circle }
 import ../rules/islands
+import ../rules/labels
 import ../rules/weights { Weights }
 import ../rules/wording
 import ./ring { Arrow, Ring }
@@ -28,7 +29,7 @@ pub view WeightBars(names: List<Text>, found: Weights) {
   <ol class="bars">
     for priority in found.heaviest_first() {
       <li class="tone-{priority}">
-        <span>{names[priority]}</span>
+        <span style.--ems="{labels.least_room(names[priority])}">{names[priority]}</span>
         <div class="bar" style.width="{100 * percentages[priority] / longest}%"></div>
         <b>"{percentages[priority]}%"</b>
       </li>

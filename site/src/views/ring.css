@@ -1,4 +1,4 @@
-.ring { position: relative; width: 100%; max-width: 28rem; margin-inline: auto; font-size: 0.85rem }
+.ring { position: relative; width: 100%; max-width: 28rem; margin-inline: auto; container-type: inline-size; font-size: 0.85rem }
 .crowded { font-size: 0.72rem }
 svg { display: block; width: 100% }
 .corner { fill: var(--tone) }
@@ -12,19 +12,12 @@ svg { display: block; width: 100% }
 .circular line { stroke-width: 0.65 }
 .crowded .circular line { stroke-width: 0.4 }
 
-span {
-  position: absolute;
-  display: -webkit-box;
-  -webkit-box-orient: vertical;
-  -webkit-line-clamp: 2;
-  overflow: hidden;
-  width: max-content;
-  max-width: 23%;
-  font-weight: 600;
-  line-height: 1.2;
-}
-.east { translate: 1rem -50% }
-.west { translate: calc(-100% - 1rem) -50%; text-align: right }
-.north { translate: -50% calc(-100% - 0.9rem) }
-.south { translate: -50% 0.9rem }
-.north, .south { max-width: 96%; -webkit-line-clamp: 1 }
+span { position: absolute; font-size: min(1em, var(--room) / var(--ems)); line-height: 1.1 }
+
+/* Widths are estimated, so a line may use some of the card's padding before the browser cuts it. */
+b { display: block; max-width: calc(var(--room) + 0.9rem); overflow-x: clip; font-weight: 600; text-overflow: ellipsis; white-space: nowrap }
+
+.side-east { translate: 4cqw -50% }
+.side-west { translate: calc(-100% - 4cqw) -50%; text-align: right }
+.side-north { translate: -50% calc(-100% - 4cqw) }
+.side-south, .side-base { translate: -50% 4cqw; text-align: center }

@@ -5,12 +5,13 @@ import ../rules/samples { over }
 
 with test_tabs
 
-// Opens on Weigh, with the first three priorities in a circle.
+// Opens on Weigh, with the first three priorities in a circle and the rest in a chain.
 fn tab_with(names: [Text]) -> BrowserTab {
   var made = Decision()
   for name in names { made.add_priority(name) }
   made.add_member("Ann")
   for at in 0..3 { made.record(0, over(at, (at + 1) % 3, 2)) }
+  for at in 3..names.size { made.record(0, over(at - 1, at, 2)) }
   open_tab("/#{links.prefix}{links.write(made)}")
 }
 
@@ -26,13 +27,15 @@ test "an ordinary word isn't split, in a circle or on the map" {
   expect are_one_line(tab, ".map .ring span") and are_one_line(tab, ".circles span")
 }
 
-test "ordinary names stay inside their cards" {
+test "ordinary names are drawn in full, inside their cards" {
   tab = tab_with(["Information security", "Implementation risk", "Integration with finance"])
   tab.resize(each(1280, 390), 800)
   expect not tab.overflows_horizontally(css(".ends"))
   for stage in ["Weigh", "Results"] {
     tab.click(stage)
-    expect not tab.overflows_horizontally(css("html, .card, .ring span"))
+    expect not tab.overflows_horizontally(css("html, .card, .ring span, .ring b"))
+    expect tab.texts(css(".circles b"))
+      == ["Information security", "Implementation risk", "Integration with", "finance"]
   }
 }
 

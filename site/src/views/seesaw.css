@@ -1,6 +1,6 @@
 .seesaw { display: grid; grid-template-columns: minmax(0, 1fr); gap: 0.25rem }
 
-.ends { display: flex; justify-content: space-between; gap: 1rem }
+.ends { display: flex; justify-content: space-between; gap: 4%; container-type: inline-size }
 .ends button {
   min-width: 31%;
   max-width: 48%;
@@ -14,6 +14,7 @@
   text-align: center;
   white-space: normal;
 }
+.ends span { font-size: min(1em, (48cqw - 1.75rem) / var(--ems)) }
 .ends button:hover { background: color-mix(in srgb, var(--tone) 24%, transparent) }
 
 svg { width: 100%; user-select: none; overflow: visible }

@@ -1,5 +1,6 @@
 // A seesaw, which is tilted by dragging an end, clicking a side or moving a slider.
 import ../rules/answers { Pair, Tilt, max_tilt }
+import ../rules/labels
 import ../rules/wording
 
 // A drag of this much of the drawing's height moves the seesaw one notch.
@@ -51,7 +52,7 @@ pub view Seesaw(names: List<Text>, pair: Pair, rest: Tilt, edit draft: Tilt?) {
           aria-label="Tilt toward {names[priority]}"
           on.click={set(@tilt + side)}
         >
-          <span>{names[priority]}</span>
+          <span style.--ems="{labels.least_room(names[priority])}">{names[priority]}</span>
         </button>
       }
     </div>
