@@ -19,11 +19,6 @@ browser holds one decision at a time, so keep the link to an old one if you want
     stet test --thorough --scripts     # runs the tests, some of them in Chromium
     stet release                       # writes the site to site/dist
 
-## Open questions for the owner
-
-- **Should the title and a rename be saved at each key?** They're saved on Enter or on leaving the
-  field, so a reload before then loses the typing.
-
 ## The rules, and what's proved
 
 These are proved of the functions in `site/src/rules`.
@@ -36,14 +31,16 @@ These are proved of the functions in `site/src/rules`.
   The same goes for the group, if the counted members' answers all fit together. The numbers in
   "Exactly 6 : 3 : 1" fit those answers too, and have no common factor. (`exact`, `weights`, `group`)
 - **If every counted member reaches the same compromise, the group has it too.** (`group`)
-- **Percentages total 100,** and each is less than a point from its unrounded share. Every column of
-  the member table, and of the CSV file's cells, totals 100. A member's column has the percentages
-  that come from their own answers. (`weights`, `group`, `summary`)
+- **Percentages total 100,** each is less than a point from its unrounded share, and a tie goes to
+  the earlier priority. Every column of the member table, and of the CSV file's cells, totals 100. A
+  member's column has the percentages that come from their own answers. (`weights`, `group`,
+  `summary`)
 - **Every circle of three contradictory answers is found,** once, and nothing else is called one.
   (`circles`)
-- **The worst offender is asked about again.** Every answer in a circle is doubted, and the doubts
-  are ranked worst first. Once each pair is answered or skipped, the next question is the worst
-  doubt that hasn't had a second look, and the questions can't end while there is one. When an
+- **The worst offender is asked about again.** Every answer in a circle is doubted. Any other is
+  doubted just if its gap is 3× or more, unless it's a 9× that the others would push further. The
+  doubts are ranked worst first. Once each pair is answered or skipped, the next question is the
+  worst doubt that hasn't had a second look, and the questions can't end while there is one. When an
   answer or a link makes a circle that the member hasn't had before, none of its three answers
   counts as having had a second look. (`doubts`, `questions`, `second_looks`, `decision`)
 - **No disagreement between counted members is left out.** Priorities are ranked by how far apart
@@ -54,14 +51,19 @@ These are proved of the functions in `site/src/rules`.
   pair, and none about a priority that isn't on the list. Saving or forgetting an answer, or adding,
   renaming or removing a priority or a member, keeps every other answer, still about the same two
   priorities. (`decision`)
-- **A link's answers arrive as they were sent,** about the priorities of the same names, once the
-  link has been read. Only a second look can lapse, as above. Adding a member's answers keeps theirs
-  about every other pair, and changes nobody else's. (`links`, `decision`)
+- **An answer from a link lands only on the two priorities that its own are matched to,** with its
+  tilt unchanged. A priority is matched to its namesake, or else where the chair chose, and no two
+  to the same one. Each of a ticked member's answers is brought in or counted as left out, and no
+  other answer comes in. A member is only passed over if all of their answers are here. The list
+  here never changes, and nothing does if fewer than two are matched. (`matching`, `offers`,
+  `replies`)
+- **Adding a link's answers removes no answer that's here, and changes the tilt of none,** unless
+  the chair ticked its member by hand, with that answer listed as changing. (`replies`)
 - **No two priorities share a name, nor do two members,** so a name always finds its owner. A name is
   only refused if it's taken, blank or too long, or would be a thirteenth priority. (`decision`)
 - **Nothing overflows, panics or runs forever** in working out the weights, percentages, circles,
-  doubts, next question, disagreements, table or CSV file, in changing a decision, or in writing or
-  reading a link. That's for up to 12 priorities, and any number of members.
+  doubts, next question, disagreements, table or CSV file, in changing a decision, or in writing,
+  reading or adding a link. That's for up to 12 priorities, and any number of members.
 
 ## Where the proofs stop
 
@@ -70,7 +72,8 @@ These are proved of the functions in `site/src/rules`.
 - Every pair that's tilted differently is found, but the page only shows the widest: five, or as many
   as there are priorities if that's fewer.
 - They don't say what a floating-point calculation comes to. So the rankings are proved to follow
-  the gaps, but a doubt's gap and a pair's gap are only tested.
+  the gaps, but a doubt's gap and a pair's gap are only tested. Likewise it's only tested that a
+  true tie in a compromise or an average comes out close enough to count as one.
 - The CSV file is proved as far as its cells, and a link from the decision that's read out of it.
 - They take Stet's libraries as given, including which spellings count as one name, and suppose that
   memory doesn't run out.
@@ -87,27 +90,32 @@ On generated input:
 - The weights of answers that don't agree, and the group's average, against a slow model that shares
   no code with them, for up to 12 priorities and 10 members.
 - The size of each disagreement, on the same committees.
-- What the other answers imply, how far off an answer is, and which answers in no circle are doubted,
-  against that model, for five priorities. Consistent answers raise no doubts.
-- That a link reads back as it was written, and that two devices which edit and swap links end up
-  with the right answers.
+- What the other answers imply and how far off an answer is, against that model, for five
+  priorities. Consistent answers raise no doubts.
+- That a link reads back as it was written, and that two devices which edit, match, tick and swap
+  links end up with the right answers. That covers who starts ticked, how many answers would change,
+  and which second looks are kept.
 - That renaming, removing, undoing and redoing, in two tabs, never pass a turn to another member.
-- That rounding never puts a lighter priority ahead.
+- That Undo and Redo on Weigh stop at another member's answer, and at no other step.
+- That the largest remainders are the ones rounded up, and that rounding never puts a lighter
+  priority ahead, apart from a tie.
+- That a name's lines have its words whole, and end with "…" just if it's shortened.
 
 On examples:
 
 - All that the page draws and words, including that it shows the proved weights, circles and tables.
 - That an answer counts as having had a second look only when the page has asked about its doubt.
 - The limit on a name's length, the order of new questions, and who gets the first turn.
-- How many answers the page says that a link would change.
+- That names stay inside their cards and clear of each other, for 3 to 12 priorities at four widths.
 - Saving, undo, several tabs, damaged links, and the CSV file's quoting.
 
 ## Choices where the brief is silent
 
 - Answers that disagree get the weights that fit them best, by least squares on the logarithms of
   the ratios.
-- The group's weights are the average of its members', so answering more questions gives no more
-  say. Two members' unfinished answers aren't joined to make a whole.
+- There are 12 priorities at most, which already make 66 questions for each member.
+- The group's weights are the plain average of its connected members', so answering more questions
+  gives no more say. Two members' unfinished answers aren't joined to make a whole.
 - A level answer can be in a circle: A over B contradicts both being level with C. Circles are
   within one member's answers, since a difference between members is a disagreement.
 - The worst offender is the answer in the most circles, then the one furthest from what the others
@@ -133,6 +141,8 @@ On examples:
 - A turn follows its member when they're renamed in that tab. If their name goes in any other way,
   as by Undo or from another tab, the page asks who is answering. It also asks when a link or a new
   tab opens a decision with several members.
+- Typing in the title or a rename is saved on Enter or on leaving the field, so a reload before then
+  loses it.
 - On Weigh, Undo and Redo are disabled at an answer that was saved, kept or forgotten by anyone but
   the member whose turn it is, so at every answer while it's nobody's turn. Adding a link's answers
   isn't such a step, and the other stages can undo anything.
@@ -149,3 +159,5 @@ On examples:
 The page uses Stet's look, icons, avatars, tabs, dialogs, toasts, tooltips, data tables and undo. It
 leaves out combobox's MultiSelect for the lists of names, because a name is renamed in place and
 keeps its answers, and shortcuts, because the seesaw's slider and form already have the keys it needs.
+A link's priorities are matched with plain selects, and its changes are pairs of sentences, which fit
+a dialog on a phone better than a table would.
