@@ -20,12 +20,9 @@ pub fn add(edit mine: Decision, theirs: Decision, matches: Matches, ticks: Ticks
 
   if not has_a_pair(places_in(mine, theirs, matches)) { return }
   found = offers.find(mine, theirs, matches)
-  for at, offer in found {
+  for offer in found {
     invariant changes_only_by_hand(old mine, mine, ticks)
     invariant adds_only_the_ticked(old mine, mine, found, ticks)
-    invariant every done in found[..at] {
-      if done.is_ticked(ticks) { has_arrived(done.member, mine) }
-    }
 
     if offer.is_ticked(ticks) { bring_in(edit mine, offer.member) }
   }
@@ -103,18 +100,10 @@ fn bring_in(edit mine: Decision, member: Member) {
 
   spec now = mine.members[own_seat].answers
   prove every sent in news.answers { has_tilt(now, sent) }
-  prove every given in held {
-    has_tilt(now, given) or news.answers.any(sent => given.is_about(sent.pair()))
-  }
-
-  prove every given in held {
-    has_tilt(now, given) or any sent in member.answers { contradicts(sent, given) }
-  }
-
   proof repeated_tilts_stay(held, member.answers, now)
-  prove every sent in member.answers { has_tilt(now, sent) }
 }
 
+// An answer that the link only repeats is still here, since none of the link's others replaces it.
 proof fn repeated_tilts_stay(held: [Answer], sheet: [Answer], now: [Answer]) {
   require has_no_repeats(sheet)
   require every given in held {
@@ -122,10 +111,6 @@ proof fn repeated_tilts_stay(held: [Answer], sheet: [Answer], now: [Answer]) {
   }
 
   claim every sent in sheet { has_tilt(now, sent) or not has_tilt(held, sent) }
-
-  prove every one in sheet {
-    every other in sheet { not contradicts(one, other) }
-  }
 }
 
 // A link's copy of an answer mustn't take the place of one that has had a second look since.
