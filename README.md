@@ -67,8 +67,8 @@ These are proved of the functions in `site/src/rules`.
 
 ## Where the proofs stop
 
-- They don't cover the views, `desk.stet` or `wording.stet`: what's drawn, and what's passed to the
-  rules.
+- They don't cover the views, `desk.stet`, `labels.stet` or `wording.stet`: what's drawn, and what's
+  passed to the rules.
 - Every pair that's tilted differently is found, but the page only shows the widest: five, or as many
   as there are priorities if that's fewer.
 - They don't say what a floating-point calculation comes to. So the rankings are proved to follow
