@@ -9,7 +9,11 @@ It's written in Stet, whose pages are experimental, and has only been tried in C
    a name, or use the arrow keys and Enter. Circular preferences are drawn in red, and the page asks
    again about the worst offender.
 3. **Results.** See the group's weights, where members are furthest apart, and which questions to
-   talk over. The percentages can be downloaded as CSV.
+   talk over. The percentages can be downloaded as CSV. Each member's circles are folded under their
+   heading, and open on a click.
+4. **Choose.** Name up to 12 options, and score each from 0 to 10 on every priority. See which wins,
+   which each member would choose, and how far one weight has to move to change the leader. The
+   scores and totals can be downloaded as CSV.
 
 Members can pass one device round, or **Share** makes a link for each, who sends one back. The
 browser holds one decision at a time, so keep the link to an old one if you want it again.
@@ -150,6 +154,30 @@ On examples:
   any is left off. A word of up to 14 letters stays whole there, on the bars and on the seesaw, in
   smaller type if need be. Widths are estimated, so a very wide font could still cut one.
 - Links aren't signed or secret. Whoever has one can read it, and answer under any name in it.
+
+## How options are scored and ranked
+
+- A score is blank, or from 0 to 10 with one decimal at most. A comma will do for the point, since
+  some phones' keypads have no other. Signs, exponents and a second decimal, even 7.50, are refused.
+- A score is saved on Enter or on leaving its field. Enter and Tab go to the next score, the up and
+  down arrows to the next option, and Escape drops what was typed. Choose needs no members or weights.
+- A total, out of 100, is ten times the sum of each score times its priority's unrounded share.
+  Totals, leads and contributions are each rounded to one decimal, halves up, so the contributions on
+  show may not add up to the last digit.
+- Where weights aren't exact, figures within a millionth of a point are equal. An option's place is
+  one more than the number that beat it, which also settles a run of totals that are each that close
+  to the next. Those that share a place are in the order entered.
+- An option with a blank isn't ranked, and shows the least and the most that it could total. While it
+  could equal or beat first place, there's no winner or tie. A winner's lead is over the next ranked
+  option, so it has none if it's the only one.
+- Members' choices and tipping points count only the ranked options, and are shown even while the
+  leader is only ahead so far. A move is measured from the unrounded share. If one priority's two
+  moves tie, up comes first. If several options share the lead at a tipping point, all are named.
+- A link to the whole decision has the options and scores, and one member's part has neither. Adding a
+  link's answers never changes them.
+- Before there are weights, the CSV file has every option in the order entered, with no place or total.
+- In "Where you disagree most", a member's mark is their initials. If another has the same, it's their
+  first letter and one that tells them apart, or failing that a number.
 
 ## The code
 
