@@ -1,8 +1,9 @@
-// All that's known about one decision: its priorities, its members and their answers.
+// All that's known about one decision: its priorities, its members' answers and its options.
 import json { Json }
 import unicode
 import ./answers { Answer, Count, Pair, are_within, max_priorities }
 import ./circles { Circle }
+import ./scores { Option, Score, max_options }
 import ./second_looks { are_open_to_question, comes_from, is_kept, reopened }
 
 pub const max_name_length = 40
@@ -17,6 +18,7 @@ pub type Decision {
   pub title: Text,
   pub readonly priorities: List<Text>,
   pub readonly members: List<Member>,
+  pub readonly options: List<Option> = [],
 }
   claim @priorities.size <= max_priorities
   claim every member in @members { are_within(@priorities.size, member.answers) }
@@ -24,6 +26,9 @@ pub type Decision {
   // Links and turns find priorities and members by name.
   claim are_distinct(@priorities)
   claim are_distinct(@members.map(member => member.name))
+  claim @options.size <= max_options
+  claim every option in @options { option.scores.size == @priorities.size }
+  claim are_distinct(@options.map(option => option.name))
 
 pub Decision is Json
 
@@ -53,6 +58,7 @@ spec fn says_the_same(a: Answer, a_names: [Text], b: Answer, b_names: [Text]) ->
 spec fn differs_only_in(member: Size, was: Decision, now: Decision) -> Bool {
   now.title == was.title
     and now.priorities == was.priorities
+    and now.options == was.options
     and now.members.size == was.members.size
     and (every seat, held in was.members {
       if seat == member { now.members[seat].name == held.name } else { now.members[seat] == held }
@@ -64,6 +70,8 @@ pub fn Decision.new() -> Decision { Decision { title: "", priorities: [], member
 pub fn Decision.is_ready(self) -> Bool { @priorities.size >= 2 and not @members.is_empty() }
 
 pub fn Decision.member_names(self) -> List<Text> { @members.map(member => member.name) }
+
+pub fn Decision.option_names(self) -> List<Text> { @options.map(option => option.name) }
 
 pub fn Decision.add_priority(edit self, typed: Str) {
   claim never panics
@@ -77,8 +85,17 @@ pub fn Decision.add_priority(edit self, typed: Str) {
     @priorities == old @priorities + [unicode.trim(typed)]
   }
 
+  // Each option keeps its scores, and has a blank for the new priority.
+  claim @options.size == old @options.size
+  claim if succeeds {
+    every at, was in old @options {
+      @options[at].name == was.name and @options[at].scores == was.scores + [none]
+    }
+  }
+
   if @priorities.size == max_priorities { fail Refusal.too_many }
   @priorities.push(checked_name(typed, @priorities))
+  for edit option in @options { option.scores.push(none) }
 }
 
 pub fn Decision.rename_priority(edit self, priority: Size, typed: Str) {
@@ -86,7 +103,7 @@ pub fn Decision.rename_priority(edit self, priority: Size, typed: Str) {
   claim never panics
   claim terminates
   claim succeeds == is_free(typed, old @priorities, priority)
-  claim @members == old @members
+  claim @members == old @members and @options == old @options
   claim if fails {
     self == old self
   } else {
@@ -96,7 +113,7 @@ pub fn Decision.rename_priority(edit self, priority: Size, typed: Str) {
   @priorities[priority] = checked_name(typed, @priorities, replaces: priority)
 }
 
-// The answers about the other priorities are kept, and follow them to their new places.
+// The other priorities' answers and scores are kept, and follow them to their new places.
 pub fn Decision.remove_priority(edit self, priority: Size) {
   require priority < @priorities.size
   claim never panics
@@ -125,7 +142,14 @@ pub fn Decision.remove_priority(edit self, priority: Size) {
     }
   }
 
+  // Each option loses its score in the same place as the list loses the priority, and no other.
+  claim @options.size == old @options.size
+  claim every at, was in old @options {
+    @options[at].name == was.name and @options[at].scores == was.scores.without(priority)
+  }
+
   _ = @priorities.remove(priority)
+  for edit option in @options { _ = option.scores.remove(priority) }
   @members = @members.map(member => Member { ..member, answers: without(member.answers, priority) })
 }
 
@@ -145,7 +169,7 @@ pub fn Decision.add_member(edit self, typed: Str) {
   claim never panics
   claim terminates
   claim succeeds == is_free(typed, old @member_names(), none)
-  claim @priorities == old @priorities
+  claim @priorities == old @priorities and @options == old @options
   claim if fails {
     self == old self
   } else {
@@ -161,7 +185,7 @@ pub fn Decision.rename_member(edit self, member: Size, typed: Str) {
   claim never panics
   claim terminates
   claim succeeds == is_free(typed, old @member_names(), member)
-  claim @priorities == old @priorities
+  claim @priorities == old @priorities and @options == old @options
   claim if fails {
     self == old self
   } else {
@@ -176,8 +200,72 @@ pub fn Decision.remove_member(edit self, member: Size) {
   claim never panics
   claim terminates
   claim @priorities == old @priorities and @members == (old @members).without(member)
+  claim @options == old @options
 
   _ = @members.remove(member)
+}
+
+pub fn Decision.add_option(edit self, typed: Str) {
+  claim never panics
+  claim terminates
+  claim succeeds == (old @options.size < max_options and is_free(typed, old @option_names(), none))
+  claim @priorities == old @priorities and @members == old @members
+  claim if fails {
+    self == old self
+  } else {
+    @options.size == old @options.size + 1
+      and @options[..old @options.size] == old @options
+      and @options[old @options.size].name == unicode.trim(typed)
+      and (every score in @options[old @options.size].scores { score is none })
+  }
+
+  if @options.size == max_options { fail Refusal.too_many }
+  name = checked_name(typed, @option_names())
+  @options.push(Option { name, scores: List.filled(@priorities.size, none) })
+}
+
+pub fn Decision.rename_option(edit self, option: Size, typed: Str) {
+  require option < @options.size
+  spec renamed = Option { ..(old @options)[option], name: unicode.trim(typed) }
+  claim never panics
+  claim terminates
+  claim succeeds == is_free(typed, old @option_names(), option)
+  claim @priorities == old @priorities and @members == old @members
+  claim if fails {
+    self == old self
+  } else {
+    @options == (old @options).with_item_at(option, renamed)
+  }
+
+  @options[option].name = checked_name(typed, @option_names(), replaces: option)
+}
+
+pub fn Decision.remove_option(edit self, option: Size) {
+  require option < @options.size
+  claim never panics
+  claim terminates
+  claim @priorities == old @priorities and @members == old @members
+  claim @options == (old @options).without(option)
+
+  _ = @options.remove(option)
+}
+
+pub fn Decision.set_score(edit self, option: Size, priority: Size, score: Score?) {
+  require option < @options.size and priority < @priorities.size
+  claim never panics
+  claim terminates
+  claim @priorities == old @priorities and @members == old @members
+  claim @options.size == old @options.size
+  claim every at, was in old @options {
+    @options[at].name == was.name
+      and if at == option {
+        @options[at].scores == was.scores.with_item_at(priority, score)
+      } else {
+        @options[at].scores == was.scores
+      }
+  }
+
+  @options[option].scores[priority] = score
 }
 
 // Takes the place of any answer that the member gave about the same pair.
@@ -273,7 +361,7 @@ pub fn Decision.adopt(edit self, member: Member) {
   spec seen = circles_in_either(count, held, member.answers)
   claim never panics
   claim terminates
-  claim @title == old @title and @priorities == old @priorities
+  claim @title == old @title and @priorities == old @priorities and @options == old @options
   claim @members.size == old @members.size + (if namesake is none { 1 } else { 0 })
 
   // Everyone keeps their name and seat, and everyone else keeps their answers.
@@ -343,7 +431,7 @@ pub fn find_name(names: [Text], name: Str) -> Size? {
   names.find_where(other => is_same_name(other, name))
 }
 
-// Looking up a name never lands on another member, or another priority.
+// Looking up a name never lands on another member, priority or option.
 pub proof fn names_find_their_owners(decided: Decision, at: Size) {
   claim if at < decided.members.size {
     find_name(decided.member_names(), decided.members[at].name) == at
@@ -351,6 +439,10 @@ pub proof fn names_find_their_owners(decided: Decision, at: Size) {
 
   claim if at < decided.priorities.size {
     find_name(decided.priorities, decided.priorities[at]) == at
+  }
+
+  claim if at < decided.options.size {
+    find_name(decided.option_names(), decided.options[at].name) == at
   }
 }
 

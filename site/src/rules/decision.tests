@@ -1,4 +1,4 @@
-import ./samples { over }
+import ./samples { over, transport }
 
 fn sample() -> Decision {
   var made = Decision()
@@ -56,3 +56,43 @@ test "saved text in which two names are the same isn't read" {
 }
 
 expect is_same_name("Caf\u{e9}", " CAFE\u{301}") and not is_same_name("Caf\u{e9}", "Cafe")
+
+fn grid(made: Decision) -> List<Text> {
+  made.options.map(option => "{option.name} {option.scores.map(it => scores.write(it)).join(",")}")
+}
+
+test "options are named by the rules for priorities, and a thirteenth is refused" {
+  var made = transport()
+  expect made.add_option(" van") fails Refusal.taken
+  expect made.add_option(" ") fails Refusal.blank
+  expect made.rename_option(1, "x".repeat(41)) fails Refusal.too_long
+  expect made.rename_option(1, "TRAIN") fails Refusal.taken
+  expect made == transport()
+  for number in 4..=12 { made.add_option("{number}") }
+  expect made.add_option("13") fails Refusal.too_many
+}
+
+test "scores stay with their options and priorities, and new ones start blank" {
+  var made = transport()
+  made.remove_priority(1)
+  made.add_priority("Speed")
+  made.remove_option(0)
+  made.add_option("Van")
+  made.rename_option(0, "Cycle")
+  made.set_score(1, 0, none)
+  expect grid(made) == ["Cycle 4,9,", "Train ,4,", "Van ,,"]
+}
+
+test "a decision that was saved before there were options is read" {
+  text = `{"title":"T","priorities":["a","b"],"members":[{"name":"m","answers":[]}]}`
+  made = json.decode<Decision>(text)
+  expect made.priorities == ["a", "b"] and made.options.is_empty()
+}
+
+test "saved options that break a rule aren't read" {
+  text = json.encode(transport())
+  expect json.try_decode<Decision>(text) == transport()
+  for (good, bad) in [("90,60,30", "90,60"), ("90,60,30", "101,60,30"), ("Bike", "VAN")] {
+    expect json.try_decode<Decision>(text.replace(good, bad)) is none
+  }
+}

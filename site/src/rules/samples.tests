@@ -1,6 +1,7 @@
 // Helpers that the tests of the rules share.
 import ./answers { Answer, Pair, Tilt, Times, max_priorities }
 import ./decision { Decision }
+import ./scores { Score }
 
 pub const sample_count = 5
 
@@ -31,6 +32,25 @@ pub fn committee(sheets: [List<Answer>]) -> Decision {
     for answer in sheet { made.record(seat, answer) }
   }
 
+  made
+}
+
+pub fn add_scored(edit made: Decision, name: Str, tenths: [Score?]) {
+  made.add_option(name)
+  for priority, score in tenths { made.set_score(made.options.size - 1, priority, score) }
+}
+
+// Ann has 60, 30 and 10, and Bo has 20, 20 and 60, so the group has 40, 25 and 35.
+pub fn transport() -> Decision {
+  var made = committee([
+    [over(0, 1, 2), over(0, 2, 6), over(1, 2, 3)],
+    [over(0, 1, 1), over(2, 0, 3), over(2, 1, 3)],
+  ])
+  made.rename_member(0, "Ann")
+  made.rename_member(1, "Bo")
+  add_scored(edit made, "Van", [90, 60, 30])
+  add_scored(edit made, "Bike", [40, 70, 90])
+  add_scored(edit made, "Train", [60, 100, 40])
   made
 }
 
