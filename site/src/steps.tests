@@ -1,5 +1,7 @@
 // Steps that the page tests share.
 import test_tabs { BrowserTab, css, open_tab }
+import ./rules/decision { Decision }
+import ./rules/links
 
 pub fn add_names(tab: BrowserTab, field: Str, names: [Str]) {
   for name in names {
@@ -57,3 +59,5 @@ pub fn split_committee() -> BrowserTab {
   tab.click("Results")
   tab
 }
+
+pub fn link_to(shared: Decision) -> Text { "/#{links.prefix}{links.write(shared)}" }

@@ -340,15 +340,15 @@ pub fn Decision.forget(edit self, member: Size, pair: Pair) {
   @members[member].answers.retain(answer => not answer.is_about(pair))
 }
 
-// The same decision, without the other members.
+// The same decision, without the other members, or the options that could sway this one.
 pub fn Decision.only(self, name: Str) -> Decision {
   claim never panics
   claim terminates
-  claim result.title == @title and result.priorities == @priorities
+  claim result.title == @title and result.priorities == @priorities and result.options.is_empty()
   claim every member in result.members { member.name == name and @members.has(member) }
   claim every member in @members { member.name != name or result.members.has(member) }
 
-  Decision { ..self, members: @members.filter(member => member.name == name) }
+  Decision { ..self, members: @members.filter(member => member.name == name), options: [] }
 }
 
 // Adds a member with their answers, or records them for the member who already has that name.

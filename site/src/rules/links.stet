@@ -3,14 +3,16 @@ import codec
 import json { Json }
 import ./answers { Answer, Times }
 import ./decision { Decision }
+import ./scores { Score }
 
 pub const prefix = "decision="
 
-// Answers are tuples here, to keep the link short.
+// Answers and options are tuples here, to keep the link short.
 data Packed {
   title: Text,
   priorities: List<Text>,
   members: List<(Text, List<(Size, Size, Times, Bool)>)>,
+  options: List<(Text, List<Score?>)> = [],
 }
 
 Packed is Json
@@ -27,10 +29,11 @@ pub fn write(shared: Decision) -> Text {
     title: shared.title,
     priorities: shared.priorities,
     members,
+    options: shared.options.map(option => (option.name, option.scores)),
   }))
 }
 
-// Anyone can write a link, so its names and answers get the same checks as those that are typed.
+// Anyone can write a link, so all that's in it gets the same checks as what's typed.
 pub fn read(code: Str) -> Decision? {
   claim never panics
   claim terminates
@@ -49,6 +52,12 @@ pub fn read(code: Str) -> Decision? {
       if heavier == lighter or max(heavier, lighter) >= made.priorities.size { return none }
       made.record(seat, Answer { heavier, lighter, times, is_confirmed })
     }
+  }
+
+  for option, (name, row) in packed.options {
+    if row.size != made.priorities.size { return none }
+    made.add_option(name) catch _ { return none }
+    for priority, score in row { made.set_score(option, priority, score) }
   }
 
   made

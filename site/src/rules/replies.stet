@@ -9,6 +9,7 @@ pub fn add(edit mine: Decision, theirs: Decision, matches: Matches, ticks: Ticks
   claim never panics
   claim terminates
   claim mine.title == old mine.title and mine.priorities == old mine.priorities
+  claim mine.options == old mine.options
   claim has_a_pair(places_in(old mine, theirs, matches)) or mine == old mine
   claim changes_only_by_hand(old mine, mine, ticks)
   claim adds_only_the_ticked(old mine, mine, offers.find(old mine, theirs, matches), ticks)
@@ -73,6 +74,7 @@ spec fn has_arrived(sent: Member, mine: Decision) -> Bool {
 fn bring_in(edit mine: Decision, member: Member) {
   proved require are_within(mine.priorities.size, member.answers) and has_no_repeats(member.answers)
   claim mine.title == old mine.title and mine.priorities == old mine.priorities
+  claim mine.options == old mine.options
   claim has_arrived(member, mine)
   claim mine.members.size >= old mine.members.size
   claim every seat, was in old mine.members {

@@ -70,6 +70,9 @@ view Choice(theirs: Decision, on.close) {
       } else if @offered.is_empty() {
         <p>"You already have all of its answers."</p>
       }
+      if not theirs.options.is_empty() {
+        <p>"Adding answers won't bring the link's options and scores."</p>
+      }
       <div class="row">
         <button type="button" on.click={on.close()}>"Cancel"</button>
         if @has_a_pair and @offered.any(offer => offer.is_ticked(@ticks)) {
@@ -149,5 +152,12 @@ fn describe(offer: Offer) -> Text {
 fn describe_loss(mine: Decision) -> Text {
   members = mine.members.size.with_noun("member", "members")
   answers = mine.members.sum(member => member.answers.size).with_noun("answer", "answers")
-  "You have {members} and {answers} here. Replacing drops them."
+  options = mine.options.size.with_noun("option", "options")
+  held = if mine.options.is_empty() {
+    "{members} and {answers}"
+  } else {
+    "{members}, {answers} and {options}"
+  }
+
+  "You have {held} here. Replacing drops them."
 }

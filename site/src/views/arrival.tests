@@ -1,7 +1,7 @@
 import test_tabs { BrowserTab, css, open_tab }
 import ../rules/answers { Answer }
-import ../rules/samples { committee, over }
-import ../steps { answer, bars, start_three }
+import ../rules/samples { committee, over, transport }
+import ../steps { answer, bars, link_to, start_three }
 
 with test_tabs
 
@@ -157,4 +157,15 @@ test "the page says what replacing the decision would drop" {
   tab.click("Add answers")
   tab.visit(reply())
   expect tab.is_visible("You have 2 members and 4 answers here. Replacing drops them.")
+}
+
+test "the page says that a link's options won't be added, and counts those that replacing drops" {
+  warning = "Adding answers won't bring the link's options and scores."
+  tab = open_tab(link_to(transport()))
+  for step in ["Set up", "Remove Bo"] { tab.click(step) }
+  tab.visit(link_to(transport()))
+  expect tab.is_visible(warning)
+  expect tab.is_visible("You have 1 member, 3 answers and 3 options here. Replacing drops them.")
+  tab.visit(link_to(transport().only("Bo")))
+  expect tab.is_visible("Add answers") and not tab.is_visible(warning)
 }

@@ -30,10 +30,14 @@ pub view ShareDialog(member: Text, on.close) {
         <p class="muted">
           if @chosen.is_empty() {
             "The link holds everyone's answers as they are now. "
+            if not @shared.options.is_empty() { "It has the options and scores too. " }
             "To let a member answer on their own device, share only their part."
           } else {
             "{@chosen} can answer from this link, and send a new one back. "
             "Opening a link with their answers adds them to the group's."
+            if not desk.decision.options.is_empty() {
+              " It leaves out the options and scores, so that they can't sway the answers."
+            }
           }
         </p>
         <LinkField key={@chosen} code={links.write(@shared)} on.close={on.close()}/>

@@ -11,7 +11,7 @@ action begin(next: Decision, stage: Stage) {
 
   if desk.has_own_work {
     detail =
-      "Its priorities, members and answers will go. Undo brings them back until you leave the page."
+      "Its priorities, members, answers and options will go. Undo brings them back until you leave the page."
     if not await dialog.confirm(
       "Replace this decision?",
       detail: detail,
