@@ -5,6 +5,7 @@ import widgets/toasts
 import widgets/tooltips
 import ./desk { Stage }
 import ./views/arrival { Arrival }
+import ./views/choose { Choose }
 import ./views/results { Results }
 import ./views/set_up { SetUp }
 import ./views/share { ShareDialog }
@@ -60,6 +61,7 @@ view Page() {
       <tabs.Panel id="stages">
         match desk.stage {
           :set_up => <SetUp/>
+          :choose => <Choose/>
           _ if not desk.decision.is_ready() => <NotReady/>
           :weigh => <Weigh/>
           :results => <Results/>

@@ -2,12 +2,14 @@ import test_tabs { css, open_tab }
 import ./rules/decision { Decision }
 import ./rules/links
 import ./rules/questions
+import ./rules/samples { add_scored }
+import ./rules/scores { Score }
 import ./steps { answer, start_three }
 
 with test_tabs
 
-// Twelve priorities with long names. The first member's answers go round in 70 circles, which is
-// the most that there can be without level ones.
+// Twelve priorities and options with long names. The first member's answers go round in 70 circles,
+// which is the most that there can be without level ones.
 fn crowded() -> Text {
   var made = Decision()
   for number in 1..=12 {
@@ -20,6 +22,11 @@ fn crowded() -> Text {
       step = pair.right - pair.left
       made.record(seat, pair.answer(if seat == 0 and step > 6 { 8 } else { -1 - seat }))
     }
+  }
+
+  for number in 1..=12 {
+    tenths: List<Score?> = List.filled_by(12, at => (number * 37 + at * at * number) % 101)
+    add_scored(edit made, "{number}. The old biscuit factory by the canal", tenths)
   }
 
   "/#{links.prefix}{links.write(made)}"
@@ -72,4 +79,31 @@ test "clicking about at random breaks nothing" {
   tab.click("See a finished example")
   tab.click(each("Set up", "Weigh", "Results"))
   tab.run_random_steps(60)
+}
+
+test "each of 144 scores can be reached, with its option and its priority in view" {
+  set_time_limit(120s)
+  tab = open_tab(crowded())
+  width = each(1280, 390)
+  tab.resize(width, 800)
+  tab.click("Choose")
+  expect not tab.overflows_horizontally(css("html"))
+  tab.focus(css("#score-0"))
+  for place in 0..144 {
+    (row, column) = (".scores tbody tr:nth-of-type({place / 12 + 1})", place % 12 + 2)
+    heading = if width == 390 {
+      "{row} td:nth-child({column}) .priority"
+    } else {
+      ".scores th:nth-child({column})"
+    }
+
+    expect tab.is_focused(css("#score-{place}"))
+    shown = ["#score-{place}", "{row} b", heading].map(it => tab.bounding_box(css(it)))
+    for box in shown {
+      expect 0.0 <= box.x <= F64(width) - box.width and -1.0 <= box.y <= 801.0 - box.height
+    }
+
+    expect shown[0].x >= shown[1].x + shown[1].width or shown[0].y >= shown[1].y + shown[1].height
+    tab.press("enter")
+  }
 }

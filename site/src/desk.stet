@@ -10,6 +10,7 @@ pub table Stage | label: Str {
   set_up        | "Set up"
   weigh         | "Weigh"
   results       | "Results"
+  choose        | "Choose"
 }
 
 live saved =

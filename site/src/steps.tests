@@ -2,6 +2,7 @@
 import test_tabs { BrowserTab, css, open_tab }
 import ./rules/decision { Decision }
 import ./rules/links
+import ./rules/samples { transport }
 
 pub fn add_names(tab: BrowserTab, field: Str, names: [Str]) {
   for name in names {
@@ -61,3 +62,25 @@ pub fn split_committee() -> BrowserTab {
 }
 
 pub fn link_to(shared: Decision) -> Text { "/#{links.prefix}{links.write(shared)}" }
+
+pub fn choose(shared: Decision = transport()) -> BrowserTab {
+  tab = open_tab(link_to(shared))
+  tab.click("Choose")
+  tab
+}
+
+// Types an option's scores from its Cost on, with Enter after each.
+pub fn score(tab: BrowserTab, option: Str, typed: [Str]) {
+  for at, text in typed {
+    tab.type("{option}: {["Cost", "Speed", "Quality"][at]}", text)
+    tab.press("enter")
+  }
+}
+
+pub fn scores_of(
+  tab: BrowserTab,
+  option: Str,
+  priorities: [Str] = ["Cost", "Speed", "Quality"],
+) -> Text {
+  priorities.map(priority => tab.value("{option}: {priority}")).join(",")
+}

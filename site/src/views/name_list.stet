@@ -1,14 +1,16 @@
-// The list of priorities or of members, whose names can be added, changed and removed.
+// The list of priorities, members or options, whose names can be added, changed and removed.
 import avatar { Avatar }
 import icons { Icon }
 import widgets/toasts
 import ../desk
 import ../rules/answers { max_priorities }
 import ../rules/decision { Refusal, max_name_length }
+import ../rules/scores { max_options }
 
 pub table Kind | heading: Str     | hint: Str {
   priority     | "What matters?"  | "A priority, such as Cost"
   member       | "Who has a say?" | "A name, starting with yours"
+  option       | "What are the options?" | "An option, such as Van"
 }
 
 // What's in the field at the end of the list, and why it was last refused.
@@ -18,6 +20,7 @@ pub fn add(kind: Kind, typed: Str) -> NewName {
   desk.change(it => match kind {
     :priority => it.add_priority(typed)
     :member => it.add_member(typed)
+    :option => it.add_option(typed)
   }) catch refusal {
     return NewName { text: typed, refusal }
   }
@@ -29,8 +32,9 @@ fn rename(kind: Kind, at: Size, typed: Str) {
   match kind {
     :priority => desk.change(it => it.rename_priority(at, typed))
     :member => desk.rename_member(at, typed)
+    :option => desk.change(it => it.rename_option(at, typed))
   } catch refusal {
-    toasts.show(explain(refusal), kind: :error)
+    toasts.show(explain(kind, refusal), kind: :error)
   }
 }
 
@@ -38,22 +42,30 @@ fn remove(kind: Kind, at: Size, name: Str) {
   desk.change(it => match kind {
     :priority => it.remove_priority(at)
     :member => it.remove_member(at)
+    :option => it.remove_option(at)
   })
 
-  toasts.show("Removed {name}, with any answers. Undo brings them back.")
+  lost = match kind {
+    :option => "scores"
+    :priority if not desk.decision.options.is_empty() => "answers and scores"
+    else => "answers"
+  }
+
+  toasts.show("Removed {name}, with any {lost}. Undo brings them back.")
 }
 
-fn explain(refusal: Refusal) -> Text {
+fn explain(kind: Kind, refusal: Refusal) -> Text {
   match refusal {
     :blank => "A name can't be blank."
     :too_long => "Keep it to {max_name_length} characters."
     :taken => "That name is already on the list."
+    :too_many if kind == :option => "There's room for {max_options} options at most."
     :too_many => "There's room for {max_priorities} priorities at most."
   }
 }
 
 pub view NameList(kind: Kind, names: List<Text>, edit draft: NewName) {
-  <div class="names">
+  <div class="names of-{kind.name}">
     <h2>{kind.heading}</h2>
     <ul tabindex="-1">
       for at, name in names key at { <Row kind={kind} at={at} name={name} names={names}/> }
@@ -67,7 +79,7 @@ pub view NameList(kind: Kind, names: List<Text>, edit draft: NewName) {
       />
       <button aria-label="Add {kind.name}"><Icon name={icons.plus}/>"Add"</button>
     </form>
-    if @draft.refusal is some(refusal) { <p class="danger" role="alert">{explain(refusal)}</p> }
+    if @draft.refusal is some(refusal) { <p class="danger" role="alert">{explain(kind, refusal)}</p> }
   </div>
 }
 
@@ -86,6 +98,7 @@ view Row(kind: Kind, at: Size, name: Text, names: List<Text>) {
     match kind {
       :priority => <span class="swatch tone-{at}"></span>
       :member => <Avatar name={name}/>
+      :option => {}
     }
     <input
       aria-label="Rename {name}"

@@ -1,4 +1,4 @@
-// The last stage, with the group's weights and its disagreements.
+// The third stage, with the group's weights and its disagreements.
 import ../desk
 import ../rules/group { Group }
 import ./disputes { Splits, Spreads }

@@ -1,0 +1,33 @@
+// The last stage, where the options are scored and one is chosen.
+import ../desk
+import ./name_list { NameList, NewName }
+import ./score_grid { ScoreGrid }
+
+// This is outside the view, so that it outlasts a look at another stage.
+var new_option = NewName {}
+
+pub view Choose() {
+  live names = desk.decision.priorities
+  live options = desk.decision.options
+
+  <div class="screen">
+    <h1>{desk.title}</h1>
+    <section class="card screen">
+      <NameList kind={:option} names={desk.decision.option_names()} draft={edit @new_option}/>
+    </section>
+    if not @options.is_empty() {
+      <section class="card screen">
+        <h2>"Scores"</h2>
+        if @names.is_empty() {
+          <p class="muted">"There's nothing to score until Set up has some priorities."</p>
+        } else {
+          <p class="muted">
+            "From 0 to 10, and higher is better. Leave a blank if you don't know yet."
+            <span class="wide-only">" Enter goes to the next score, and ↑ and ↓ to another option."</span>
+          </p>
+          <ScoreGrid names={@names} options={@options}/>
+        }
+      </section>
+    }
+  </div>
+}
