@@ -1,5 +1,8 @@
-// A slow way to weigh answers, for tests to compare with. It shares no code with the real one.
+// A slow way to weigh answers and rank options, for tests to compare with. It shares no code with
+// the real one.
 import ./answers { Answer }
+import ./decision { Decision }
+import ./scores { Option }
 
 // Each priority's weight when `anchor` weighs 1, or none if no chain of answers reaches it. It
 // moves each logarithm to the mean of what its answers ask for, until they all settle.
@@ -45,4 +48,29 @@ pub fn percentages(fractions: [F64]) -> List<Int> {
   }
 
   given
+}
+
+pub fn group_shares(made: Decision) -> List<F64> {
+  own = made.members.filter_map(member => shares(made.priorities.size, member.answers))
+  List.filled_by(made.priorities.size, at => own.sum(it => it[at]) / F64(own.size))
+}
+
+// Ten times the sum of each score times its share, or none if there's a blank.
+pub fn total(option: Option, fractions: [F64]) -> F64? {
+  var sum = 0.0
+  for at, score in option.scores { sum += F64(try score) / 10.0 * fractions[at] }
+  10.0 * sum
+}
+
+// Each ranked option's place, its number, and its total in tenths.
+pub fn ranking(options: [Option], fractions: [F64]) -> List<(Int, Size, Int)> {
+  all = options.filter_map(option => total(option, fractions))
+  var rows = List<(Int, Size, Int)>()
+  for at, option in options {
+    own = total(option, fractions) else continue
+    rounded = ((own + 1e-6) * 10.0 + 0.5).floor().to_int() else panic("a total is finite")
+    rows.push((1 + all.count(other => other > own + 1e-6), at, rounded))
+  }
+
+  rows.sorted()
 }

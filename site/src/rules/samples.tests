@@ -80,3 +80,38 @@ pub fn committee_from(count: PriorityCount, sheets: [Sheet]) -> Decision {
 
   made
 }
+
+// One generated option. Coarse scores make ties likely.
+pub data Candidate { tenths: [Score; 12], is_coarse: Bool, blanks: List<u8>? }
+pub type Candidates = List<Candidate> where it.size <= 12
+
+// Few priorities and gentle tilts keep the shares well above the millionth of a point at which
+// floating point couldn't say what exact weights would.
+pub data ScoredCommittee { count: FewPriorities, tilts: FewTilts, candidates: Candidates }
+pub type FewPriorities = Size where 2 <= it <= 6
+pub type GentleTilt = Int where -3 <= it <= 3
+pub type FewTilts = List<[GentleTilt; 6]> where 1 <= it.size <= 3
+
+// Each member tilts each priority against the next, and the last against the first if that's odd.
+pub fn ScoredCommittee.decision(self) -> Decision {
+  var made = committee_from(@count, [])
+  for seat, tilts in @tilts {
+    made.add_member("Member {seat}")
+    for left in 0..@count {
+      if left + 1 < @count or tilts[left] % 2 != 0 {
+        made.record(seat, Pair { left, right: (left + 1) % @count }.answer(tilts[left]))
+      }
+    }
+  }
+
+  for at, candidate in @candidates {
+    made.add_option("Option {at}")
+    for priority in 0..@count {
+      if candidate.blanks is some(blanks) and blanks.any(it => it % 24 == priority) { continue }
+      tenths = candidate.tenths[priority]
+      made.set_score(at, priority, if candidate.is_coarse { tenths % 3 * 50 } else { tenths })
+    }
+  }
+
+  made
+}

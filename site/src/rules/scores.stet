@@ -13,6 +13,16 @@ pub type Score = Int where 0 <= it <= top_score
 pub data Option { name: Text, scores: List<Score?> }
 pub Option is Json
 
+pub fn Option.has_blank(self) -> Bool { @scores.any(score => score is none) }
+
+// Its scores, with this one in every blank.
+pub fn Option.filled(self, blank: Score) -> List<Score> {
+  claim result.size == @scores.size
+  claim every at, score in @scores { result[at] == (score else blank) }
+
+  @scores.map(score => score else blank)
+}
+
 pub type BadScore = not_a_number | out_of_range | too_precise
 
 // A comma will do for the point, since some phones' keypads have no other.

@@ -7,7 +7,7 @@ import ./islands { is_connected }
 type Points = Decimal(0)
 
 // Weights that aren't exact tie to within a millionth of a point, which is far above their error.
-const tie_precision = 1_000_000
+pub const tie_precision = 1_000_000
 
 // Only the ratios between the parts mean anything.
 pub type Weights { pub readonly parts: List<Int>, pub readonly is_exact: Bool }

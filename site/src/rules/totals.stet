@@ -1,0 +1,64 @@
+// Adds up an option's scores by a set of weights.
+//
+// A figure, such as a total, is a whole number in which one point is the sum of the weights' parts.
+// So nothing is rounded until it's shown.
+import ./answers { max_priorities }
+import ./compromise
+import ./scores { Score, top_score }
+import ./weights { Weights, tie_precision }
+
+pub type Figure = Int where 0 <= it <= top_score * max_priorities * compromise.most_parts
+
+// Scores are in tenths, so this is ten times the sum of each score times its share.
+pub spec fn weighted(row: [Score], by: Weights) -> Int {
+  range_list(0, row.size).sum(at => row[at] * by.parts[at])
+}
+
+pub fn contributions(row: [Score], by: Weights) -> List<Figure> {
+  require row.size == by.parts.size
+  claim never panics
+  claim terminates
+  claim result.size == row.size and result.sum() == weighted(row, by)
+  claim every at, figure in result { figure == row[at] * by.parts[at] }
+
+  List.filled_by(row.size, at => row[at] * by.parts[at])
+}
+
+pub fn total(row: [Score], by: Weights) -> Figure {
+  require row.size == by.parts.size
+  claim never panics
+  claim terminates
+  claim result == weighted(row, by) and result <= 100 * by.parts.sum()
+
+  contributions(row, by).sum()
+}
+
+// The most by which two figures can differ and be equal.
+fn slack(by: Weights) -> Int {
+  if by.is_exact { 0 } else { by.parts.sum() / tie_precision }
+}
+
+pub fn exceeds(a: Figure, b: Figure, by: Weights) -> Bool {
+  claim result == (a > b and (by.is_exact or (a - b) * 1_000_000 > by.parts.sum()))
+
+  a - b > slack(by)
+}
+
+// The nearest whole number of tenths of a point, with halves rounded up.
+pub fn tenths(figure: Figure, by: Weights) -> Int {
+  spec point = by.parts.sum()
+
+  // In millionths of a point, with one more allowed if the weights aren't exact.
+  spec lifted = 1_000_000 * figure + (if by.is_exact { 0 } else { point })
+  claim never panics
+  claim (100_000 * result - 50_000) * point <= lifted < (100_000 * result + 50_000) * point
+
+  sum = by.parts.sum()
+  allowance = if by.is_exact { 0 } else { 20 * sum / tie_precision }
+  (20 * figure + sum + allowance) / (2 * sum)
+}
+
+pub fn write(figure: Figure, by: Weights) -> Text {
+  rounded = tenths(figure, by)
+  "{rounded / 10}.{rounded % 10}"
+}
