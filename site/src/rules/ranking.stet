@@ -59,6 +59,10 @@ pub fn rank(options: [Option], by: Weights) -> List<Standing> {
   placed.sorted_by(standing => (standing.place, standing.option))
 }
 
+pub fn leaders(ranked: [Standing]) -> List<Size> {
+  ranked.filter(standing => standing.place == 1).map(standing => standing.option)
+}
+
 spec fn is_as_good(a: [Score], b: [Score]) -> Bool {
   a.size == b.size and (every at in 0..a.size { a[at] >= b[at] })
 }

@@ -58,6 +58,14 @@ pub fn tenths(figure: Figure, by: Weights) -> Int {
   (20 * figure + sum + allowance) / (2 * sum)
 }
 
+pub fn is_under_a_tenth(figure: Figure, by: Weights) -> Bool {
+  spec point = by.parts.sum()
+  claim result == (1_000_000 * figure + (if by.is_exact { 0 } else { point }) < 100_000 * point)
+
+  sum = by.parts.sum()
+  sum - 10 * figure > if by.is_exact { 0 } else { 10 * sum / tie_precision }
+}
+
 pub fn write(figure: Figure, by: Weights) -> Text {
   rounded = tenths(figure, by)
   "{rounded / 10}.{rounded % 10}"
