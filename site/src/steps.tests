@@ -84,3 +84,5 @@ pub fn scores_of(
 ) -> Text {
   priorities.map(priority => tab.value("{option}: {priority}")).join(",")
 }
+
+pub fn standings(tab: BrowserTab) -> List<Text> { tab.texts(css(".standings header")) }

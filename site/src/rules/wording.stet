@@ -1,6 +1,7 @@
-// How answers and ratios are put into words.
+// How answers, ratios and lists are put into words.
 import ./answers { Answer, answer_to }
 import ./circles { Circle }
+import ./scores { Option }
 
 pub fn said(names: [Text], answer: Answer) -> Text { compare(names, answer, F64(answer.times)) }
 
@@ -29,3 +30,12 @@ pub fn circle(names: [Text], found: Circle, answers: [Answer]) -> Text {
 
   "{names[found.first]} {steps.join(", ")}"
 }
+
+pub fn list(names: [Text]) -> Text {
+  if names.size < 2 { return names.join("") }
+  "{names[..names.size - 1].join(", ")} and {names[names.size - 1]}"
+}
+
+expect list(["a"]) == "a" and list(["a", "b", "c"]) == "a, b and c"
+
+pub fn options(all: [Option], chosen: [Size]) -> Text { list(chosen.map(at => all[at].name)) }

@@ -1,7 +1,9 @@
 // The last stage, where the options are scored and one is chosen.
 import ../desk
+import ../rules/group
 import ./name_list { NameList, NewName }
 import ./score_grid { ScoreGrid }
+import ./standings { Standings }
 
 // This is outside the view, so that it outlasts a look at another stage.
 var new_option = NewName {}
@@ -9,6 +11,7 @@ var new_option = NewName {}
 pub view Choose() {
   live names = desk.decision.priorities
   live options = desk.decision.options
+  live gathered = group.gather(desk.decision)
 
   <div class="screen">
     <h1>{desk.title}</h1>
@@ -28,6 +31,15 @@ pub view Choose() {
           <ScoreGrid names={@names} options={@options}/>
         }
       </section>
+      if @gathered is some(found) {
+        <Standings names={@names} options={@options} by={found.weights}/>
+      } else {
+        <section class="card empty">
+          <h2>"No totals yet"</h2>
+          <p>"They appear with the weights, once a member's answers connect every priority."</p>
+          <button class="primary" on.click={desk.go_to(:weigh)}>"Go on weighing"</button>
+        </section>
+      }
     }
   </div>
 }

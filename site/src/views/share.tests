@@ -1,7 +1,9 @@
 import test_tabs { BrowserTab, css, open_tab }
 import ../rules/example
 import ../rules/samples { committee, over }
-import ../steps { add_names, answer, bars, set_up, split_committee, start_three }
+import ../steps {
+  add_names, answer, bars, choose, score, set_up, split_committee, standings, start_three,
+}
 
 with test_tabs
 
@@ -130,4 +132,29 @@ test "declining one link's answers doesn't decline those of a link that takes it
   tab.click("A: 1 answer coming in, none left out")
   tab.visit("/#{links.prefix}{links.write(committee([[over(0, 1, 3), over(2, 0, 2)]]))}")
   expect tab.is_checked("A: 2 answers coming in, none left out")
+}
+
+test "a link to the whole decision has the options and scores, and a member's part has none" {
+  chair = choose()
+  chair.click("Share")
+  whole = open_tab(copy_address(chair), browser: "laptop")
+  whole.click("Choose")
+  expect standings(whole) == ["1 Bike 65.0", "2 Train 63.0", "3 Van 61.5"]
+  chair.click("Share")
+  chair.type("What to share", "Only Bo's part")
+  part = open_tab(copy_address(chair), browser: "phone")
+  part.click("Choose")
+  expect part.is_visible("New option") and part.count(css(".names li")) == 0
+}
+
+test "adding a link's answers keeps the scores here, and replacing takes the link's" {
+  chair = choose()
+  chair.click("Share")
+  address = copy_address(chair)
+  score(chair, "Van", ["8"])
+  for step in ["Set up", "Remove Bo"] { chair.click(step) }
+  chair.visit(address)
+  (button, cost, total) = each(("Add answers", "8", "57.5"), ("Replace my decision", "9", "61.5"))
+  for step in [button, "Choose"] { chair.click(step) }
+  expect chair.value("Van: Cost") == cost and standings(chair)[2] == "3 Van {total}"
 }
