@@ -1,6 +1,7 @@
 // The last stage, where the options are scored and one is chosen.
 import ../desk
 import ../rules/group
+import ./favorites { Favorites }
 import ./name_list { NameList, NewName }
 import ./score_grid { ScoreGrid }
 import ./standings { Standings }
@@ -33,6 +34,7 @@ pub view Choose() {
       </section>
       if @gathered is some(found) {
         <Standings names={@names} options={@options} by={found.weights}/>
+        <Favorites options={@options} found={found}/>
       } else {
         <section class="card empty">
           <h2>"No totals yet"</h2>
