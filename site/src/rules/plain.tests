@@ -74,3 +74,36 @@ pub fn ranking(options: [Option], fractions: [F64]) -> List<(Int, Size, Int)> {
 
   rows.sorted()
 }
+
+// Each has its priority, its percentage and who leads there. It ranks afresh at every percentage.
+pub fn tipping_points(options: [Option], fractions: [F64]) -> List<(Size, Int, List<Size>)>? {
+  [leader] = firsts(options, fractions) else return none
+  if ranking(options, fractions).size < 2 { return none }
+  var found = List<(F64, (Size, Int, List<Size>))>()
+  for priority, now in fractions {
+    for way in [1.0, -1.0] {
+      tried = List.filled_by(101, percent => {
+        share = F64(percent) / 100.0
+        moved = List.filled_by(fractions.size, at => {
+          if at == priority { share } else { fractions[at] * (1.0 - share) / (1.0 - now) }
+        })
+
+        (way * 100.0 * (share - now), (priority, Int(percent), firsts(options, moved)))
+      })
+
+      beaten = tried.filter(((distance, tip)) => distance > 0.0 and not tip.2.has(leader))
+      found.push(beaten.min_by(it => it.0) else continue)
+    }
+  }
+
+  var ordered = List<(Size, Int, List<Size>)>()
+  while found.find_where(own => found.all(other => own.0 - other.0 <= 1e-6)) is some(next) {
+    ordered.push(found.remove(next).1)
+  }
+
+  ordered
+}
+
+fn firsts(options: [Option], fractions: [F64]) -> List<Size> {
+  ranking(options, fractions).filter(row => row.0 == 1).map(row => row.1)
+}

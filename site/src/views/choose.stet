@@ -5,6 +5,7 @@ import ./favorites { Favorites }
 import ./name_list { NameList, NewName }
 import ./score_grid { ScoreGrid }
 import ./standings { Standings }
+import ./tipping { TippingPoints }
 
 // This is outside the view, so that it outlasts a look at another stage.
 var new_option = NewName {}
@@ -35,6 +36,7 @@ pub view Choose() {
       if @gathered is some(found) {
         <Standings names={@names} options={@options} by={found.weights}/>
         <Favorites options={@options} found={found}/>
+        <TippingPoints names={@names} options={@options} by={found.weights}/>
       } else {
         <section class="card empty">
           <h2>"No totals yet"</h2>
