@@ -89,8 +89,12 @@ pub fn to_csv(names: [Text], found: Group) -> Text {
   claim never panics
   claim terminates
 
+  sheet_of(cells(names, found))
+}
+
+pub fn sheet_of(lines: [List<Text>]) -> Text {
   var sheet = csv.Writer.for_people(',')
-  for line in cells(names, found) { sheet.write_row(line) }
+  for line in lines { sheet.write_row(line) }
 
   // Excel needs the byte order mark to read the file as UTF-8.
   "\u{feff}{sheet.take_text()}"

@@ -1,6 +1,9 @@
 // The last stage, where the options are scored and one is chosen.
+import browser
+import icons { Icon }
 import ../desk
 import ../rules/group
+import ../rules/score_sheet
 import ./favorites { Favorites }
 import ./name_list { NameList, NewName }
 import ./score_grid { ScoreGrid }
@@ -15,6 +18,11 @@ pub view Choose() {
   live options = desk.decision.options
   live gathered = group.gather(desk.decision)
 
+  fn download() {
+    sheet = score_sheet.to_csv(@names, @options, @gathered?.weights)
+    Files.download(File([sheet], "options.csv"))
+  }
+
   <div class="screen">
     <h1>{desk.title}</h1>
     <section class="card screen">
@@ -22,13 +30,18 @@ pub view Choose() {
     </section>
     if not @options.is_empty() {
       <section class="card screen">
-        <h2>"Scores"</h2>
+        <header class="heading">
+          <h2>"Scores"</h2>
+          <button on.click={download()}><Icon name={icons.download}/>"Download CSV"</button>
+        </header>
         if @names.is_empty() {
           <p class="muted">"There's nothing to score until Set up has some priorities."</p>
         } else {
           <p class="muted">
             "From 0 to 10, and higher is better. Leave a blank if you don't know yet."
-            <span class="wide-only">" Enter goes to the next score, and ↑ and ↓ to another option."</span>
+            <span class="wide-only">
+              " Enter goes to the next score, and ↑ and ↓ to another option."
+            </span>
           </p>
           <ScoreGrid names={@names} options={@options}/>
         }
