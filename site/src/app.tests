@@ -77,7 +77,7 @@ test "clicking about at random breaks nothing" {
   set_time_limit(120s)
   tab = open_tab("/")
   tab.click("See a finished example")
-  tab.click(each("Set up", "Weigh", "Results"))
+  tab.click(each("Set up", "Weigh", "Results", "Choose"))
   tab.run_random_steps(60)
 }
 

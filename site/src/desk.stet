@@ -34,7 +34,7 @@ pub live decision = @saved.value
 pub live title = if @decision.title.is_empty() { "What matters most?" } else { @decision.title }
 pub live stage = @place.value.stage
 pub live seat = find_name(@decision.member_names(), @place.value.member)
-pub live is_example = @decision == example.office()
+pub live is_example = example.is_office(@decision)
 pub live has_own_work = @decision != Decision() and not @is_example
 pub live is_unreadable = @saved.is_unreadable
 pub live can_undo = @history.can_undo() and is_allowed(@last_author)

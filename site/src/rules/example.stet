@@ -2,12 +2,26 @@
 import ./answers { Tilt }
 import ./decision { Decision }
 import ./questions
+import ./scores { Score }
 
 pub fn office() -> Decision {
-  build() catch _ { panic("the example's names are valid") }
+  scored() catch _ { panic("the example's names are valid") }
 }
 
-fn build() -> Decision {
+// A browser may still hold the example from before it had options.
+pub fn is_office(decided: Decision) -> Bool {
+  decided == office() or decided == (weighed() catch _ { panic("the example's names are valid") })
+}
+
+fn scored() -> Decision {
+  var made = weighed()
+  offer(edit made, "Old Mill", [80, 40, 90, 70, 30])
+  offer(edit made, "Station Square", [40, 95, 60, 60, 90])
+  offer(edit made, "Riverside", [60, 60, 65, 90, 50])
+  made
+}
+
+fn weighed() -> Decision {
   var made = Decision()
   made.title = "Choosing our next office"
   for name in ["Rent", "Commute", "Space", "Daylight", "Cafés"] { made.add_priority(name) }
@@ -24,4 +38,9 @@ fn add(edit made: Decision, name: Str, tilts: [Tilt]) {
   for at, pair in questions.all_pairs(made.priorities.size) {
     made.record(made.members.size - 1, pair.answer(tilts[at]))
   }
+}
+
+fn offer(edit made: Decision, name: Str, tenths: [Score]) {
+  made.add_option(name)
+  for priority, score in tenths { made.set_score(made.options.size - 1, priority, score) }
 }

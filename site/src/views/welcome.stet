@@ -10,8 +10,7 @@ action begin(next: Decision, stage: Stage) {
   skip if running
 
   if desk.has_own_work {
-    detail =
-      "Its priorities, members, answers and options will go. Undo brings them back until you leave the page."
+    detail = "Its priorities, members, answers and options will go. Undo brings them back until you leave the page."
     if not await dialog.confirm(
       "Replace this decision?",
       detail: detail,

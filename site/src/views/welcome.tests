@@ -1,5 +1,6 @@
 import test_tabs { css, open_tab }
-import ../steps { set_up }
+import ../rules/example
+import ../steps { link_to, set_up, standings }
 
 with test_tabs
 
@@ -21,4 +22,18 @@ test "someone's own work is only replaced if they agree, and can be had back" {
   expect not tab.is_visible("Remove Price")
   tab.click("Undo")
   expect tab.is_visible("Remove Price")
+}
+
+test "the example has three scored options" {
+  tab = open_tab("/")
+  for step in ["See a finished example", "Choose"] { tab.click(step) }
+  expect standings(tab) == ["1 Old Mill 67.5", "2 Riverside 65.7", "3 Station Square 64.2"]
+}
+
+test "the example as it was before it had options is still the example" {
+  var earlier = example.office()
+  for _ in 0..3 { earlier.remove_option(0) }
+  tab = open_tab(link_to(earlier))
+  tab.click("Start your own")
+  expect tab.is_visible("New priority")
 }
