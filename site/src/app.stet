@@ -57,7 +57,8 @@ view Page() {
           "The decision that was saved here can't be read, so this is a new one."
         </p>
       }
-      if desk.is_example and desk.stage != :set_up { <ExampleNotice/> }
+      // It goes at the first edit, so above a field it would pull the page from under a click.
+      if desk.is_example and desk.stage is :weigh | :results { <ExampleNotice/> }
       <tabs.Panel id="stages">
         match desk.stage {
           :set_up => <SetUp/>

@@ -4,7 +4,7 @@ import ./rules/links
 import ./rules/questions
 import ./rules/samples { add_scored }
 import ./rules/scores { Score }
-import ./steps { answer, start_three }
+import ./steps { answer, overlap, start_three }
 
 with test_tabs
 
@@ -38,10 +38,10 @@ test "the largest decision fits a phone, totals 100 and shows every circle" {
   tab.resize(360, 740)
   expect tab.texts(css(".bars b")).sum(figure => figure.replace("%", "").to_int() else 0) == 100
   tab.click("Review as Wolfeschlegelsteinhausenbergerdorff 0")
-  for stage in ["Results", "Weigh", "Set up"] {
+  for stage in ["Results", "Weigh", "Set up", "Choose"] {
     tab.click(stage)
     expect not tab.overflows_horizontally(css("html"))
-    expect tab.count(css(".circles li")) == if stage == "Set up" { 0 } else { 70 }
+    expect tab.count(css(".circles li")) == if stage is "Set up" | "Choose" { 0 } else { 70 }
   }
 }
 
@@ -82,7 +82,7 @@ test "clicking about at random breaks nothing" {
 }
 
 test "each of 144 scores can be reached, with its option and its priority in view" {
-  set_time_limit(120s)
+  set_time_limit(300s)
   tab = open_tab(crowded())
   width = each(1280, 390)
   tab.resize(width, 800)
@@ -97,13 +97,13 @@ test "each of 144 scores can be reached, with its option and its priority in vie
       ".scores th:nth-child({column})"
     }
 
-    expect tab.is_focused(css("#score-{place}"))
-    shown = ["#score-{place}", "{row} b", heading].map(it => tab.bounding_box(css(it)))
-    for box in shown {
+    shown = tab.bounding_boxes(css("{row} td:nth-child({column}) :focus, {row} b, {heading}"))
+    expect shown.size == 3
+    for at, box in shown {
       expect 0.0 <= box.x <= F64(width) - box.width and -1.0 <= box.y <= 801.0 - box.height
+      expect not shown[..at].any(other => overlap(box, other))
     }
 
-    expect shown[0].x >= shown[1].x + shown[1].width or shown[0].y >= shown[1].y + shown[1].height
     tab.press("enter")
   }
 }

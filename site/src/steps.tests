@@ -1,5 +1,5 @@
 // Steps that the page tests share.
-import test_tabs { BrowserTab, css, open_tab }
+import test_tabs { BoundingBox, BrowserTab, css, open_tab }
 import ./rules/decision { Decision }
 import ./rules/links
 import ./rules/samples { transport }
@@ -86,3 +86,7 @@ pub fn scores_of(
 }
 
 pub fn standings(tab: BrowserTab) -> List<Text> { tab.texts(css(".standings header")) }
+
+pub fn overlap(a: BoundingBox, b: BoundingBox) -> Bool {
+  a.x - b.width < b.x < a.x + a.width and a.y - b.height < b.y < a.y + a.height
+}

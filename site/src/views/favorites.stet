@@ -9,8 +9,8 @@ pub view Favorites(options: List<Option>, found: Group) {
 
   // A member's column is named by their place among the voices.
   live columns = [
-    data_table.column("option", "Option", cell_class: "wrap"),
-    data_table.column("firsts", "Comes first for"),
+    data_table.column("option", "Option", sortable: false, cell_class: "wrap"),
+    data_table.column("firsts", "Comes first for", sortable: false),
   ]
     + List.filled_by(found.voices.size, at => {
       data_table.column("{at}", found.voices[at].member.name, numeric: true, has_data: false)
@@ -27,7 +27,7 @@ pub view Favorites(options: List<Option>, found: Group) {
       view cell(row, field) {
         if field.to_int() is some(voice) {
           vote = row.votes.get(voice) else return
-          if vote.is_first { <mark>{vote.total}</mark> } else { {vote.total} }
+          if vote.is_first { <mark>{vote.total}</mark> } else { <span>{vote.total}</span> }
         } else if field == "firsts" {
           "{row.firsts} of {row.votes.size.with_noun("member", "members")}"
         } else {

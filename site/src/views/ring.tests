@@ -2,6 +2,7 @@ import test_tabs { BoundingBox, BrowserTab, css, open_tab }
 import ../rules/decision { Decision }
 import ../rules/links
 import ../rules/samples { over }
+import ../steps { overlap }
 
 with test_tabs
 
@@ -58,10 +59,6 @@ const phrases: List<Text> = [
 fn is_inside(box: BoundingBox, outer: BoundingBox) -> Bool {
   outer.x <= box.x <= outer.x + outer.width - box.width
     and outer.y <= box.y <= outer.y + outer.height - box.height
-}
-
-fn overlap(a: BoundingBox, b: BoundingBox) -> Bool {
-  a.x - b.width < b.x < a.x + a.width and a.y - b.height < b.y < a.y + a.height
 }
 
 fn expect_room_for_names(tab: BrowserTab) {
