@@ -54,6 +54,16 @@ pub fn transport() -> Decision {
   made
 }
 
+// The same, with names that begin alike, and a third member who goes round in a circle.
+pub fn three_ms() -> Decision {
+  var made = transport()
+  made.rename_member(0, "Maria")
+  made.rename_member(1, "Mark")
+  made.add_member("Mo")
+  for at in 0..3 { made.record(2, over(at, (at + 1) % 3, 2)) }
+  made
+}
+
 pub type PriorityCount = Size where 2 <= it <= max_priorities
 
 // One member's generated answers. Few would connect without `chain`, which tilts each priority

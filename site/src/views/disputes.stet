@@ -1,7 +1,7 @@
 // Draws where members disagree, by priority and by question.
-import avatar { Avatar }
 import ../rules/disagreement { Mark, Split, Spread }
 import ../rules/group { Group }
+import ../rules/marks
 import ../rules/wording
 import ./seesaw { SeesawPicture }
 
@@ -10,9 +10,22 @@ const splits_shown = 5
 // How many members' marks fit side by side along a scale, on a phone.
 const marks_across = 11
 
+// How a member's mark looks. An Avatar won't do, since two members can have the same initials.
+data Token { letters: Text, hue: Int }
+
+fn tokens_for(members: [Text]) -> Map<Text, Token> {
+  var tokens = Map<Text, Token>()
+  for seat, letters in marks.for_members(members) {
+    tokens[members[seat]] = Token { letters, hue: seat % 6 + 1 }
+  }
+
+  tokens
+}
+
 pub view Spreads(names: List<Text>, found: Group) {
   spreads = disagreement.spreads(names.size, found.voices)
   shared = found.weights.percentages()
+  tokens = tokens_for(found.voices.map(voice => voice.member.name))
   scale = (spreads.map(spread => spread.highest().percent).max() else 100).ceil_div(10) * 10
 
   <section class="card screen">
@@ -23,19 +36,25 @@ pub view Spreads(names: List<Text>, found: Group) {
       <small class="muted">
         "Each member's weight, from 0 to {scale}%. The upright line is the group's."
       </small>
+      <ul class="key">
+        for member, token in tokens key member {
+          <li><span class="avatar token hue-{token.hue}">{token.letters}</span>" {member}"</li>
+        }
+      </ul>
       for spread in spreads {
         <SpreadRow
           name={names[spread.priority]}
           spread={spread}
           shared={shared[spread.priority]}
           scale={scale}
+          tokens={tokens}
         />
       }
     }
   </section>
 }
 
-view SpreadRow(name: Text, spread: Spread, shared: Int, scale: Int) {
+view SpreadRow(name: Text, spread: Spread, shared: Int, scale: Int, tokens: Map<Text, Token>) {
   (low, high) = (spread.lowest(), spread.highest())
   lanes = lanes_for(spread.marks, scale)
   stretch = 100.0 / F64(scale)
@@ -56,22 +75,24 @@ view SpreadRow(name: Text, spread: Spread, shared: Int, scale: Int) {
       ></div>
       <div class="shared" style.left="{F64(shared) * stretch}%"></div>
       for at, mark in spread.marks key at {
-        <Avatar
-          class="mark"
-          name={mark.member}
+        token = tokens.get(mark.member) else panic("every counted member has a token")
+        <span
+          class="avatar token mark hue-{token.hue}"
           data-tip="{mark.member}: {mark.percent}%"
           style.left="{F64(mark.percent) * stretch}%"
           style.top="{lanes[at] * 28}px"
-        />
+        >
+          {token.letters}
+        </span>
       }
     </div>
   </div>
 }
 
 // Puts each mark in the first lane where it won't cover another.
-fn lanes_for(marks: [Mark], scale: Int) -> List<Int> {
+fn lanes_for(placed: [Mark], scale: Int) -> List<Int> {
   var lanes = List<Int>(), last_in_lane = List<Int>()
-  for mark in marks {
+  for mark in placed {
     lane = last_in_lane.find_where(last => (mark.percent - last) * marks_across >= scale)
       else last_in_lane.size
     if lane == last_in_lane.size {

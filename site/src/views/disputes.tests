@@ -1,5 +1,6 @@
-import test_tabs { css }
-import ../steps { answer, split_committee, start_three }
+import test_tabs { css, open_tab }
+import ../rules/samples { three_ms }
+import ../steps { answer, link_to, split_committee, start_three }
 
 expect lanes_for([10, 10, 12, 30].map(percent => Mark { member: "", percent }), 50) == [0, 1, 2, 0]
 
@@ -41,4 +42,11 @@ test "the page doesn't say that all agree when it hasn't counted someone" with t
     "Nowhere. Everyone who's counted has the same percentages.",
     "No two of you who are counted answered a question differently.",
   ]
+}
+
+test "members with the same initial have different marks, and a key to them" with test_tabs {
+  tab = open_tab(link_to(three_ms()))
+  expect tab.texts(css(".key li")) == ["Mi Maria", "Mk Mark", "Mo Mo"]
+  expect tab.texts(css(".spread h3"))[0] == "Quality"
+  expect tab.texts(css(".mark"))[..3] == ["Mi", "Mo", "Mk"]
 }
