@@ -40,6 +40,7 @@ test "the largest decision fits a phone, totals 100 and shows every circle" {
   tab.click("Review as Wolfeschlegelsteinhausenbergerdorff 0")
   for stage in ["Results", "Weigh", "Set up", "Choose"] {
     tab.click(stage)
+    if stage == "Results" { tab.click(css(".fold")) }
     expect not tab.overflows_horizontally(css("html"))
     expect tab.count(css(".circles li")) == if stage is "Set up" | "Choose" { 0 } else { 70 }
   }

@@ -44,6 +44,7 @@ pub view MemberTable(names: List<Text>, found: Group) {
 }
 
 pub view MemberCircles(names: List<Text>, member: Member) {
+  var is_open = false
   found = circles.find(names.size, member.answers)
 
   if found.is_empty() { return }
@@ -51,10 +52,15 @@ pub view MemberCircles(names: List<Text>, member: Member) {
   <section class="card screen">
     <header class="heading">
       <h2>
-        "{member.name} has {found.size.with_noun("circle", "circles")} of contradictory answers"
+        <button class="plain fold" aria-expanded={@is_open} on.click={@is_open = not @is_open}>
+          <Icon name={if @is_open { icons.chevron_down } else { icons.chevron_right }}/>
+          "{member.name} has {found.size.with_noun("circle", "circles")} of contradictory answers"
+        </button>
       </h2>
       <button on.click={desk.hand_to(member.name)}>"Review as {member.name}"</button>
     </header>
-    <CircleList names={names} answers={member.answers} found={found}/>
+    if @is_open {
+      <CircleList names={names} answers={member.answers} found={found}/>
+    }
   </section>
 }

@@ -1,5 +1,6 @@
-import test_tabs { css }
-import ../steps { answer, split_committee, start_three }
+import test_tabs { css, open_tab }
+import ../rules/samples { over, three_ms }
+import ../steps { answer, link_to, split_committee, start_three }
 
 with test_tabs
 
@@ -19,6 +20,7 @@ test "a member's circles are in the results, and lead back to the question" {
   answer(tab, [3, -2, 4])
   tab.click("Answer as Bo")
   tab.click("Results")
+  tab.click("Ann has 1 circle of contradictory answers")
   expect tab.texts(css(".circles p")) == ["Cost over Quality, over Speed, over Cost"]
   tab.click("Review as Ann")
   expect tab.is_visible("Are you sure about this one?")
@@ -34,4 +36,17 @@ test "a member who isn't counted doesn't shift the columns of those after them" 
   expect tab.texts(css("thead th")) == ["Priority", "Group", "Bo", "Cy"]
   expect tab.texts(css("tbody td")).join(" ")
     == "Cost 40% 20% 60% Quality 35% 60% 10% Speed 25% 20% 30%"
+}
+
+test "each member's circles are folded under their heading, and open on a click" {
+  var made = three_ms()
+  made.record(0, over(2, 0, 6))
+  tab = open_tab(link_to(made))
+  heading = "Mo has 1 circle of contradictory answers"
+  expect tab.is_visible("Maria has 1 circle of contradictory answers")
+  expect tab.count(css(".circles li")) == 0 and tab.attribute(heading, "aria-expanded") == "false"
+  tab.click(heading)
+  expect tab.texts(css(".circles text")) == ["2×", "2×", "2×"]
+  tab.click(heading)
+  expect tab.count(css(".circles li")) == 0
 }

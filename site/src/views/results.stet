@@ -27,7 +27,7 @@ pub view Results() {
         <button class="primary" on.click={desk.go_to(:weigh)}>"Go on weighing"</button>
       </section>
     }
-    for seat, member in desk.decision.members key seat {
+    for member in desk.decision.members key member.name {
       <MemberCircles names={@names} member={member}/>
     }
   </div>

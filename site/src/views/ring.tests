@@ -34,6 +34,7 @@ test "ordinary names are drawn in full, inside their cards" {
   expect not tab.overflows_horizontally(css(".ends"))
   for stage in ["Weigh", "Results"] {
     tab.click(stage)
+    if stage == "Results" { tab.click(css(".fold")) }
     expect not tab.overflows_horizontally(css("html, .card, .ring span, .ring b"))
     expect tab.texts(css(".circles b"))
       == ["Information security", "Implementation risk", "Integration with", "finance"]

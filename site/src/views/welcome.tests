@@ -7,6 +7,7 @@ with test_tabs
 test "the example has a circle to look at, and can be left without a question" {
   tab = open_tab("/")
   tab.click("See a finished example")
+  tab.click("Amara has 1 circle of contradictory answers")
   expect tab.texts(css(".circles p")) == ["Rent over Commute, over Space, over Rent"]
   tab.click("Start your own")
   expect tab.is_visible("New priority") and tab.count(css(".names li")) == 0
