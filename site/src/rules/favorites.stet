@@ -29,6 +29,7 @@ pub fn rows(options: [Option], found: Group) -> List<Row> {
       })
   }
 
+  prove every voice in found.voices { are_sized(options, voice.weights) }
   columns = found.voices.map(voice => rank(options, voice.weights))
   rank(options, found.weights).map(shared => {
     votes = List.filled_by(columns.size, at => {

@@ -1,10 +1,9 @@
 // How far one priority's weight has to move before the leader is beaten.
 import ./ranking { are_sized, rank }
-import ./scores { Option, Score }
-import ./totals { Figure, exceeds, weighted }
-import ./weights { Weights, tie_precision }
-
-pub type Percent = Int where 0 <= it <= 100
+import ./scores { Option }
+import ./totals { Figure, exceeds }
+import ./weights { Weights }
+import ./what_if { Percent, is_overtaken }
 
 // One priority's weight at a whole percentage, while the others keep their proportions.
 pub data Move { priority: Size, percent: Percent, is_up: Bool }
@@ -15,69 +14,170 @@ pub data Tip { move: Move, leaders: List<Size> }
 // The smallest move comes first. It's none without one leader among two or more ranked options.
 pub fn find(options: [Option], by: Weights) -> List<Tip>? {
   require are_sized(options, by)
+  spec leaders = ranking.leaders(rank(options, by))
   claim never panics
   claim terminates
+  claim (result is not none) == (leaders.size == 1 and rank(options, by).size >= 2)
+  claim if result is some(tips) {
+    every tip in tips { is_tip(tip, options[leaders[0]], options, by) }
+  }
+
+  claim if result is some(tips) {
+    every priority in 0..by.parts.size { covers(tips, priority, options[leaders[0]], options, by) }
+  }
+
+  claim if result is some(tips) { is_smallest_first(tips, by) }
 
   ranked = rank(options, by)
   [leader] = ranking.leaders(ranked) else return none
   if ranked.size < 2 { return none }
-  field = ranked.sorted_by(standing => standing.option).map(standing => Entrant {
-    option: standing.option,
-    row: options[standing.option].filled(0),
-    total: standing.total,
-  })
+  prove any standing in ranked { standing.option == leader }
+  smallest_first(all_tips(leader, options, by), by)
+}
 
-  in_front = field.first_where(it => it.option == leader) else panic("the leader is ranked")
+// It's the nearest whole percentage that way at which the leader is beaten, with who's first there.
+spec fn is_tip(tip: Tip, leader: Option, options: [Option], by: Weights) -> Bool {
+  move = tip.move
+  move.priority < by.parts.size
+    and is_that_way(move, by)
+    and is_overtaken(leader, move.priority, move.percent, options, by)
+    and (every percent: Percent {
+      not is_nearer(percent, move, by)
+        or not is_overtaken(leader, move.priority, percent, options, by)
+    })
+    and (every at, own in options {
+      tip.leaders.has(at)
+        == (not own.has_blank() and not is_overtaken(own, move.priority, move.percent, options, by))
+    })
+}
+
+spec fn is_nearer(percent: Percent, move: Move, by: Weights) -> Bool {
+  is_that_way(Move { ..move, percent }, by)
+    and if move.is_up { percent < move.percent } else { percent > move.percent }
+}
+
+// The priority has a tip for each way in which moving it could beat the leader.
+spec fn covers(
+  tips: [Tip],
+  priority: Size,
+  leader: Option,
+  options: [Option],
+  by: Weights,
+) -> Bool {
+  every move: Move {
+    if move.priority == priority
+        and is_that_way(move, by)
+        and is_overtaken(leader, priority, move.percent, options, by) {
+      any tip in tips {
+        tip.move.priority == priority and tip.move.is_up == move.is_up
+      }
+    }
+  }
+}
+
+spec fn is_smallest_first(tips: [Tip], by: Weights) -> Bool {
+  every later in 0..tips.size {
+    every earlier in 0..later {
+      not exceeds(tips[earlier].move.size(by), tips[later].move.size(by), by)
+    }
+  }
+}
+
+fn all_tips(leader: Size, options: [Option], by: Weights) -> List<Tip> {
+  proved require are_sized(options, by)
+    and leader < options.size
+    and not options[leader].has_blank()
+  claim never panics
+  claim terminates
+  claim every tip in result { is_tip(tip, options[leader], options, by) }
+  claim every priority in 0..by.parts.size {
+    covers(result, priority, options[leader], options, by)
+  }
+
   var tips = List<Tip>()
-  for priority in 0..by.parts.size {
-    for is_up in [true, false] {
-      move = nearest(priority, is_up, in_front, field, by) else continue
-      tips.push(Tip { move, leaders: leaders_after(move, field, by) })
+  for priority in 0..by.parts.size { tips.append(tips_for(priority, leader, options, by)) }
+  tips
+}
+
+fn tips_for(priority: Size, leader: Size, options: [Option], by: Weights) -> List<Tip> {
+  proved require are_sized(options, by)
+    and leader < options.size
+    and not options[leader].has_blank()
+  proved require priority < by.parts.size
+  claim never panics
+  claim terminates
+  claim result.size <= 2 and (every tip in result { is_tip(tip, options[leader], options, by) })
+  claim covers(result, priority, options[leader], options, by)
+
+  firsts = what_if.leaders(priority, options, by)
+  is_lost = firsts.map(there => not there.has(leader))
+  var tips = List<Tip>()
+  if nearest(priority, true, is_lost, by) is some(move) {
+    tips.push(Tip { move, leaders: firsts[move.percent] })
+  }
+
+  if nearest(priority, false, is_lost, by) is some(move) {
+    tips.push(Tip { move, leaders: firsts[move.percent] })
+  }
+
+  tips
+}
+
+// `is_lost` says, for each percentage, whether the leader is beaten there.
+fn nearest(priority: Size, is_up: Bool, is_lost: [Bool], by: Weights) -> Move? {
+  proved require priority < by.parts.size and is_lost.size == 101
+  claim never panics
+  claim terminates
+  claim if result is some(move) {
+    move.priority == priority
+      and move.is_up == is_up
+      and is_that_way(move, by)
+      and is_lost[move.percent]
+      and every percent: Percent { not is_nearer(percent, move, by) or not is_lost[percent] }
+  } else {
+    every percent: Percent {
+      not is_that_way(Move { priority, percent, is_up }, by) or not is_lost[percent]
     }
   }
 
-  sizes = tips.map(tip => tip.move.size(by))
-  tips.sorted_by(tip => sizes.count(other => exceeds(tip.move.size(by), other, by)))
-}
+  for step in 0..=100 {
+    invariant every percent: Percent {
+      if (if is_up { percent < step } else { percent > 100 - step }) {
+        not is_that_way(Move { priority, percent, is_up }, by) or not is_lost[percent]
+      }
+    }
 
-data Entrant { option: Size, row: List<Score>, total: Figure }
+    move = Move { priority, percent: if is_up { step } else { 100 - step }, is_up }
+    if is_that_way(move, by) and is_lost[move.percent] { return move }
+  }
+
+  none
+}
 
 // A priority's unrounded share, in percentage points.
 pub fn share(priority: Size, by: Weights) -> Figure {
   require priority < by.parts.size
+  claim never panics
 
   100 * by.parts[priority]
+}
+
+fn is_that_way(move: Move, by: Weights) -> Bool {
+  (now, then) = (share(move.priority, by), move.percent * by.parts.sum())
+  if move.is_up { then > now } else { then < now }
 }
 
 fn Move.size(self, by: Weights) -> Figure {
   (@percent * by.parts.sum() - share(@priority, by)).abs()
 }
 
-fn nearest(priority: Size, is_up: Bool, leader: Entrant, field: [Entrant], by: Weights) -> Move? {
-  (now, point) = (share(priority, by), by.parts.sum())
-  for step in 0..=100 {
-    move = Move { priority, percent: if is_up { step } else { 100 - step }, is_up }
-    is_that_way = if is_up { move.percent * point > now } else { move.percent * point < now }
-    if is_that_way and is_beaten(leader, move, field, by) { return move }
-  }
+// The sort is stable, so equal moves stay in the order of their priorities.
+fn smallest_first(tips: [Tip], by: Weights) -> List<Tip> {
+  proved require every tip in tips { tip.move.priority < by.parts.size }
+  claim never panics
+  claim terminates
+  claim is_permutation(result, tips) and is_smallest_first(result, by)
 
-  none
-}
-
-fn leaders_after(move: Move, field: [Entrant], by: Weights) -> List<Size> {
-  field.filter(it => not is_beaten(it, move, field, by)).map(it => it.option)
-}
-
-fn is_beaten(own: Entrant, move: Move, field: [Entrant], by: Weights) -> Bool {
-  rest = by.parts.sum() - by.parts[move.priority]
-  slack = if by.is_exact { 0 } else { 100 * rest / tie_precision }
-  bar = own.total_after(move, rest, by) + slack
-  field.any(other => other.total_after(move, rest, by) > bar)
-}
-
-// `rest` is what the other priorities weigh together, and here one point is a hundred times that.
-fn Entrant.total_after(self, move: Move, rest: Int, by: Weights) -> i128 {
-  score = @row[move.priority]
-  from_others = @total - score * by.parts[move.priority]
-  i128(move.percent) * (score * rest) + i128(100 - move.percent) * from_others
+  sizes = tips.map(tip => tip.move.size(by))
+  tips.sorted_by(tip => sizes.count(other => exceeds(tip.move.size(by), other, by)))
 }

@@ -30,7 +30,22 @@ pub fn total(row: [Score], by: Weights) -> Figure {
   claim terminates
   claim result == weighted(row, by) and result <= 100 * by.parts.sum()
 
+  proof is_out_of_100(row, by)
   contributions(row, by).sum()
+}
+
+proof fn is_out_of_100(row: [Score], by: Weights) {
+  require row.size == by.parts.size
+  claim 0 <= weighted(row, by) <= 100 * by.parts.sum()
+}
+
+pub spec fn is_as_good(a: [Score], b: [Score]) -> Bool {
+  a.size == b.size and (every at in 0..a.size { a[at] >= b[at] })
+}
+
+pub proof fn better_totals_more(a: [Score], b: [Score], by: Weights) {
+  require a.size == by.parts.size
+  claim if is_as_good(a, b) { weighted(a, by) >= weighted(b, by) }
 }
 
 // The most by which two figures can differ and be equal.
@@ -39,6 +54,8 @@ fn slack(by: Weights) -> Int {
 }
 
 pub fn exceeds(a: Figure, b: Figure, by: Weights) -> Bool {
+  claim never panics
+  claim terminates
   claim result == (a > b and (by.is_exact or (a - b) * 1_000_000 > by.parts.sum()))
 
   a - b > slack(by)

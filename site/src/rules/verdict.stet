@@ -58,16 +58,61 @@ pub fn decide(options: [Option], by: Weights) -> Verdict {
   claim (result is :nothing_ranked) == options.all(option => option.has_blank())
 
   // The winner is the option that beats every other, even with tens in all of their blanks.
-  claim every at in 0..options.size { (result == :winner(at)) == is_safe(at, options, by) }
+  claim if result is :winner(at) { at < options.size and is_safe(at, options, by) }
+  claim every at in 0..options.size { result == :winner(at) or not is_safe(at, options, by) }
+
+  // Nor is a tie declared while an option with a blank could join it.
+  claim if result is :tie(_) {
+    every option in options {
+      not option.has_blank() or is_out_of_reach(option, options, by)
+    }
+  }
 
   ranked = rank(options, by)
   if ranked.is_empty() { return :nothing_ranked }
   leaders = ranking.leaders(ranked)
-  rivals = ranges(options, by)
+  rivals = rivals_of(ranked, ranges(options, by), by)
+  prove every option in options {
+    option.has_blank() or weighted(option.filled(100), by) == weighted(option.filled(0), by)
+  } by {
+    prove option.has_blank() or option.filled(100) == option.filled(0)
+  }
+
+  if not rivals.is_empty() { return :ahead_so_far(leaders, rivals) }
+  prove every own in ranked {
+    every other in ranked {
+      other.option == own.option
+        or not is_safe(own.option, options, by)
+        or is_lead(own.total - other.total, by)
+    }
+  }
+
+  only = ranked.first_where(own => is_clear(own, ranked, by)) else return :tie(leaders)
+  prove every at, other in options {
+    at == only.option or beats(options[only.option].filled(0), other.filled(100), by)
+  }
+
+  :winner(only.option)
+}
+
+fn rivals_of(ranked: [Standing], unranked: [Range], by: Weights) -> List<Size> {
+  claim result.is_empty() == every range in unranked {
+    any standing in ranked { exceeds(standing.total, range.most, by) }
+  }
+
+  unranked
     .filter(range => not ranked.any(standing => exceeds(standing.total, range.most, by)))
     .map(range => range.option)
-  if not rivals.is_empty() { return :ahead_so_far(leaders, rivals) }
-  if leaders is [only] { :winner(only) } else { :tie(leaders) }
+}
+
+fn is_clear(own: Standing, ranked: [Standing], by: Weights) -> Bool {
+  ranked.all(other => other.option == own.option or exceeds(own.total, other.total, by))
+}
+
+spec fn is_out_of_reach(option: Option, options: [Option], by: Weights) -> Bool {
+  any other in options {
+    not other.has_blank() and beats(other.filled(0), option.filled(100), by)
+  }
 }
 
 spec fn is_safe(leader: Size, options: [Option], by: Weights) -> Bool {
@@ -77,8 +122,11 @@ spec fn is_safe(leader: Size, options: [Option], by: Weights) -> Bool {
 }
 
 spec fn beats(a: [Score], b: [Score], by: Weights) -> Bool {
-  lead = weighted(a, by) - weighted(b, by)
-  lead > 0 and (by.is_exact or lead * 1_000_000 > by.parts.sum())
+  is_lead(weighted(a, by) - weighted(b, by), by)
+}
+
+spec fn is_lead(gap: Int, by: Weights) -> Bool {
+  gap > 0 and (by.is_exact or gap * 1_000_000 > by.parts.sum())
 }
 
 // However the blanks are filled in, no other option equals or beats one that's called the winner.
@@ -87,6 +135,8 @@ pub proof fn winner_is_safe(options: [Option], by: Weights, other: Size, row: [S
   claim if decide(options, by) is :winner(leader) and leader != other {
     beats(options[leader].filled(0), row, by)
   }
+
+  stays_in_range(options[other], row, by)
 }
 
 // How far the highest total is above the next, if there are two.

@@ -7,9 +7,9 @@ import ../rules/answers { max_priorities }
 import ../rules/decision { Refusal, max_name_length }
 import ../rules/scores { max_options }
 
-pub table Kind | heading: Str     | hint: Str {
-  priority     | "What matters?"  | "A priority, such as Cost"
-  member       | "Who has a say?" | "A name, starting with yours"
+pub table Kind | heading: Str            | hint: Str {
+  priority     | "What matters?"         | "A priority, such as Cost"
+  member       | "Who has a say?"        | "A name, starting with yours"
   option       | "What are the options?" | "An option, such as Van"
 }
 
@@ -79,7 +79,9 @@ pub view NameList(kind: Kind, names: List<Text>, edit draft: NewName) {
       />
       <button aria-label="Add {kind.name}"><Icon name={icons.plus}/>"Add"</button>
     </form>
-    if @draft.refusal is some(refusal) { <p class="danger" role="alert">{explain(kind, refusal)}</p> }
+    if @draft.refusal is some(refusal) {
+      <p class="danger" role="alert">{explain(kind, refusal)}</p>
+    }
   </div>
 }
 
