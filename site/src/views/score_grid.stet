@@ -53,6 +53,7 @@ data Draft { option: Text, priority: Text, text: Text }
 // `place` counts in reading order, in a grid that's `across` fields wide and `down` high.
 view ScoreField(place: Int, across: Int, down: Int, option: Text, priority: Text, shown: Text) {
   var draft: Draft? = none
+  var field: HTMLInputElement? = none
 
   // Returns false if what was typed is refused.
   fn save() -> Bool {
@@ -73,8 +74,18 @@ view ScoreField(place: Int, across: Int, down: Int, option: Text, priority: Text
     true
   }
 
+  // Whatever is typed next then takes the place of the score that's shown.
+  action start_over() {
+    restart if running
+
+    @draft = none
+    await next_draw()
+    @field?.select()
+  }
+
   fn move_by(steps: Int) {
-    if save() and 0 <= place + steps < across * down { Window.focus("score-{place + steps}") }
+    next = place + steps
+    if save() and 0 <= next < across * down { Window.focus("score-{next}") } else { start_over() }
   }
 
   <input
@@ -84,13 +95,14 @@ view ScoreField(place: Int, across: Int, down: Int, option: Text, priority: Text
     enterkeyhint="next"
     autocomplete="off"
     value={@draft?.text else shown}
-    on.focus={browser.event_of(event.handle)?.target?.as<HTMLInputElement>()?.select()}
+    on.mount={@field = element}
+    on.focus={@field?.select()}
     on.input={@draft = Draft { ..@draft else Draft { option, priority, text: "" }, text: value }}
     on.blur={_ = save()}
     on.keydown.enter={move_by(1)}
     on.keydown.down.prevent={move_by(across)}
     on.keydown.up.prevent={move_by(-across)}
-    on.keydown.escape={@draft = none}
+    on.keydown.escape={start_over()}
   />
 }
 

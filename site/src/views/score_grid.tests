@@ -49,6 +49,14 @@ test "scores are typed one after another, each in place of the last" {
   expect ["Van", "Bike", "Train"].map(name => scores_of(tab, name)) == ["9,1,2", "3,7,9", "4,5,4"]
 }
 
+test "after a refusal, Escape or the last score, typing starts afresh" {
+  tab = choose()
+  (typed, key) = each(("11", "enter"), ("1", "escape"), ("1", "enter"))
+  tab.type("Train: Quality", typed)
+  for next in [key, "7", "enter"] { tab.press(next) }
+  expect scores_of(tab, "Train") == "6,10,7"
+}
+
 test "a score, a rename and a removal are each one step to undo" {
   tab = choose()
   score(tab, "Bike", [""])
