@@ -1,7 +1,8 @@
 # Seesaw
 
 A web page that turns a group's this-or-that judgments into priority weights, and finds the answers
-that contradict the rest. It has no server: a decision stays in the browser, or travels in a link.
+that contradict the rest. It then ranks the group's options by those weights, and says how safe the
+winner is. It has no server: a decision stays in the browser, or travels in a link.
 It's written in Stet, whose pages are experimental, and has only been tried in Chromium.
 
 1. **Set up.** Name 2 to 12 priorities and the members who have a say, or open the example.
@@ -63,11 +64,31 @@ These are proved of the functions in `site/src/rules`.
   `replies`)
 - **Adding a link's answers removes no answer that's here, and changes the tilt of none,** unless
   the chair ticked its member by hand, with that answer listed as changing. (`replies`)
-- **No two priorities share a name, nor do two members,** so a name always finds its owner. A name is
-  only refused if it's taken, blank or too long, or would be a thirteenth priority. (`decision`)
+- **No two priorities share a name, nor do two members or two options,** so a name always finds its
+  owner. A name is only refused if it's taken, blank or too long, or would be a thirteenth priority
+  or option. (`decision`)
+- **A score stays with its option and its priority** through every change to a decision. Removing an
+  option or a priority drops only its own scores, and a new one starts blank. Adding a link's answers
+  changes no option or score, and one member's part has none. That a link to the whole decision
+  carries them is only tested. (`decision`, `replies`)
+- **A total comes from that option's scores and the weights alone,** with no floating point, and is
+  rounded to the nearest tenth, halves up. Just the options with no blank are ranked, each in a place
+  that's one more than the number that beat it. One that scores at least as well as another on every
+  priority never has a worse place. (`totals`, `ranking`)
+- **No option is called the winner if filling in blanks could let another equal or beat it,** and one
+  that's safe from that always is. No tie is declared while an option with a blank could join it.
+  However its blanks are filled, an option's total is within its range. (`verdict`)
+- **Each member's totals and first places come from their own weights,** by the same ranking.
+  (`favorites`)
+- **Each tipping point is the nearest whole percentage that way at which a ranked option beats the
+  leader,** and names just those who are first there. None is left out, and the smallest move comes
+  first. Telling up from down, measuring a move and ordering equal moves are only tested. (`what_if`,
+  `tipping`)
+- **No two members get the same mark.** (`marks`)
 - **Nothing overflows, panics or runs forever** in working out the weights, percentages, circles,
-  doubts, next question, disagreements, table or CSV file, in changing a decision, or in writing,
-  reading or adding a link. That's for up to 12 priorities, and any number of members.
+  doubts, next question, disagreements, ranking, verdict, tipping points, tables or CSV files, in
+  reading a score, in changing a decision, or in writing, reading or adding a link. That's for up to
+  12 priorities and 12 options, and any number of members.
 
 ## Where the proofs stop
 
@@ -78,14 +99,14 @@ These are proved of the functions in `site/src/rules`.
 - They don't say what a floating-point calculation comes to. So the rankings are proved to follow
   the gaps, but a doubt's gap and a pair's gap are only tested. Likewise it's only tested that a
   true tie in a compromise or an average comes out close enough to count as one.
-- The CSV file is proved as far as its cells, and a link from the decision that's read out of it.
+- The weights' CSV file is proved as far as its cells, and a link from the decision that's read out of it.
 - They take Stet's libraries as given, including which spellings count as one name, and suppose that
   memory doesn't run out.
 
 These are checked at run time, on every call: that a view gives the rules at most 12 priorities, only
-members and priorities that exist, and as many names as weights. A saved decision is checked when
-it's read, and isn't opened if it has a repeated name or answer, or an answer about a missing
-priority.
+members, priorities and options that exist, and as many names and scores as weights. A saved decision
+is checked when it's read, and isn't opened if it has a repeated name or answer, an answer about a
+missing priority, or an option without one score or blank for each priority.
 
 ## What's only tested
 
@@ -103,6 +124,8 @@ On generated input:
 - That Undo and Redo on Weigh stop at another member's answer, and at no other step.
 - That the largest remainders are the ones rounded up, and that rounding never puts a lighter
   priority ahead, apart from a tie.
+- Totals, places, tipping points, and who is named in a tie, as ahead so far or as able to catch up,
+  against a slow model in floating point, for up to 6 priorities, 3 members and 12 options.
 - That a name's lines have its words whole, and end with "…" just if it's shortened.
 
 On examples:
@@ -111,6 +134,10 @@ On examples:
 - That an answer counts as having had a second look only when the page has asked about its doubt.
 - The limit on a name's length, the order of new questions, and who gets the first turn.
 - That names stay inside their cards and clear of each other, for 3 to 12 priorities at four widths.
+- Which typed scores are refused, the winner's lead, and what's in the options' CSV file.
+- That no total or range shows before there are weights.
+- That each of 144 scores can be reached from the keyboard, with both of its names in view, at 1280
+  and 390 pixels.
 - Saving, undo, several tabs, damaged links, and the CSV file's quoting.
 
 ## Choices where the brief is silent
@@ -177,7 +204,10 @@ On examples:
   link's answers never changes them.
 - Before there are weights, the CSV file has every option in the order entered, with no place or total.
 - In "Where you disagree most", a member's mark is their initials. If another has the same, it's their
-  first letter and one that tells them apart, or failing that a number.
+  first letter with the later one that the fewest names share, or failing that a number. A key says
+  whose each is.
+- The notice that a decision is the example is left off Choose, as it is off Set up, since it goes at
+  the first edit and would move the fields.
 
 ## The code
 
@@ -189,3 +219,7 @@ leaves out combobox's MultiSelect for the lists of names, because a name is rena
 keeps its answers, and shortcuts, because the seesaw's slider and form already have the keys it needs.
 A link's priorities are matched with plain selects, and its changes are pairs of sentences, which fit
 a dialog on a phone better than a table would.
+
+The scores are fields in a data table. Its `grid` is left out because it edits a row's typed fields,
+and these columns are made as the page runs, and because on a phone a score should take one tap. The
+marks in "Where you disagree most" aren't avatars, which can only show initials.
