@@ -101,6 +101,12 @@ fn offer_from(member: Member, theirs: Decision, places: [Size?], mine: Decision)
   }
 
   changes = changes_between(held else [], sheet)
+
+  // Only one member here has that name, so these are the changes to their answers.
+  prove every here in mine.members {
+    not is_same_name(here.name, member.name) or are_all_changes(changes, here.answers, sheet)
+  }
+
   Offer { member: Member { name: member.name, answers: sheet }, left_out, changes }
 }
 
