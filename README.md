@@ -155,9 +155,6 @@ On examples:
   B 6× C and A 9× C, the others make the last 36×. It isn't questioned, but the first two are.
 - A member may keep a doubted answer. The page still reports its circles, but stops asking about it
   until it's in a new one.
-- Rounding is by largest remainder, and a tie goes to the earlier priority, so thirds are 34, 33, 33.
-  In a compromise or an average, two remainders tie if they're within a millionth of a percentage
-  point. With exact weights, they have to be equal.
 - Each of a link's priorities that isn't on the list here is left out, unless the chair matches it to
   one that nothing else in the link is matched to. The list here never changes. The page first says
   how many of each member's answers would come in, counting any that are here already, and how many
@@ -181,6 +178,24 @@ On examples:
   any is left off. A word of up to 14 letters stays whole there, on the bars and on the seesaw, in
   smaller type if need be. Widths are estimated, so a very wide font could still cut one.
 - Links aren't signed or secret. Whoever has one can read it, and answer under any name in it.
+
+## How percentages are rounded
+
+- Each share is rounded up or down by largest remainder, and a tie goes to the earlier priority. That
+  stands if it shows equal weights the same, or there are none.
+- Otherwise, priorities of equal weight are rounded up together or down together, so 4 : 1 : 1 is 66,
+  17, 17. A share that's already whole stays as it is, and a lighter priority never shows more than a
+  heavier one. Of the ways to do that which total 100, the page takes the nearest to the unrounded
+  shares, by the sum of the differences. If those tie, it takes the one that gives more to the
+  earliest priority on which they differ.
+- **Where there's no such way, the total of 100 comes first, and equal weights show a point apart.**
+  The largest remainder then stands for every priority. So thirds are 34, 33, 33, and 3 : 1 : 1 : 1 is
+  50, 17, 17, 16. The brief asks for the total, and the ticket on equal weights doesn't give it up.
+- Equal means equal before rounding. In a compromise or an average, figures within a millionth of a
+  point are equal, be they two shares, two remainders, two sums of differences, or a share and a
+  whole number. With exact weights, they have to be the same.
+- A member's own weights, the group's, the member table, "Where you disagree most" and the weights'
+  CSV file all round this way. Choose goes by the unrounded weights.
 
 ## How options are scored and ranked
 
