@@ -38,8 +38,52 @@ pub fn shares(count: Size, answers: [Answer]) -> List<F64>? {
   reached.map(weight => weight / reached.sum())
 }
 
-// Hands out the points one at a time, each to the first of those who are owed the most.
+// If the largest remainders part two equal shares, it tries every way of rounding each up or down.
 pub fn percentages(fractions: [F64]) -> List<Int> {
+  points = fractions.map(fraction => 100.0 * fraction)
+  usual = by_largest_remainder(fractions)
+  if shows_equals_alike(usual, points) { return usual }
+
+  // Those that give more to an earlier priority come first.
+  var ways: List<List<Int>> = [[]]
+  for share in points {
+    down = share.floor().to_int() else panic("a share is finite")
+    ways = ways.flat_map(way => [way + [down + 1], way + [down]])
+  }
+
+  allowed = ways.filter(way => is_allowed(way, points))
+  least = allowed.map(way => distance(way, points)).min() else return usual
+  allowed.first_where(way => distance(way, points) - least <= 1e-6) else panic("one is nearest")
+}
+
+fn shows_equals_alike(shown: [Int], points: [F64]) -> Bool {
+  for a, one in points {
+    for b, other in points {
+      if (one - other).abs() <= 1e-6 and shown[a] != shown[b] { return false }
+    }
+  }
+
+  true
+}
+
+fn is_allowed(shown: [Int], points: [F64]) -> Bool {
+  if shown.sum() != 100 or not shows_equals_alike(shown, points) { return false }
+  for a, one in points {
+    if (one - one.round()).abs() <= 1e-6 and F64(shown[a]) != one.round() { return false }
+    for b, other in points {
+      if other - one > 1e-6 and shown[a] > shown[b] { return false }
+    }
+  }
+
+  true
+}
+
+fn distance(shown: [Int], points: [F64]) -> F64 {
+  List.filled_by(points.size, at => (F64(shown[at]) - points[at]).abs()).sum()
+}
+
+// Hands out the points one at a time, each to the first of those who are owed the most.
+fn by_largest_remainder(fractions: [F64]) -> List<Int> {
   var given = List.filled(fractions.size, 0)
   for _ in 0..100 {
     owed = List.filled_by(given.size, at => 100.0 * fractions[at] - F64(given[at]))

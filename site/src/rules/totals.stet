@@ -48,17 +48,12 @@ pub proof fn better_totals_more(a: [Score], b: [Score], by: Weights) {
   claim if is_as_good(a, b) { weighted(a, by) >= weighted(b, by) }
 }
 
-// The most by which two figures can differ and be equal.
-fn slack(by: Weights) -> Int {
-  if by.is_exact { 0 } else { by.parts.sum() / tie_precision }
-}
-
 pub fn exceeds(a: Figure, b: Figure, by: Weights) -> Bool {
   claim never panics
   claim terminates
   claim result == (a > b and (by.is_exact or (a - b) * 1_000_000 > by.parts.sum()))
 
-  a - b > slack(by)
+  a - b > by.slack()
 }
 
 // The nearest whole number of tenths of a point, with halves rounded up.

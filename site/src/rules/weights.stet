@@ -1,6 +1,7 @@
 // Turns answers into weights, and weights into percentages.
 import ./answers { Answer, Count, are_within, max_priorities }
 import ./compromise
+import ./equal_shares
 import ./exact { fits, is_consistent }
 import ./islands { is_connected }
 
@@ -47,7 +48,12 @@ pub fn average(count: Count, all: [Weights]) -> Weights {
   Weights { parts: means.map(mean => compromise.to_parts(mean.round_to(12))), is_exact: false }
 }
 
-// Whole percentages, by the largest remainder method.
+// The most by which two figures can differ and be equal, where a point is the sum of the parts.
+pub fn Weights.slack(self) -> Int {
+  if @is_exact { 0 } else { @parts.sum() / tie_precision }
+}
+
+// Whole percentages, which are the same for equal weights wherever they can be and total 100.
 pub fn Weights.percentages(self) -> List<Int> {
   claim never panics
   claim terminates
@@ -58,6 +64,14 @@ pub fn Weights.percentages(self) -> List<Int> {
   claim every at in 0..@parts.size {
     (result[at] - 1) * @parts.sum() < 100 * @parts[at] < (result[at] + 1) * @parts.sum()
   }
+
+  usual = @by_largest_remainder()
+  if not equal_shares.splits_equals(usual, self) { return usual }
+  equal_shares.nearest(self) else usual
+}
+
+fn Weights.by_largest_remainder(self) -> List<Int> {
+  claim result.sum() == 100 and @is_rounded_to(result)
 
   // A tie goes to the earlier priority.
   claim every later in 0..@parts.size {
@@ -95,8 +109,7 @@ fn Weights.lost_tie(self, shown: [Int]) -> (Size, Size)? {
     }
   }
 
-  point = @parts.sum()
-  slack = if @is_exact { 0 } else { point / tie_precision }
+  (point, slack) = (@parts.sum(), @slack())
   for later in 0..shown.size {
     for earlier in 0..later {
       (first, second) = (100 * @parts[earlier], 100 * @parts[later])

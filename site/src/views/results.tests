@@ -41,15 +41,24 @@ test "a tie in an average goes to the earlier priority, in the bars, the table a
   tab.click("Results")
   expect bars(tab) == ["Speed 43%", "Quality 38%", "Cost 19%"]
   expect tab.texts(css("tbody td")).join(" ")
-    == "Speed 43% 67% 20% Quality 38% 16% 60% Cost 19% 17% 20%"
+    == "Speed 43% 66% 20% Quality 38% 17% 60% Cost 19% 17% 20%"
   tab.click("Download CSV")
   expect tab.downloads()[0].text().replace("\"", "").lines()[1..]
-    == ["Speed,43,67,20", "Quality,38,16,60", "Cost,19,17,20"]
+    == ["Speed,43,66,20", "Quality,38,17,60", "Cost,19,17,20"]
 }
 
 test "a tie in a compromise goes to the earlier priority, on Weigh and on Results" {
   tab = start_three()
+
+  // The best fit is 1 : 4 : 10, so each share has two thirds of a point over.
+  answer(tab, [8, 5, 5])
+  tab.click(each("Weigh", "Results"))
+  expect bars(tab) == ["Quality 66%", "Speed 27%", "Cost 7%"]
+}
+
+test "equal weights in a compromise show the same, on Weigh and on Results" {
+  tab = start_three()
   answer(tab, [-8, -2, -2])
   tab.click(each("Weigh", "Results"))
-  expect bars(tab) == ["Cost 67%", "Speed 17%", "Quality 16%"]
+  expect bars(tab) == ["Cost 66%", "Speed 17%", "Quality 17%"]
 }
