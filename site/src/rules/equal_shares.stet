@@ -18,21 +18,23 @@ pub fn splits_equals(shown: [Int], by: Weights) -> Bool {
 // The fair rounding that's nearest the shares, or none if no fair one totals 100, as with thirds.
 pub fn nearest(by: Weights) -> List<Int>? {
   fair = roundings(by).filter(shown => shown.sum() == 100)
-  least = try fair.map(shown => distance(shown, by)).min()
+  measured = fair.map(shown => (distance(shown, by), shown))
+  limit = (try measured.map(it => it.0).min()) + by.slack()
 
   // Lists compare by the first place in which they differ.
-  fair.filter(shown => distance(shown, by) - least <= by.slack()).max()
+  measured.filter(it => it.0 <= limit).map(it => it.1).max()
 }
 
 // Every fair rounding, whatever its total. It's built up a priority at a time.
 fn roundings(by: Weights) -> List<List<Int>> {
-  slack = by.slack()
+  // Parts are compared in place of shares, which are a hundred times larger and slow in a browser.
+  margin = by.slack() / 100
   var found: List<List<Int>> = [[]]
   for at in 0..by.parts.size {
     var longer = List<List<Int>>()
     for percent in choices(at, by) {
       for start in found {
-        if can_follow(start, percent, by.parts, slack) { longer.push(start + [percent]) }
+        if can_follow(start, percent, by.parts, margin) { longer.push(start + [percent]) }
       }
     }
 
@@ -52,10 +54,10 @@ fn choices(priority: Size, by: Weights) -> List<Int> {
 }
 
 // Whether the next priority can show this, given that only a heavier one may show more.
-fn can_follow(start: [Int], percent: Int, parts: [Int], slack: Int) -> Bool {
+fn can_follow(start: [Int], percent: Int, parts: [Int], margin: Int) -> Bool {
   for at, other in start {
-    lead = 100 * (parts[start.size] - parts[at])
-    if (percent > other and lead <= slack) or (percent < other and -lead <= slack) { return false }
+    lead = parts[start.size] - parts[at]
+    if (percent > other and lead <= margin) or (percent < other and -lead <= margin) { return false }
   }
 
   true
