@@ -1,7 +1,7 @@
 // Turns answers into weights, and weights into percentages.
 import ./answers { Answer, Count, are_within, max_priorities }
 import ./compromise
-import ./equal_shares
+import ./equal_shares { is_best, is_fair, shows_equals_alike }
 import ./exact { fits, is_consistent }
 import ./islands { is_connected }
 
@@ -65,12 +65,25 @@ pub fn Weights.percentages(self) -> List<Int> {
     (result[at] - 1) * @parts.sum() < 100 * @parts[at] < (result[at] + 1) * @parts.sum()
   }
 
+  // Equal weights show the same, unless no fair way of rounding totals 100.
+  spec can_be_fair = any shown: List<Int> { is_fair(shown, self) }
+  claim if can_be_fair { shows_equals_alike(result, self) }
+
+  // The largest remainder stands, unless it parts equal weights that needn't be.
+  claim if can_be_fair and not shows_equals_alike(@by_largest_remainder(), self) {
+    is_best(result, self)
+  } else {
+    result == @by_largest_remainder()
+  }
+
   usual = @by_largest_remainder()
   if not equal_shares.splits_equals(usual, self) { return usual }
   equal_shares.nearest(self) else usual
 }
 
 fn Weights.by_largest_remainder(self) -> List<Int> {
+  claim never panics
+  claim terminates
   claim result.sum() == 100 and @is_rounded_to(result)
 
   // A tie goes to the earlier priority.
