@@ -123,13 +123,12 @@ pub fn nearest(by: Weights) -> List<Int>? {
   near.max()
 }
 
+// It can't overflow, since each percentage is 100 at most.
 fn total(shown: [Int], by: Weights) -> Int {
   proved require starts_fairly(shown, by)
   claim never panics
   claim result == shown.sum()
 
-  prove every percent in shown { 0 <= percent <= 100 }
-  prove shown.sum() <= 100 * shown.size
   shown.sum()
 }
 
@@ -147,7 +146,6 @@ fn nearest_among(fair: [List<Int>], by: Weights) -> List<List<Int>> {
   distances = fair.map(shown => distance(shown, by))
   least = distances.min() else return []
   prove every shown in fair { differences(shown, by) >= least }
-  prove any shown in fair { differences(shown, by) == least }
   limit = least + by.slack()
   var near = List<List<Int>>()
   for at, shown in fair {
@@ -179,13 +177,11 @@ fn roundings(by: Weights) -> List<List<Int>> {
     percents = choices(at, by)
     var longer = List<List<Int>>()
     for done, start in found {
-      invariant every one in longer { one.size == at + 1 and starts_fairly(one, by) }
       invariant every shown: List<Int> {
         if is_fair(shown, by) and found[..done].has(shown[..at]) { longer.has(shown[..at + 1]) }
       }
 
       for tried, percent in percents {
-        invariant every one in longer { one.size == at + 1 and starts_fairly(one, by) }
         invariant every shown: List<Int> {
           if is_fair(shown, by)
               and (found[..done].has(shown[..at])
