@@ -58,16 +58,24 @@ test "one member of a hundred has a hundredth of the say, however far they tilt"
     == [88, 10, 1, 0, 0, 0, 0, 0, 0, 0, 0, 1]
 }
 
+// The model's floating point can't tell exact weights apart, so it rounds the proved ones there.
+fn plain_percentages(found: Weights, fractions: [F64]) -> List<Int> {
+  for at, fraction in fractions { expect (found.share(at) - fraction).abs() < 1e-9 }
+  parts = if found.is_exact { found.parts } else { plain.parts_of(fractions) }
+  plain.percentages(parts, found.is_exact)
+}
+
 fn expect_plain_percentages(decided: Decision) {
   count = decided.priorities.size
   found = gather(decided) else return
   counted = decided.members.filter_map(member => plain.shares(count, member.answers))
   means = List.filled_by(count, at => counted.sum(own => own[at]) / F64(counted.size))
   shown = found.weights.percentages()
-  expect shown == plain.percentages(means)
+  expect shown == plain_percentages(found.weights, means)
   expect found.weights.heaviest_first().map(at => shown[at]) == shown.sorted().reversed()
   for at, own in counted {
-    expect found.voices[at].weights.percentages() == plain.percentages(own)
+    expect found.voices[at].weights.percentages()
+      == plain_percentages(found.voices[at].weights, own)
   }
 }
 
@@ -102,4 +110,12 @@ test "the winner of a tie is listed first, though floating point makes it a litt
     [over(1, 0, 4), over(1, 2, 4)],
     [over(2, 0, 4), over(2, 1, 4)],
   ]))
+}
+
+test "exact weights don't tie, though their remainders are within a millionth of a point" {
+  // The last two shares are 8.33333345 and 33.33333382.
+  steep = Sheet { chain: [6, 6, 6, 6, 6, 6, 6, 6, -5, 3, 0], more: [] }
+  decided = committee_from(11, [steep])
+  expect gather(decided)?.weights.percentages() == [0, 0, 0, 0, 0, 0, 1, 7, 50, 8, 34]
+  expect_plain_percentages(decided)
 }

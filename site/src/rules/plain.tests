@@ -38,56 +38,66 @@ pub fn shares(count: Size, answers: [Answer]) -> List<F64>? {
   reached.map(weight => weight / reached.sum())
 }
 
+// Shares in whole numbers, with the size of a point and how far apart two equal figures can be.
+data Points { shares: List<Int>, point: Int, allowance: Int }
+
+// Whole weights that are in nearly these proportions.
+pub fn parts_of(fractions: [F64]) -> List<Int> {
+  fractions.map(fraction => (fraction * 1e15).round().to_int() else panic("a share is finite"))
+}
+
 // If the largest remainders part two equal shares, it tries every way of rounding each up or down.
-pub fn percentages(fractions: [F64]) -> List<Int> {
-  points = fractions.map(fraction => 100.0 * fraction)
-  usual = by_largest_remainder(fractions)
-  if shows_equals_alike(usual, points) { return usual }
+pub fn percentages(parts: [Int], is_exact: Bool) -> List<Int> {
+  point = parts.sum()
+  allowance = if is_exact { 0 } else { point / 1_000_000 }
+  points = Points { shares: parts.map(part => 100 * part), point, allowance }
+  usual = points.by_largest_remainder()
+  if points.look_alike_in(usual) { return usual }
 
   // Those that give more to an earlier priority come first.
   var ways: List<List<Int>> = [[]]
-  for share in points {
-    down = share.floor().to_int() else panic("a share is finite")
-    ways = ways.flat_map(way => [way + [down + 1], way + [down]])
+  for share in points.shares {
+    ways = ways.flat_map(way => [way + [share / point + 1], way + [share / point]])
   }
 
-  allowed = ways.filter(way => is_allowed(way, points))
-  least = allowed.map(way => distance(way, points)).min() else return usual
-  allowed.first_where(way => distance(way, points) - least <= 1e-6) else panic("one is nearest")
+  allowed = ways.filter(way => points.allow(way))
+  least = allowed.map(way => points.distance(way)).min() else return usual
+  allowed.first_where(way => points.distance(way) - least <= allowance) else panic("one is nearest")
 }
 
-fn shows_equals_alike(shown: [Int], points: [F64]) -> Bool {
-  for a, one in points {
-    for b, other in points {
-      if (one - other).abs() <= 1e-6 and shown[a] != shown[b] { return false }
+fn Points.look_alike_in(self, shown: [Int]) -> Bool {
+  for a, one in @shares {
+    for b, other in @shares {
+      if (one - other).abs() <= @allowance and shown[a] != shown[b] { return false }
     }
   }
 
   true
 }
 
-fn is_allowed(shown: [Int], points: [F64]) -> Bool {
-  if shown.sum() != 100 or not shows_equals_alike(shown, points) { return false }
-  for a, one in points {
-    if (one - one.round()).abs() <= 1e-6 and F64(shown[a]) != one.round() { return false }
-    for b, other in points {
-      if other - one > 1e-6 and shown[a] > shown[b] { return false }
+fn Points.allow(self, shown: [Int]) -> Bool {
+  if shown.sum() != 100 or not @look_alike_in(shown) { return false }
+  for a, one in @shares {
+    whole = (one + @point / 2) / @point
+    if (one - whole * @point).abs() <= @allowance and shown[a] != whole { return false }
+    for b, other in @shares {
+      if other - one > @allowance and shown[a] > shown[b] { return false }
     }
   }
 
   true
 }
 
-fn distance(shown: [Int], points: [F64]) -> F64 {
-  List.filled_by(points.size, at => (F64(shown[at]) - points[at]).abs()).sum()
+fn Points.distance(self, shown: [Int]) -> Int {
+  List.filled_by(shown.size, at => (shown[at] * @point - @shares[at]).abs()).sum()
 }
 
 // Hands out the points one at a time, each to the first of those who are owed the most.
-fn by_largest_remainder(fractions: [F64]) -> List<Int> {
-  var given = List.filled(fractions.size, 0)
+fn Points.by_largest_remainder(self) -> List<Int> {
+  var given = List.filled(@shares.size, 0)
   for _ in 0..100 {
-    owed = List.filled_by(given.size, at => 100.0 * fractions[at] - F64(given[at]))
-    next = owed.find_where(own => owed.all(other => other - own <= 1e-6))
+    owed = List.filled_by(given.size, at => @shares[at] - given[at] * @point)
+    next = owed.find_where(own => owed.all(other => other - own <= @allowance))
     given[next else panic("someone is owed the most")] += 1
   }
 

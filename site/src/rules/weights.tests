@@ -125,8 +125,8 @@ test "two ways within a millionth of a point are as near, unless the weights are
 }
 
 fn expect_plain_percentages(parts: [Int]) {
-  expected = plain.percentages(parts.map(part => F64(part) / F64(parts.sum())))
-  expect exactly(parts) == expected and roughly(parts) == expected
+  expect exactly(parts) == plain.percentages(parts, true)
+  expect roughly(parts) == plain.percentages(parts, false)
 }
 
 test "any five weights from 1 to 8 get a plain model's percentages" {
