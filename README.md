@@ -24,6 +24,12 @@ browser holds one decision at a time, so keep the link to an old one if you want
     stet test --thorough --scripts     # runs the tests, some of them in Chromium
     stet release                       # writes the site to site/dist
 
+## An open question
+
+Equal weights are meant to show the same percentage, and percentages to total 100, but three equal
+weights can't do both. Which should give way? For now the total is kept, so thirds are 34, 33, 33.
+See [How percentages are rounded](#how-percentages-are-rounded).
+
 ## The rules, and what's proved
 
 These are proved of the functions in `site/src/rules`.
@@ -36,10 +42,15 @@ These are proved of the functions in `site/src/rules`.
   The same goes for the group, if the counted members' answers all fit together. The numbers in
   "Exactly 6 : 3 : 1" fit those answers too, and have no common factor. (`exact`, `weights`, `group`)
 - **If every counted member reaches the same compromise, the group has it too.** (`group`)
-- **Percentages total 100,** each is less than a point from its unrounded share, and a tie goes to
-  the earlier priority. Every column of the member table, and of the CSV file's cells, totals 100. A
-  member's column has the percentages that come from their own answers. (`weights`, `group`,
-  `summary`)
+- **Percentages total 100,** and each is less than a point from its unrounded share. Every column of
+  the member table, and of the CSV file's cells, totals 100. A member's column has the percentages
+  that come from their own answers, and so do their marks in "Where you disagree most". (`weights`,
+  `group`, `summary`, `disagreement`)
+- **Equal weights show the same percentage whenever they can,** which is when some rounding does so,
+  totals 100, keeps whole shares and puts no lighter priority ahead. If the largest remainder would
+  part them, the page has the nearest such rounding, and of those that tie, the one that gives more
+  to the earliest priority. Otherwise the largest remainder stands, with a tie going to the earlier
+  priority. That it does round up the largest remainders is only tested. (`weights`, `equal_shares`)
 - **Every circle of three contradictory answers is found,** once, and nothing else is called one.
   (`circles`)
 - **The worst offender is asked about again.** Every answer in a circle is doubted. Any other is
@@ -98,7 +109,8 @@ These are proved of the functions in `site/src/rules`.
   as there are priorities if that's fewer.
 - They don't say what a floating-point calculation comes to. So the rankings are proved to follow
   the gaps, but a doubt's gap and a pair's gap are only tested. Likewise it's only tested that a
-  true tie in a compromise or an average comes out close enough to count as one.
+  true tie, equal weights or a whole share in a compromise or an average come out close enough to
+  count as such.
 - The weights' CSV file is proved as far as its cells, and a link from the decision that's read out of it.
 - They take Stet's libraries as given, including which spellings count as one name, and suppose that
   memory doesn't run out.
@@ -122,8 +134,9 @@ On generated input:
   and which second looks are kept.
 - That renaming, removing, undoing and redoing, in two tabs, never pass a turn to another member.
 - That Undo and Redo on Weigh stop at another member's answer, and at no other step.
-- That the largest remainders are the ones rounded up, and that rounding never puts a lighter
-  priority ahead, apart from a tie.
+- The percentages, against a slow model that tries every way of rounding, for up to 12 priorities.
+  That covers that the largest remainders are the ones rounded up where that method stands, and that
+  it then keeps a nearly whole share and puts no lighter priority ahead, apart from a tie.
 - Totals, places, tipping points, and who is named in a tie, as ahead so far or as able to catch up,
   against a slow model in floating point, for up to 6 priorities, 3 members and 12 options.
 - That a name's lines have its words whole, and end with "…" just if it's shortened.
