@@ -32,70 +32,86 @@ See [How percentages are rounded](#how-percentages-are-rounded).
 
 ## The rules, and what's proved
 
-These are proved of the functions in `site/src/rules`.
+These are proved of the functions in `site/src/rules`. [Where the proofs stop](#where-the-proofs-stop)
+has the gaps that they share. Weights are *exact* if they fit all of the answers, and are otherwise a
+*compromise*, or the group's *average*.
+
+### Weights
 
 - **No weights appear until the answers connect every priority to the rest,** and then they always
   do. The group counts just the members whose own answers connect, once each. (`islands`, `weights`,
   `group`)
-- **Perfectly consistent answers give back exactly their ratios before rounding.** If any
-  whole-number weights fit all of a member's answers, the page's weights do, with no floating point.
-  The same goes for the group, if the counted members' answers all fit together. The numbers in
-  "Exactly 6 : 3 : 1" fit those answers too, and have no common factor. (`exact`, `weights`, `group`)
+- **Perfectly consistent answers give back exactly their ratios before rounding.** So does the group,
+  if the counted members' answers all fit together. The numbers in "Exactly 6 : 3 : 1" fit those
+  answers too, and have no common factor. (`exact`, `weights`, `group`)
 - **If every counted member reaches the same compromise, the group has it too.** (`group`)
-- **Percentages total 100,** and each is less than a point from its unrounded share. Every column of
-  the member table, and of the CSV file's cells, totals 100. A member's column has the percentages
-  that come from their own answers, and so do their marks in "Where you disagree most". (`weights`,
-  `group`, `summary`, `disagreement`)
-- **Equal weights show the same percentage whenever they can,** which is when some rounding does so,
-  totals 100, keeps whole shares and puts no lighter priority ahead. If the largest remainder would
-  part them, the page has the nearest such rounding, and of those that tie, the one that gives more
-  to the earliest priority. Otherwise the largest remainder stands, with a tie going to the earlier
-  priority. That it does round up the largest remainders is only tested. (`weights`, `equal_shares`)
-- **Every circle of three contradictory answers is found,** once, and nothing else is called one.
-  (`circles`)
-- **The worst offender is asked about again.** Every answer in a circle is doubted. Any other is
-  doubted just if its gap is 3× or more, unless it's a 9× that the others would push further. The
-  doubts are ranked worst first. Once each pair is answered or skipped, the next question is the
-  worst doubt that hasn't had a second look, and the questions can't end while there is one. When an
-  answer or a link makes a circle that the member hasn't had before, none of its three answers
-  counts as having had a second look. (`doubts`, `questions`, `second_looks`, `decision`)
-- **No disagreement between counted members is left out.** Priorities are ranked by how far apart
-  the highest and lowest of the members' percentages are. Every pair that they tilted differently is
-  found, with two members who tilted it furthest each way, and those pairs are ranked by their gaps.
-  (`disagreement`)
+- **Percentages total 100,** and each is less than a point from its unrounded share. That goes for
+  every column of the member table and of the weights' CSV file. A member's column, and their marks
+  in "Where you disagree most", come from their own answers. (`weights`, `group`, `summary`,
+  `disagreement`)
+- **Equal weights show the same percentage whenever
+  [the rules for rounding](#how-percentages-are-rounded) allow it.** They don't always: thirds are 34,
+  33, 33. Where the usual rounding, by largest remainder, would part equal weights, the page takes the
+  nearest allowed rounding that doesn't. Otherwise the usual one stands. Either way, a tie goes to the
+  earlier priority. That the usual rounding picks the largest remainders is only tested. (`weights`,
+  `equal_shares`)
+
+### Contradictions and disagreements
+
+- **Every circle of three contradictory answers is found,** once, and nothing else is called one. So
+  a circle of four or more isn't reported. (`circles`)
+- **The worst offender is asked about again.** Every answer in a circle is doubted. So is any other
+  that's off by 3× or more from what the rest imply, except a 9× that they would push further. Once
+  each pair is answered or skipped, the page asks about the doubts, worst first, until each has had a
+  second look. (`doubts`, `questions`)
+- **An answer that makes a new circle opens all three of its answers to question,** even those that
+  have had a second look. That adding a link does the same is only tested. (`second_looks`, `decision`)
+- **Disagreements between counted members are ranked, widest first.** A priority's width is from the
+  lowest member's percentage to the highest. Every pair that members tilted differently is found, with
+  the two who tilted it furthest each way. The page shows only the widest five pairs, or as many as
+  there are priorities if that's fewer. (`disagreement`)
+- **No two members get the same mark** in "Where you disagree most". (`marks`)
+
+### Edits and links
+
 - **Answers stay with their member and their priorities.** A member has at most one answer for a
   pair, and none about a priority that isn't on the list. Saving or forgetting an answer, or adding,
   renaming or removing a priority or a member, keeps every other answer, still about the same two
   priorities. (`decision`)
 - **An answer from a link lands only on the two priorities that its own are matched to,** with its
-  tilt unchanged. A priority is matched to its namesake, or else where the chair chose, and no two
-  to the same one. Each of a ticked member's answers is brought in or counted as left out, and no
-  other answer comes in. A member is only passed over if all of their answers are here. The list
-  here never changes, and nothing does if fewer than two are matched. (`matching`, `offers`,
-  `replies`)
+  tilt unchanged. A priority is matched to the one here with the same name, or else to the one that
+  the chair chose, and no two to the same one. The list of priorities here never changes, and nothing
+  is added if fewer than two are matched. (`matching`, `replies`)
+- **Each of a ticked member's answers is brought in or counted as left out,** and no other answer
+  comes in. A link's member is always offered, unless all of their answers are here. Members are known
+  by name alone, so one who has been renamed here comes in as a second member. (`offers`, `replies`)
 - **Adding a link's answers removes no answer that's here, and changes the tilt of none,** unless
   the chair ticked its member by hand, with that answer listed as changing. (`replies`)
-- **No two priorities share a name, nor do two members or two options,** so a name always finds its
-  owner. A name is only refused if it's taken, blank or too long, or would be a thirteenth priority
-  or option. (`decision`)
-- **A score stays with its option and its priority** through every change to a decision. Removing an
-  option or a priority drops only its own scores, and a new one starts blank. Adding a link's answers
-  changes no option or score, and one member's part has none. That a link to the whole decision
-  carries them is only tested. (`decision`, `replies`)
-- **A total comes from that option's scores and the weights alone,** with no floating point, and is
-  rounded to the nearest tenth, halves up. Just the options with no blank are ranked, each in a place
-  that's one more than the number that beat it. One that scores at least as well as another on every
-  priority never has a worse place. (`totals`, `ranking`)
-- **No option is called the winner if filling in blanks could let another equal or beat it,** and one
-  that's safe from that always is. No tie is declared while an option with a blank could join it.
-  However its blanks are filled, an option's total is within its range. (`verdict`)
+- **No two priorities share a name, nor do two members or two options.** A name is only refused if
+  it's taken, blank or too long, or would be a thirteenth priority or option. (`decision`)
+- **A score stays with its option and its priority** through every edit. Removing an option or a
+  priority drops only its own scores, and a new one starts blank. Adding a link's answers changes no
+  option or score, and one member's part has none. (`decision`, `replies`)
+
+### Choosing
+
+- **A total comes from that option's scores and the weights alone,** and is rounded to the nearest
+  tenth, halves up. Just the options with no blank are ranked, each in a place that's one more than
+  the number that beat it. One that scores at least as well as another on every priority never has a
+  worse place. (`totals`, `ranking`)
+- **An option is called the winner just if it has no blank, and beats every other however their
+  blanks are filled.** So one with a blank never wins, even if it's sure to. No tie is declared while
+  an option with a blank could join it. However its blanks are filled, an option's total is within
+  its range. (`verdict`)
 - **Each member's totals and first places come from their own weights,** by the same ranking.
   (`favorites`)
-- **Each tipping point is the nearest whole percentage that way at which a ranked option beats the
-  leader,** and names just those who are first there. None is left out, and the smallest move comes
-  first. Telling up from down, measuring a move and ordering equal moves are only tested. (`what_if`,
-  `tipping`)
-- **No two members get the same mark.** (`marks`)
+- **Each tipping point is the nearest whole percentage, up or down, at which a ranked option beats
+  the leader,** and names just those who are first there. None is left out, and the smallest move
+  comes first. Telling up from down, measuring a move and ordering equal moves are only tested.
+  (`what_if`, `tipping`)
+
+### Crashes
+
 - **Nothing overflows, panics or runs forever** in working out the weights, percentages, circles,
   doubts, next question, disagreements, ranking, verdict, tipping points, tables or CSV files, in
   reading a score, in changing a decision, or in writing, reading or adding a link. That's for up to
@@ -103,17 +119,16 @@ These are proved of the functions in `site/src/rules`.
 
 ## Where the proofs stop
 
-- They don't cover the views, `desk.stet`, `labels.stet` or `wording.stet`: what's drawn, and what's
-  passed to the rules.
-- Every pair that's tilted differently is found, but the page only shows the widest: five, or as many
-  as there are priorities if that's fewer.
-- They don't say what a floating-point calculation comes to. So the rankings are proved to follow
-  the gaps, but a doubt's gap and a pair's gap are only tested. Likewise it's only tested that a
-  true tie, equal weights or a whole share in a compromise or an average come out close enough to
-  count as such.
-- The weights' CSV file is proved as far as its cells, and a link from the decision that's read out of it.
-- They take Stet's libraries as given, including which spellings count as one name, and suppose that
-  memory doesn't run out.
+- **The screens, saving and Undo are only tested.** That includes what's drawn, whose turn it is, and
+  what's passed to the rules. (`views`, `desk`, `labels`, `wording`)
+- **Turning text into data, and back, is only tested.** That includes that a link reads back as it was
+  written, that a typed score becomes the right number, and how a total or a CSV file is written out.
+- **What floating point comes to is only tested.** That's the weights in a compromise or an average,
+  how far off an answer is, and how far apart two members' tilts are. The rules above are proved to
+  follow those figures, but not that the figures are right, nor that two which should be equal come
+  out close enough to count as equal.
+- The proofs take Stet's libraries as given, including which spellings count as one name, and suppose
+  that memory doesn't run out.
 
 These are checked at run time, on every call: that a view gives the rules at most 12 priorities, only
 members, priorities and options that exist, and as many names and scores as weights. A saved decision
