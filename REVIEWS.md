@@ -74,3 +74,73 @@ Speed 3× Quality. Bo's are Cost level with Speed, Quality 3× Cost and Quality 
 I also saw these, which README.md gives as choices. An answer that's forgotten here comes back from an
 old link, already ticked. One that's forgotten on a member's device stays here after their next reply.
 A score that's typed is lost by a reload before Enter.
+
+## 2027-01-08, a second review, at 8ba29d5
+
+The code is the same as above, so I left the arithmetic alone, and drove the released page in Chromium
+where that review hadn't. I tried printing, touch, high contrast, Back and Forward, a frozen tab, a
+browser restart, links opened together, storage that refuses writes, a saved decision cut short, and
+sorting and paging the tables. About 4,000 random steps in two tabs, with links arriving, raised no
+error. Results and Choose were compared with a fresh load 393 times along the way. 340 matched, and the
+rest had the leftover message of bug 5.
+
+The priorities, Ann's answers and Bo's are as above. Van scores 9, 6, 3, and Bike 4, 7, 9.
+
+### Bugs, worst first
+
+1. **In a new tab, "Start weighing" gives the turn to the first member, who then gets another's answers.**
+   - Input: with members Ann and Bo, click "Answer as Bo" and save one answer. Close the browser, and
+     open the page again. It's on Set up. Click "Start weighing", and save an answer.
+   - Right: the page asks who is answering, as it does if the Weigh tab is clicked instead. README.md
+     says that it "asks when a link or a new tab opens a decision with several members".
+   - Seen: it asks nothing, shows "Ann · pair 1 of 3", and saves Bo's answer as Ann's.
+   - It's the same after a link. Cy opens a link to Ann and Bo's decision, adds his name on Set up, and
+     clicks "Start weighing". His answer is saved as Ann's.
+
+2. **Of two replies that are opened together, one replaces the other without a question.**
+   - Input: in a browser with no decision, or with the example, open Ann's reply and Bo's in two new
+     tabs at the same moment, as "Open all" does with bookmarks.
+   - Right: one opens, and the other tab offers "Add answers", as it did with 0.3 seconds between them.
+   - Seen, ten times of ten: neither tab asks, and the decision has only one of the two members. The
+     other's tab says "Who is answering?", with Undo disabled and the link gone from its address bar.
+     Nothing was lost where the browser already had a decision of its own.
+
+3. **A printout leaves members out, and loses the group's line.**
+   - Input: a connected member for each of Amara Okafor, Ben Carter, Chloe Dubois, Dev Patel, Elena
+     Rossi, Farid Khan, Grace Lee, Hugo Silva, Ines Moreno, Jack Turner, Kemi Adeyemi and Liam Murphy.
+     Add Van and Bike. Print Results, and then Choose, to PDF on upright A4, with the default settings.
+   - Right: every member's figures are on the paper. The page has print styles, and the ticket says
+     that the percentages go into the minutes.
+   - Seen: "Member by member" has figures for 10 of the 12, and its priorities run down the page a
+     letter or two to a line, as "C / o / st". "Each member's choice" has figures for 8 of the 12.
+   - The bars of the group's weights aren't printed either, nor are the scales in "Where you disagree
+     most". That still says "The upright line is the group's", and there's no such line.
+
+4. **In high contrast, the slider can't be seen.**
+   - Input: open Weigh with forced colors on, as in a Windows contrast theme. I used Chromium's emulation.
+   - Right: the slider shows above its row of numbers.
+   - Seen: that space is blank until the slider has the focus. The bars of "Your weights" are gone too.
+
+5. **"That name is already on the list" stays when it's no longer true.**
+   - Input: on Set up, add Cost a second time. Then remove Cost, or start a new decision.
+   - Right: the refusal goes, since the name is free.
+   - Seen: it stays, even under the new decision's empty list.
+
+### For the owner to decide
+
+1. **Should the page say that a link is to a different decision?** "Delivery fleet" has Ann's answers
+   and none of Bo's, and Van wins by 21.0. Open Bo's late reply to "Office printer", which had the same
+   priorities. It's ticked, "Add answers" is the main button, and then Bike wins by 3.5. The dialog gives
+   the link's title, but not that it differs. Likewise, if Bo's browser has an old decision with those
+   priorities, his invitation to the new one says "You already have all of its answers".
+2. **Should a swipe that starts on the seesaw scroll the page?** On a phone, tilt it to Cost 3× Speed,
+   and swipe up 60 pixels from its left half. The page stays put, and the answer that's waiting to be
+   saved becomes Speed 9× Cost. A notch there is about 5 pixels.
+3. **Should names that look alike count as one?** "Ann Lee" can be added again with two spaces, a
+   no-break space or a zero-width one. A zero-width space alone is a name too. README.md leaves
+   spellings to Stet's library.
+4. **Should scores with no members have a link?** README.md says that Choose needs no members, and
+   that a link is how to keep an old decision. But Share is disabled until there's a member.
+5. **Should Escape drop a rename, as it drops a score?** Type Price over Cost, press Escape, and click
+   Results. The priority is now Price.
+6. **Should a score take other keyboards' digits?** A full-width ７ and an Arabic ٧ are refused.
