@@ -160,7 +160,9 @@ On examples:
 
 - All that the page draws and words, including that it shows the proved weights, circles and tables.
 - That an answer counts as having had a second look only when the page has asked about its doubt.
-- The limit on a name's length, the order of new questions, and who gets the first turn.
+- The limit on a name's length, and the order of new questions.
+- That among several members nobody has the turn until they're chosen, for eight ways of coming by
+  the members and three ways of getting to Weigh.
 - That names stay inside their cards and clear of each other, for 3 to 12 priorities at four widths.
 - Which typed scores are refused, the winner's lead, and what's in the options' CSV file.
 - That no total or range shows before there are weights.
@@ -194,9 +196,11 @@ On examples:
   tilt, the page shows both answers, and the member is unticked until the chair ticks them. Her tick
   covers the changes on show, so it lapses if a match or another tab brings up a new one. An answer
   that a link only repeats keeps its second look, unless it's now in a new circle.
+- Each tab has its own turn. Among several members, the page asks who is answering until someone is
+  chosen in that tab, even in a decision that's just been set up. A lone member starts at once, but
+  if another joins before they've answered in that tab or been chosen, the page asks.
 - A turn follows its member when they're renamed in that tab. If their name goes in any other way,
-  as by Undo or from another tab, the page asks who is answering. It also asks when a link or a new
-  tab opens a decision with several members.
+  as by Undo or from another tab, the page asks who is answering.
 - Typing in the title or a rename is saved on Enter or on leaving the field, so a reload before then
   loses it.
 - On Weigh, Undo and Redo are disabled at an answer that was saved, kept or forgotten by anyone but

@@ -24,8 +24,9 @@ var history = undo.History<Version>.new(max_steps: 200)
 var last_author: Size? = none
 
 // Each tab keeps its own place. It knows the member by name, since another tab may remove the ones
-// that come before. The name is empty until someone has had a turn.
-data Place { stage: Stage = :set_up, member: Text = "" }
+// that come before. The name is empty until someone has had a turn. A lone member has it by
+// default, which only counts while they're alone, until they're chosen or they answer.
+data Place { stage: Stage = :set_up, member: Text = "", is_by_default: Bool = false }
 Place is Json
 
 live place = storage.slot("place", Place {}, area: :tab)
@@ -33,7 +34,13 @@ live place = storage.slot("place", Place {}, area: :tab)
 pub live decision = @saved.value
 pub live title = if @decision.title.is_empty() { "What matters most?" } else { @decision.title }
 pub live stage = @place.value.stage
-pub live seat = find_name(@decision.member_names(), @place.value.member)
+
+pub live seat = if @place.value.is_by_default and @decision.members.size > 1 {
+  none
+} else {
+  find_name(@decision.member_names(), @place.value.member)
+}
+
 pub live is_example = example.is_office(@decision)
 pub live has_own_work = @decision != Decision() and not @is_example
 pub live is_unreadable = @saved.is_unreadable
@@ -56,14 +63,17 @@ fn move_to(next: Place) {
 }
 
 pub fn go_to(next: Stage) {
-  if next == :weigh and @decision.members.size == 1 { return start_weighing() }
+  if next == :weigh and @place.value.member.is_empty() { return start_weighing() }
   move_to(Place { ..@place.value, stage: next })
 }
 
-// The first turn goes to the first member. After that, it only moves when it's handed over.
+// Only a lone member gets the turn without being chosen.
 pub fn start_weighing() {
-  held = @place.value.member
-  hand_to(if held.is_empty() { @decision.members[0].name } else { held })
+  if @seat is none and @decision.members is [lone] {
+    move_to(Place { stage: :weigh, member: lone.name, is_by_default: true })
+  } else {
+    move_to(Place { ..@place.value, stage: :weigh })
+  }
 }
 
 pub fn hand_to(member: Str) { move_to(Place { stage: :weigh, member }) }
@@ -81,7 +91,10 @@ pub fn change<E>(make_change: pure fn(edit Decision) fails E, author: Size? = no
   @last_author = author
 }
 
-pub fn give(member: Size, answer: Answer) { change(it => it.give(member, answer), author: member) }
+pub fn give(member: Size, answer: Answer) {
+  change(it => it.give(member, answer), author: member)
+  @place.set(Place { ..@place.value, is_by_default: false })
+}
 
 pub fn forget(member: Size, pair: Pair) { change(it => it.forget(member, pair), author: member) }
 

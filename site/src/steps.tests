@@ -18,9 +18,11 @@ pub fn set_up(priorities: [Str], members: [Str]) -> BrowserTab {
   tab
 }
 
+// It's then the first member's turn.
 pub fn start(priorities: [Str], members: [Str]) -> BrowserTab {
   tab = set_up(priorities, members)
   tab.click("Start weighing")
+  if members.size > 1 { tab.click("Answer as {members[0]}") }
   tab
 }
 

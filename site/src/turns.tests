@@ -41,6 +41,20 @@ test "a lone member starts at once" {
   expect tab.is_visible("Ann · pair 1 of 3")
 }
 
+test "a lone member starts at once, though the turn was last another's" {
+  tab = set_up(three, ["Ann", "Bo"])
+  for step in ["Weigh", "Answer as Bo", "Set up", "Remove Bo", "Start weighing"] { tab.click(step) }
+  expect tab.is_visible("Ann · pair 1 of 3")
+}
+
+test "a lone member who has answered keeps the turn when another joins" {
+  tab = set_up(three, ["Ann"])
+  tab.click("Start weighing")
+  answer(tab, [1])
+  add_names(open_tab("/"), "New member", ["Bo"])
+  expect tab.is_visible("Ann · pair 2 of 3")
+}
+
 // Each of these leaves a tab with A and B on its list, where neither has been chosen or answered.
 type Beginning =
   | typed_in

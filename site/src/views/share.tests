@@ -44,6 +44,7 @@ test "answers that are already here can be kept" {
     "Set up",
     "Remove Bo",
     "Start weighing",
+    "Answer as Ann",
     "Forget: Cost matters 2× as much as Speed",
   ] {
     other.click(step)
