@@ -11,6 +11,12 @@ pub fn add_names(tab: BrowserTab, field: Str, names: [Str]) {
   }
 }
 
+pub fn rename(tab: BrowserTab, from: Str, to: Str) {
+  tab.click("Set up")
+  tab.type("Rename {from}", to)
+  tab.press("enter")
+}
+
 pub fn set_up(priorities: [Str], members: [Str]) -> BrowserTab {
   tab = open_tab("/")
   add_names(tab, "New priority", priorities)

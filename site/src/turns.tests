@@ -1,7 +1,7 @@
 // Whose turn it is, on the whole page.
 import test_tabs { BrowserTab, css, open_tab, role }
 import ./rules/samples { committee, transport }
-import ./steps { add_names, answer, link_to, set_up }
+import ./steps { add_names, answer, link_to, rename, set_up }
 
 with test_tabs
 
@@ -114,4 +114,15 @@ test "among several members, no way of getting to Weigh gives the turn to one wh
   expect is_asking(tab)
   for step in ["Answer as B", stage, button] { tab.click(step) }
   expect tab.is_visible("B · pair 1 of 3")
+}
+
+test "undoing two renames doesn't pass the turn to the member whose name was borrowed" {
+  tab = set_up(three, ["Ann", "Bo"])
+  for step in ["Weigh", "Answer as Ann"] { tab.click(step) }
+  rename(tab, "Bo", "Bob")
+  rename(tab, "Ann", "Bo")
+  for step in ["Undo", "Undo", "Weigh"] { tab.click(step) }
+  expect tab.is_visible("Answer as Ann") and is_asking(tab)
+  tab.reload()
+  expect is_asking(tab)
 }

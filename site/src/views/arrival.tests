@@ -1,7 +1,7 @@
 import test_tabs { BrowserTab, css, open_tab }
 import ../rules/answers { Answer }
 import ../rules/samples { committee, over, transport }
-import ../steps { answer, bars, link_to, start_three }
+import ../steps { answer, bars, link_to, rename, start_three }
 
 with test_tabs
 
@@ -20,12 +20,6 @@ fn link_from_bo(answers: List<Answer>) -> Text {
 
 // Bo has 20, 20 and 60.
 fn reply() -> Text { link_from_bo([over(0, 1, 1), over(2, 0, 3), over(2, 1, 3)]) }
-
-fn rename(tab: BrowserTab, from: Str, to: Str) {
-  tab.click("Set up")
-  tab.type("Rename {from}", to)
-  tab.press("enter")
-}
 
 test "a reply comes in without the answers about a priority that was removed" {
   tab = chair_tab()
