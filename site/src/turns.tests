@@ -126,3 +126,121 @@ test "undoing two renames doesn't pass the turn to the member whose name was bor
   tab.reload()
   expect is_asking(tab)
 }
+
+// With so few names, one often passes from member to member. Y and Z are never touched, so there
+// are always several members.
+type Name = a | b | c
+type Edit = rename(Name, Name) | remove(Name) | add(Name) | replace | undo | redo
+type Move = choose(Name) | here(Edit) | elsewhere(Edit)
+type Moves = List<Move> where it.size <= 8
+
+// The model knows who is who, whatever they're called. `people` has a number for each name.
+type People = Map<Name, Int>
+data Model { people: People, earlier: List<People> = [], later: List<People> = [] }
+
+fn committee_link() -> Text {
+  var made = committee([])
+  for name in ["a", "b", "Y", "Z"] { made.add_member(name) }
+  link_to(made)
+}
+
+fn newcomers(number: Int) -> People { Map.of([Name.a, :b], name => (name, 3 * number + Int(name))) }
+
+// `number` is different for each edit.
+fn Model.make(edit self, change: Edit, number: Int, tab: BrowserTab) {
+  tab.click("Set up")
+  was = copy @people
+  match change {
+    :rename(from, to) => if not was.has(to) and @people.swap_remove(from) is some(person) {
+      rename(tab, from.name, to.name)
+      @people[to] = person
+    }
+    :remove(name) => if @people.swap_remove(name) is not none { tab.click("Remove {name.name}") }
+    :add(name) => if not was.has(name) {
+      add_names(tab, "New member", [name.name])
+      @people[name] = 3 * number
+    }
+    :replace => {
+      tab.type("What are you deciding?", "Decision {number}")
+      tab.press("enter")
+      @earlier.push(was)
+      tab.visit(committee_link())
+      tab.click("Replace my decision")
+      @people = newcomers(number)
+    }
+    :undo => if tab.is_enabled("Undo") {
+      tab.click("Undo")
+      @later.push(was)
+      @people = @earlier.pop() else panic("each step is recorded")
+    }
+    :redo => if tab.is_enabled("Redo") {
+      tab.click("Redo")
+      @earlier.push(was)
+      @people = @later.pop() else panic("each undone step is recorded")
+    }
+  }
+
+  if change is not :undo | :redo and @people != was { @earlier.push(was) }
+}
+
+fn expect_turn(turn: Name?, tab: BrowserTab) {
+  tab.click("Weigh")
+  expect tab.texts(css(".caption")) == [turn].filter_map(it => "{(try it).name} · pair 1 of 3")
+  expect is_asking(tab) == (turn is none)
+}
+
+fn follow_the_turn(moves: [Move]) {
+  tab = open_tab(committee_link())
+  tab.reload()
+  other = open_tab("/")
+  var model = Model { people: newcomers(0) }, turn: Name? = none, place: Text? = none
+  for at, move in [Move.choose(:a)] + moves {
+    was = copy model.people
+    match move {
+      :choose(name) => if was.has(name) {
+        for step in ["Weigh", "Answer as {name.name}"] { tab.click(step) }
+        turn = name
+      }
+      :here(change) => model.make(change, at, tab)
+      :elsewhere(change) => model.make(change, at, other)
+    }
+
+    // It stays while the same person has the name, and follows a rename that's made in this tab.
+    if move is :here(:rename(from, to)) and turn == from and not was.has(to) {
+      turn = to
+    } else if turn is some(name) and model.people.get(name) != was.get(name) {
+      turn = none
+    }
+
+    expect_turn(turn, tab)
+    if move is not :elsewhere(_) { place = tab.stored(:tab, "place") }
+  }
+
+  // It's the same if the tab was asleep during the other's last edits, and only sees their sum.
+  tab.store(:tab, "place", place else panic("a member was chosen"))
+  tab.reload()
+  expect_turn(turn, tab)
+}
+
+test "a turn stays with its member, or else is nobody's, whatever becomes of their name" (
+  moves: Moves,
+) {
+  set_time_limit(120s)
+  follow_the_turn(moves)
+}
+
+test "a turn doesn't go with a name that changes hands" {
+  set_time_limit(120s)
+  ways: List<List<Move>> = [
+    [:here(:remove(:a)), :here(:rename(:b, :a))],
+    [:here(:remove(:a)), :here(:add(:a))],
+    [:elsewhere(:remove(:a)), :elsewhere(:rename(:b, :a))],
+    [:elsewhere(:rename(:a, :c)), :elsewhere(:rename(:b, :a)), :elsewhere(:rename(:c, :b))],
+    [:elsewhere(:replace)],
+    [:here(:replace), :choose(:a), :here(:undo), :choose(:a), :here(:redo)],
+    [:here(:rename(:a, :c)), :here(:add(:a)), :here(:undo), :here(:undo), :choose(:a)]
+      + [:here(:redo), :here(:redo)],
+  ]
+
+  follow_the_turn(ways[each(0..ways.size)])
+}
