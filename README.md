@@ -147,7 +147,8 @@ On generated input:
 - That a link reads back as it was written, and that two devices which edit, match, tick and swap
   links end up with the right answers. That covers who starts ticked, how many answers would change,
   and which second looks are kept.
-- That renaming, removing, undoing and redoing, in two tabs, never pass a turn to another member.
+- That adding, renaming and removing members, replacing the decision, undoing and redoing, in two tabs,
+  never pass a turn to another member, even when a name changes hands or a tab sleeps through it.
 - That Undo and Redo on Weigh stop at another member's answer, and at no other step.
 - The percentages, against a slow model that tries every way of rounding, for up to 12 priorities.
   That covers that the largest remainders are the ones rounded up where that method stands, and that
@@ -200,7 +201,9 @@ On examples:
   chosen in that tab, even in a decision that's just been set up. A lone member starts at once, but
   if another joins before they've answered in that tab or been chosen, the page asks.
 - A turn follows its member when they're renamed in that tab. If their name goes in any other way,
-  as by Undo or from another tab, the page asks who is answering.
+  as by Undo or from another tab, the page asks who is answering, even if the name comes back. It also
+  asks when the decision is replaced in any tab, or that's undone. For this the browser keeps a count
+  of how often each name has left the list, until the decision is replaced.
 - Typing in the title or a rename is saved on Enter or on leaving the field, so a reload before then
   loses it.
 - On Weigh, Undo and Redo are disabled at an answer that was saved, kept or forgotten by anyone but

@@ -47,6 +47,19 @@ test "a lone member starts at once, though the turn was last another's" {
   expect tab.is_visible("Ann · pair 1 of 3")
 }
 
+test "a lone member starts at once after their removal is undone" {
+  tab = set_up(three, ["Ann"])
+  for step in ["Weigh", "Set up", "Remove Ann", "Undo", "Weigh"] { tab.click(step) }
+  expect tab.is_visible("Ann · pair 1 of 3")
+}
+
+test "a turn that an earlier version of the page saved is kept" {
+  tab = set_up(three, ["Ann", "Bo"])
+  tab.store(:tab, "place", `{"stage":"weigh","member":"Bo"}`)
+  tab.reload()
+  expect tab.is_visible("Bo · pair 1 of 3")
+}
+
 test "a lone member who has answered keeps the turn when another joins" {
   tab = set_up(three, ["Ann"])
   tab.click("Start weighing")
