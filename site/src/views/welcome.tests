@@ -1,6 +1,7 @@
 import test_tabs { css, open_tab }
 import ../rules/example
-import ../steps { link_to, set_up, standings }
+import ../rules/samples { transport }
+import ../steps { answer, link_to, set_up, standings, start_three }
 
 with test_tabs
 
@@ -37,4 +38,19 @@ test "the example as it was before it had options is still the example" {
   tab = open_tab(link_to(earlier))
   tab.click("Start your own")
   expect tab.is_visible("New priority")
+}
+
+test "a decision that the example replaces can be had back from the link in the warning" {
+  tab = start_three(members: ["Ann", "Bo"])
+  answer(tab, [-2, -6, -3])
+  for step in ["Set up", "See a finished example"] { tab.click(step) }
+  expect tab.has_text(css("dialog"), "may be gone for good")
+  for step in ["Copy link", "Replace"] { tab.click(step) }
+  kept = "/#{tab.copied()?.cut('#').1 else ""}"
+  other = open_tab(link_to(transport().only("Bo")))
+  expect tab.is_disabled("Undo")
+  other.visit(kept)
+  other.click("Replace my decision")
+  expect other.texts(css("thead th")) == ["Priority", "Group", "Ann"]
+  expect other.is_visible("Exactly 6 : 3 : 1 before rounding.")
 }
