@@ -169,6 +169,7 @@ On examples:
 - That no total or range shows before there are weights.
 - That each of 144 scores can be reached from the keyboard, with both of its names in view, at 1280
   and 390 pixels.
+- That each of the three ways to replace a decision warns, and offers a link to all of it.
 - Saving, undo, several tabs, damaged links, and the CSV file's quoting.
 
 ## Choices where the brief is silent
@@ -206,13 +207,27 @@ On examples:
   of how often each name has left the list, until the decision is replaced.
 - Typing in the title or a rename is saved on Enter or on leaving the field, so a reload before then
   loses it.
-- On Weigh, Undo and Redo are disabled at an answer that was saved, kept or forgotten by anyone but
-  the member whose turn it is, so at every answer while it's nobody's turn. Adding a link's answers
-  isn't such a step, and the other stages can undo anything.
 - In the circles and the map, a name wraps between words, on up to three lines, and ends with "…" if
   any is left off. A word of up to 14 letters stays whole there, on the bars and on the seesaw, in
   smaller type if need be. Widths are estimated, so a very wide font could still cut one.
 - Links aren't signed or secret. Whoever has one can read it, and answer under any name in it.
+
+## How far Undo reaches
+
+Undo is for a slip that's just been made. To be sure of keeping a decision, keep its link.
+
+- It goes back 200 steps at most. Each saved answer, name or score is a step.
+- Each tab has its own steps, and forgets them when it's reloaded or closed, or goes to another site.
+- A tab also forgets them when any other tab changes the decision, as by opening a reply, and when
+  the browser brings back a change after a crash.
+- On Weigh, Undo and Redo are disabled at an answer that was saved, kept or forgotten by anyone but
+  the member whose turn it is, so at every answer while it's nobody's turn. Adding a link's answers
+  isn't such a step, and the other stages can undo any step.
+- A new step ends Redo. Neither Undo nor Redo brings back a turn, a skipped pair or unsaved typing.
+
+So each warning about replacing a decision says that it may be gone for good, and offers its link to
+copy first. A decision with no member, or fewer than two priorities, has no link, there or in Share.
+An empty decision, or the example as it came, is replaced without a warning.
 
 ## How percentages are rounded
 

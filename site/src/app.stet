@@ -1,5 +1,4 @@
 import icons { Icon }
-import widgets/dialog
 import widgets/tabs
 import widgets/toasts
 import widgets/tooltips
@@ -10,7 +9,7 @@ import ./views/results { Results }
 import ./views/set_up { SetUp }
 import ./views/share { ShareDialog }
 import ./views/weigh { Weigh }
-import ./views/welcome { ExampleNotice }
+import ./views/welcome { ExampleNotice, ReplaceDialog }
 
 view Page() {
   var is_sharing = false
@@ -71,7 +70,7 @@ view Page() {
     </main>
     if @is_sharing { <ShareDialog member="" on.close={@is_sharing = false}/> }
     <Arrival/>
-    <dialog.ConfirmDialog/>
+    <ReplaceDialog/>
     <toasts.ToastList/>
     <tooltips.Tooltips/>
   </div>

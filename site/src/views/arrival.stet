@@ -9,6 +9,7 @@ import ../rules/matching { Matches }
 import ../rules/offers { Change, Offer, Ticks }
 import ../rules/replies
 import ../rules/wording
+import ./share { LossWarning }
 
 pub view Arrival() {
   var arrived: Decision? = none
@@ -81,7 +82,8 @@ view Choice(theirs: Decision, on.close) {
       </div>
       <div class="replace">
         <p id="loss">{describe_loss(desk.decision)}</p>
-        <button type="button" aria-describedby="loss" on.click={replace_mine()}>
+        <LossWarning/>
+        <button type="button" aria-describedby="loss for-good" on.click={replace_mine()}>
           "Replace my decision"
         </button>
       </div>

@@ -1,4 +1,4 @@
-import test_tabs { BrowserTab, css, open_tab }
+import test_tabs { BrowserTab, css, open_tab, role }
 import ../rules/answers { Answer }
 import ../rules/samples { committee, over, transport }
 import ../steps { answer, bars, link_to, rename, start_three }
@@ -99,7 +99,7 @@ test "an old reply only changes a newer answer back if the chair ticks its membe
   tab.click("Change: Quality matters 3× as much as Cost")
   answer(tab, [5])
   tab.visit(reply())
-  expect not tab.is_checked(css("dialog input")) and not tab.is_visible("Add answers")
+  expect not tab.is_checked(role(:checkbox)) and not tab.is_visible("Add answers")
   expect tab.texts(css(".changes p")) == [
     "Here: Quality matters 5× as much as Cost",
     "In the link: Quality matters 3× as much as Cost",
@@ -115,7 +115,7 @@ test "a match that would change an answer unticks its member, even if they were 
   answer(tab, [1, 5, each(3, 4)])
   rename(tab, "Cost", "Price")
   tab.visit(reply())
-  box = css("dialog input")
+  box = role(:checkbox)
   if each(false, true) { tab.click(box) }
   if not tab.is_checked(box) { tab.click(box) }
   tab.type("Cost isn't on your list", "Price")
@@ -128,9 +128,9 @@ test "an answer that's given in another tab unticks the member whose link would 
   tab.visit(reply())
   other = open_tab("/")
   for step in ["Weigh", "Answer as Bo"] { other.click(step) }
-  expect tab.is_checked(css("dialog input"))
+  expect tab.is_checked(role(:checkbox))
   answer(other, [2])
-  expect not tab.is_checked(css("dialog input"))
+  expect not tab.is_checked(role(:checkbox))
 }
 
 test "an old reply doesn't take back the second looks that were had since" {

@@ -51,7 +51,7 @@ fn remove(kind: Kind, at: Size, name: Str) {
     else => "answers"
   }
 
-  toasts.show("Removed {name}, with any {lost}. Undo brings them back.")
+  toasts.show("Removed {name}, with any {lost}. If that was a mistake, try Undo now.")
 }
 
 fn explain(kind: Kind, refusal: Refusal) -> Text {

@@ -40,13 +40,29 @@ pub view ShareDialog(member: Text, on.close) {
             }
           }
         </p>
-        <LinkField key={@chosen} code={links.write(@shared)} on.close={on.close()}/>
+        <LinkField key={@chosen} label="Link" code={links.write(@shared)} is_primary={true}>
+          <button type="button" on.click={on.close()}>"Close"</button>
+        </LinkField>
       }
     </div>
   </dialog.Dialog>
 }
 
-view LinkField(code: Text, on.close) {
+// Every offer to replace the decision has this, since Undo can't be relied on to bring it back.
+pub view LossWarning() {
+  <p id="for-good">
+    "Once it's replaced, your decision may be gone for good."
+    if desk.decision.is_ready() { " To keep it, copy its link first." }
+  </p>
+  if desk.decision.is_ready() {
+    code = links.write(desk.decision)
+    // If another tab changes the decision, the link that was copied is no longer this one.
+    <LinkField key={code} label="Link to your decision" code={code}/>
+  }
+}
+
+// `children` has any other buttons.
+view LinkField(label: Str, code: Text, is_primary: Bool = false, children: view() = view() {}) {
   var origin = window.origin
   var notice = ""
   live link = "{@origin}{router.url.cut('#').0}#{links.prefix}{code}"
@@ -61,12 +77,14 @@ view LinkField(code: Text, on.close) {
     }
   }
 
-  <label>"Link" <input readonly value={@link}/></label>
+  <label>{label} <input readonly value={@link}/></label>
   <div class="row">
     <span role="status">{@notice}</span>
-    <button type="button" class="end" on.click={on.close()}>"Close"</button>
-    <button type="button" class="primary" on.click={copy_link()}>
-      <Icon name={icons.link}/>"Copy link"
-    </button>
+    <div class="row end">
+      children()
+      <button type="button" class.primary={is_primary} on.click={copy_link()}>
+        <Icon name={icons.link}/>"Copy link"
+      </button>
+    </div>
   </div>
 }

@@ -1,4 +1,4 @@
-import test_tabs { BrowserTab, css, open_tab }
+import test_tabs { BrowserTab, css, open_tab, role }
 import ../rules/example
 import ../rules/samples { committee, over }
 import ../steps {
@@ -107,8 +107,8 @@ test "a reply keeps the answers that its member has given here since the invitat
   chair.click("Weigh")
   answer(chair, [-5, 1])
   chair.visit(copy_address(phone))
-  offered = chair.texts(css("dialog label"))
-  chair.click(css("dialog input"))
+  offered = chair.texts(css("dialog label:has([type=checkbox], select)"))
+  chair.click(role(:checkbox))
   chair.click("Add answers")
   expect chair.is_visible("Exactly 6 : 3 : 1 : 1 before rounding.")
   expect offered == ["Ann: 3 answers coming in, none left out, changing 1 here"]

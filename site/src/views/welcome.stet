@@ -5,23 +5,41 @@ import ../rules/answers { Pair, Tilt }
 import ../rules/decision { Decision }
 import ../rules/example
 import ./seesaw { Seesaw }
+import ./share { LossWarning }
 
-action begin(next: Decision, stage: Stage) {
-  skip if running
+// A decision to open, and the stage to open it at.
+data Beginning { next: Decision, stage: Stage }
 
-  if desk.has_own_work {
-    detail = "Its priorities, members, answers and options will go. Undo brings them back until you leave the page."
-    if not await dialog.confirm(
-      "Replace this decision?",
-      detail: detail,
-      accept: "Replace",
-      is_destructive: true,
-    ) {
-      return
-    }
+// The one that's waiting for a yes.
+var proposed: Beginning? = none
+
+fn begin(next: Decision, stage: Stage) {
+  if desk.has_own_work { @proposed = Beginning { next, stage } } else { desk.open(next, stage) }
+}
+
+pub view ReplaceDialog() {
+  fn replace_mine() {
+    chosen = @proposed.take() else return
+    desk.open(chosen.next, chosen.stage)
   }
 
-  desk.open(next, stage)
+  if @proposed is none { return }
+
+  <dialog.AlertDialog
+    aria-label="Replace this decision?"
+    aria-describedby="what-goes for-good"
+    on.close={@proposed = none}
+  >
+    <div class="screen">
+      <h2>"Replace this decision?"</h2>
+      <p id="what-goes">"Its priorities, members, answers and options will go."</p>
+      <LossWarning/>
+      <div class="row">
+        <button type="button" class="end" autofocus on.click={@proposed = none}>"Cancel"</button>
+        <button type="button" class="danger" on.click={replace_mine()}>"Replace"</button>
+      </div>
+    </div>
+  </dialog.AlertDialog>
 }
 
 pub view Welcome() {
