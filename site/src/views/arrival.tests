@@ -1,7 +1,7 @@
 import test_tabs { BrowserTab, css, open_tab, role }
 import ../rules/answers { Answer }
 import ../rules/samples { committee, over, transport }
-import ../steps { answer, bars, link_to, rename, start_three }
+import ../steps { answer, bars, choose, link_to, rename, standings, start_three }
 
 with test_tabs
 
@@ -162,4 +162,34 @@ test "the page says that a link's options won't be added, and counts those that 
   expect tab.is_visible("You have 1 member, 3 answers and 3 options here. Replacing drops them.")
   tab.visit(link_to(transport().only("Bo")))
   expect tab.is_visible("Add answers") and not tab.is_visible(warning)
+}
+
+test "a renamed member's reply only counts them twice if the chair ticks it" {
+  tab = choose()
+  rename(tab, "Ann", "Ann Lee")
+  box = "Ann: 3 answers coming in, none left out"
+  tab.visit(link_to(transport().only("Ann")))
+  expect not tab.is_checked(box) and not tab.is_visible("Add answers")
+  expect tab.is_visible("Ann isn't on your list. Ticking adds another member.")
+  for step in ["Cancel", "Choose"] { tab.click(step) }
+  expect standings(tab) == ["1 Bike 65.0", "2 Train 63.0", "3 Van 61.5"]
+  tab.visit(link_to(transport().only("Ann")))
+  for step in [box, "Add answers", "Choose"] { tab.click(step) }
+  expect tab.texts(css(".favorites th"))[2..] == ["Ann Lee", "Bo", "Ann"]
+  expect standings(tab) == ["1 Van 66.0", "2 Train 65.3", "3 Bike 61.3"]
+}
+
+test "of a link's members, just those who are on the list start ticked" {
+  tab = chair_tab()
+  sheet = transport().answers_of("Bo")
+  var sent = committee([sheet, sheet])
+  for seat, name in ["Bo", "Cy"] { sent.rename_member(seat, name) }
+  tab.visit(link_to(sent))
+  expect tab.is_checked("Bo: 3 answers coming in, none left out")
+  expect not tab.is_checked("Cy: 3 answers coming in, none left out")
+  expect tab.texts(css(".newcomer")) == ["Cy isn't on your list. Ticking adds another member."]
+  tab.click("Add answers")
+  expect bars(tab) == ["Cost 40%", "Quality 35%", "Speed 25%"]
+  tab.click("Weigh")
+  expect tab.texts(css(".seats small")) == ["3/3", "3/3"]
 }
