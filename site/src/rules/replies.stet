@@ -12,6 +12,7 @@ pub fn add(edit mine: Decision, theirs: Decision, matches: Matches, ticks: Ticks
   claim mine.options == old mine.options
   claim has_a_pair(places_in(old mine, theirs, matches)) or mine == old mine
   claim changes_only_by_hand(old mine, mine, ticks)
+  claim joins_only_by_hand(old mine, mine, ticks)
   claim adds_only_the_ticked(old mine, mine, offers.find(old mine, theirs, matches), ticks)
   claim if has_a_pair(places_in(old mine, theirs, matches)) {
     every offer in offers.find(old mine, theirs, matches) {
@@ -35,6 +36,13 @@ spec fn changes_only_by_hand(was: Decision, now: Decision, ticks: Ticks) -> Bool
     now.members[seat].name == member.name and every given in member.answers {
       has_tilt(now.members[seat].answers, given) or is_given_up(member.name, given, ticks)
     }
+  }
+}
+
+// Nobody gets a say unless the chair ticked their box herself.
+spec fn joins_only_by_hand(was: Decision, now: Decision, ticks: Ticks) -> Bool {
+  every seat, member in now.members {
+    seat < was.members.size or ticks.get(member.name) is some(:ticked(_))
   }
 }
 
