@@ -83,8 +83,10 @@ has the gaps that they share. Weights are *exact* if they fit all of the answers
   the chair chose, and no two to the same one. The list of priorities here never changes, and nothing
   is added if fewer than two are matched. (`matching`, `replies`)
 - **Each of a ticked member's answers is brought in or counted as left out,** and no other answer
-  comes in. A link's member is always offered, unless all of their answers are here. Members are known
-  by name alone, so one who has been renamed here comes in as a second member. (`offers`, `replies`)
+  comes in. A link's member is always offered, unless all of their answers are here. (`offers`,
+  `replies`)
+- **Adding a link's answers adds no member unless the chair ticked them by hand,** as one who isn't on
+  the list. That the page says so beside their box is only tested. (`offers`, `replies`)
 - **Adding a link's answers removes no answer that's here, and changes the tilt of none,** unless
   the chair ticked its member by hand, with that answer listed as changing. (`replies`)
 - **No two priorities share a name, nor do two members or two options.** A name is only refused if
@@ -194,6 +196,10 @@ On examples:
 - Links carry no dates and no Forget, and have no limit on members. So the page can't tell which of
   two answers is newer, and a link never takes one away. To get just what's in a link, remove its
   member first.
+- Members are known by name alone, and the page doesn't guess who is who. A link's member who isn't
+  on the list here starts unticked, and the page says that ticking adds another member. So **a renamed
+  member's reply is only recognized if their old name is put back.** A tick lapses if another tab takes
+  its member off the list.
 - A member's answers from a link replace theirs here about the same pairs. If that would change a
   tilt, the page shows both answers, and the member is unticked until the chair ticks them. Her tick
   covers the changes on show, so it lapses if a match or another tab brings up a new one. An answer

@@ -100,7 +100,7 @@ fn begin(beginning: Beginning) -> BrowserTab {
     }
     :two_replies => {
       tab.visit(link_to(both.only("B")))
-      if not tab.is_checked(role(:checkbox)) { tab.click(role(:checkbox)) }
+      tab.click(role(:checkbox))
       tab.click("Add answers")
     }
     :lone_and_joined => {

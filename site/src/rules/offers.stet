@@ -6,18 +6,22 @@ import ./matching { Matches, are_places, carried_over, is_carried_over, lands_as
 // An answer here, and the link's about the same pair, which is tilted differently.
 pub data Change { here: Answer, sent: Answer }
 
-// A member from a link, with the answers that would come in, and a count of the rest.
-pub data Offer { member: Member, left_out: Size, changes: List<Change> }
+// A member from a link, with the answers that would come in, and a count of the rest. One who's
+// new isn't on the list here, though they may be under another name.
+pub data Offer { member: Member, is_new: Bool, left_out: Size, changes: List<Change> }
 
-// What the chair last did to a member's box. A tick has the changes that were on show.
-pub type Tick = cleared | ticked(shown: List<Change>)
+// What the chair last did to a member's box. A tick has what was on show: the changes, and whether
+// it would add a member.
+pub type Tick = cleared | ticked(shown: List<Change>, as_new: Bool)
 pub type Ticks = Map<Text, Tick>
+
+pub fn Offer.tick(self) -> Tick { :ticked(@changes, @is_new) }
 
 pub fn Offer.is_ticked(self, ticks: Ticks) -> Bool {
   match ticks.get(@member.name) {
-    none => @changes.is_empty()
+    none => @changes.is_empty() and not @is_new
     some(:cleared) => false
-    some(:ticked(shown)) => @changes.all(change => shown.has(change))
+    some(:ticked(shown, as_new)) => @changes.all(change => shown.has(change)) and (as_new or not @is_new)
   }
 }
 
@@ -37,6 +41,7 @@ pub fn find(mine: Decision, theirs: Decision, matches: Matches) -> List<Offer> {
   }
 
   claim every offer in result { lists_its_changes(offer, mine) }
+  claim every offer in result { offer.is_new != is_listed(offer.member.name, mine) }
   claim every later in 0..result.size {
     every earlier in 0..later {
       not is_same_name(result[earlier].member.name, result[later].member.name)
@@ -71,6 +76,10 @@ spec fn lists_its_changes(offer: Offer, mine: Decision) -> Bool {
   }
 }
 
+pub spec fn is_listed(name: Str, mine: Decision) -> Bool {
+  any held in mine.members { is_same_name(held.name, name) }
+}
+
 spec fn is_known(sent: Member, places: [Size?], mine: Decision) -> Bool {
   any held in mine.members {
     is_same_name(held.name, sent.name) and every given in sent.answers {
@@ -89,6 +98,7 @@ fn offer_from(member: Member, theirs: Decision, places: [Size?], mine: Decision)
       and are_within(mine.priorities.size, offer.member.answers)
       and has_no_repeats(offer.member.answers)
       and lists_its_changes(offer, mine)
+      and offer.is_new != is_listed(member.name, mine)
   }
 
   sheet = carried_over(member, theirs, places, mine)
@@ -107,7 +117,7 @@ fn offer_from(member: Member, theirs: Decision, places: [Size?], mine: Decision)
     not is_same_name(here.name, member.name) or are_all_changes(changes, here.answers, sheet)
   }
 
-  Offer { member: Member { name: member.name, answers: sheet }, left_out, changes }
+  Offer { member: Member { name: member.name, answers: sheet }, is_new: held is none, left_out, changes }
 }
 
 fn is_among(sent: Answer, held: [Answer]) -> Bool {

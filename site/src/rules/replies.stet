@@ -2,7 +2,7 @@
 import ./answers { Answer, are_within }
 import ./decision { Decision, Member, find_name, has_no_repeats, is_same_name }
 import ./matching { Matches, has_a_pair, places_in }
-import ./offers { Offer, Ticks, contradicts }
+import ./offers { Offer, Ticks, contradicts, is_listed }
 
 // Brings in the answers of the members who are ticked.
 pub fn add(edit mine: Decision, theirs: Decision, matches: Matches, ticks: Ticks) {
@@ -24,6 +24,7 @@ pub fn add(edit mine: Decision, theirs: Decision, matches: Matches, ticks: Ticks
   found = offers.find(mine, theirs, matches)
   for offer in found {
     invariant changes_only_by_hand(old mine, mine, ticks)
+    invariant joins_only_by_hand(old mine, mine, ticks)
     invariant adds_only_the_ticked(old mine, mine, found, ticks)
 
     if offer.is_ticked(ticks) { bring_in(edit mine, offer.member) }
@@ -39,17 +40,17 @@ spec fn changes_only_by_hand(was: Decision, now: Decision, ticks: Ticks) -> Bool
   }
 }
 
-// Nobody gets a say unless the chair ticked their box herself.
+// Nobody gets a say unless the chair ticked their box herself, knowing that it would add them.
 spec fn joins_only_by_hand(was: Decision, now: Decision, ticks: Ticks) -> Bool {
   every seat, member in now.members {
-    seat < was.members.size or ticks.get(member.name) is some(:ticked(_))
+    seat < was.members.size or ticks.get(member.name) is some(:ticked(_, true))
   }
 }
 
 spec fn is_given_up(member: Str, given: Answer, ticks: Ticks) -> Bool {
   any name, tick in ticks {
     is_same_name(name, member)
-      and tick is :ticked(shown)
+      and tick is :ticked(shown, _)
       and any change in shown { change.here == given }
   }
 }
@@ -85,6 +86,11 @@ fn bring_in(edit mine: Decision, member: Member) {
   claim mine.options == old mine.options
   claim has_arrived(member, mine)
   claim mine.members.size >= old mine.members.size
+  claim every seat, now in mine.members {
+    seat < old mine.members.size
+      or (now.name == member.name and not is_listed(member.name, old mine))
+  }
+
   claim every seat, was in old mine.members {
     mine.members[seat].name == was.name
       and (is_same_name(was.name, member.name) or mine.members[seat] == was)

@@ -143,15 +143,22 @@ fn Device.take_link(edit self, sender: Device, wishes: [Name?], boxes: [Bool?]) 
   for offer in found {
     member = Name.from_name(offer.member.name) else panic("every member has one of these names")
     is_ticked = boxes[Int(member)] else continue
-    ticks[member.name] = if is_ticked { :ticked(offer.changes) } else { :cleared }
+    ticks[member.name] = if is_ticked { offer.tick() } else { :cleared }
   }
 
+  listed = Name.all.filter(name => @seat(name) is not none)
   add(edit @real, sender.real, matches, ticks)
+  for name in Name.all {
+    is_let_in = sender.seat(name) is not none and boxes[Int(name)] == true
+    if @seat(name) is not none { expect listed.has(name) or is_let_in }
+  }
+
   changing =
     arriving.filter(sent => @facts.any(held => held.clashes(sent) and not held.agrees(sent)))
   expect found.sum(offer => offer.changes.size) == changing.size
   @merge(arriving.filter(sent => {
-    boxes[Int(sent.member)] else changing.all(other => other.member != sent.member)
+    boxes[Int(sent.member)]
+      else (listed.has(sent.member) and changing.all(other => other.member != sent.member))
   }))
 }
 

@@ -120,13 +120,17 @@ view OfferList(offered: List<Offer>, edit ticks: Ticks) {
     <label>
       <input
         type="checkbox"
+        aria-describedby={if offer.is_new { "newcomer-{at}" } else { none }}
         checked={offer.is_ticked(@ticks)}
-        on.change={
-          @ticks[offer.member.name] = if checked { :ticked(offer.changes) } else { :cleared }
-        }
+        on.change={@ticks[offer.member.name] = if checked { offer.tick() } else { :cleared }}
       />
       {describe(offer)}
     </label>
+    if offer.is_new {
+      <p class="newcomer" id="newcomer-{at}">
+        "{offer.member.name} isn't on your list. Ticking adds another member."
+      </p>
+    }
     if not offer.changes.is_empty() { <ChangeList changes={offer.changes}/> }
   }
 }

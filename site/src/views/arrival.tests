@@ -53,6 +53,7 @@ test "with fewer than two priorities matched, not even a member can be added" {
   for step in ["Set up", "Remove Speed", "Remove Cost"] { tab.click(step) }
   tab.visit(reply())
   expect tab.is_visible("Bo: 0 answers coming in, 3 left out")
+  tab.click(role(:checkbox))
   expect tab.is_visible("Nothing can be added unless two of its priorities match yours.")
   expect not tab.is_visible("Add answers")
 }
@@ -161,6 +162,7 @@ test "the page says that a link's options won't be added, and counts those that 
   expect tab.is_visible(warning)
   expect tab.is_visible("You have 1 member, 3 answers and 3 options here. Replacing drops them.")
   tab.visit(link_to(transport().only("Bo")))
+  tab.click(role(:checkbox))
   expect tab.is_visible("Add answers") and not tab.is_visible(warning)
 }
 
@@ -192,4 +194,21 @@ test "of a link's members, just those who are on the list start ticked" {
   expect bars(tab) == ["Cost 40%", "Quality 35%", "Speed 25%"]
   tab.click("Weigh")
   expect tab.texts(css(".seats small")) == ["3/3", "3/3"]
+}
+
+test "a tick lapses if another tab takes its member off the list" {
+  tab = chair_tab()
+  tab.visit(reply())
+  for _ in 0..each(0, 2) { tab.click(role(:checkbox)) }
+  expect tab.is_checked(role(:checkbox))
+  rename(open_tab("/"), "Bo", "Bob")
+  expect not tab.is_checked(role(:checkbox)) and not tab.is_visible("Add answers")
+}
+
+test "a renamed member's reply is recognized once their old name is put back" {
+  tab = choose()
+  rename(tab, "Ann", "Ann Lee")
+  rename(tab, "Ann Lee", "Ann")
+  tab.visit(link_to(transport().only("Ann")))
+  expect tab.is_visible("You already have all of its answers.")
 }

@@ -51,6 +51,7 @@ test "answers that are already here can be kept" {
   }
 
   other.visit(address)
+  other.click("Bo: 2 answers coming in, none left out")
   for step in ["Ann: 3 answers coming in, none left out", "Add answers", "Weigh"] {
     other.click(step)
   }
@@ -83,6 +84,8 @@ test "several members arrive at once, though the names here are in another order
   add_names(other, "New priority", ["quality", "cost", "speed"])
   add_names(other, "New member", ["BO"])
   other.visit(copy_address(sender))
+  other.click("Ann: 3 answers coming in, none left out")
+  other.click("Cy: 1 answer coming in, none left out")
   other.click("Add answers")
   expect other.texts(css("thead th")) == ["Priority", "Group", "BO", "Ann"]
   expect other.texts(css("tbody td")).join(" ")
@@ -155,6 +158,7 @@ test "adding a link's answers keeps the scores here, and replacing takes the lin
   score(chair, "Van", ["8"])
   for step in ["Set up", "Remove Bo"] { chair.click(step) }
   chair.visit(address)
+  chair.click("Bo: 3 answers coming in, none left out")
   (button, cost, total) = each(("Add answers", "8", "57.5"), ("Replace my decision", "9", "61.5"))
   for step in [button, "Choose"] { chair.click(step) }
   expect chair.value("Van: Cost") == cost and standings(chair)[2] == "3 Van {total}"
