@@ -6,6 +6,7 @@ A page test has the print styles, but no sheets, and keeps the backgrounds that 
 import base64
 import json
 import os
+import random
 import re
 import shutil
 import sys
@@ -14,7 +15,7 @@ sys.dont_write_bytecode = True
 import chromium
 import pdf
 
-A4 = (8.27, 11.69)
+A4, A4_SIDEWAYS, LETTER = (8.27, 11.69), (11.69, 8.27), (8.5, 11)
 LEAST_TYPE_SIZE = 8
 TONES = ["#24938b", "#e09a26", "#5577d4"]
 FIGURE = re.compile(r"\d+(\.\d)?%?")
@@ -100,9 +101,50 @@ def twelve_members():
         expect_figures(pdf.read(tab.print(A4)), by_turns({"Van": ["75.0", "48.0"], "Bike": ["54.0", "76.0"]}))
 
 
+def figures_on_screen(tab):
+    """Each figure in the tables that show, by the names of its row and its column."""
+    cells = tab.evaluate(
+        """[...document.querySelectorAll('td:not(:first-child)')].filter(it => it.checkVisibility()).map(it => [
+          it.parentElement.cells[0].textContent,
+          it.closest('table').rows[0].cells[it.cellIndex].textContent,
+          it.querySelector('input')?.value ?? it.textContent,
+        ])"""
+    )
+    return {(row, column): figure for row, column, figure in cells if FIGURE.fullmatch(figure)}
+
+
+def any_committee(member_count, priority_count, option_count, paper):
+    """Whatever the screen's tables have, the paper has. The names have words of up to 14 letters."""
+    draw = random.Random(member_count)
+    words = ["Sustainability", "Cost", "Implementation", "Running costs"]
+    priorities = [f"{words[at % 4]} P{at}" for at in range(priority_count)]
+    members = [
+        [
+            f"{['Schwarzenegger', 'Al', 'Mohammed bin Rashid Al Maktoum'][seat % 3]} M{seat}",
+            [draw.sample([at, at + 1], 2) + [draw.randint(1, 3), False] for at in range(priority_count - 1)],
+        ]
+        for seat in range(member_count)
+    ]
+    options = [[f"Option O{at}", [draw.randint(0, 100) for _ in priorities]] for at in range(option_count)]
+    with open_decision(priorities, members, options) as tab:
+        tab.wait_for("td")
+        expected = figures_on_screen(tab)
+        assert len(expected) == priority_count * (member_count + 1)
+        expect_figures(pdf.read(tab.print(paper)), expected)
+        show_choose(tab)
+        expected = figures_on_screen(tab)
+        assert len(expected) == option_count * (member_count + priority_count)
+        expect_figures(pdf.read(tab.print(paper)), expected)
+
+
 if not CHROMIUM:
     with open(os.environ["SKIP_FILE"], "w") as reason:
         reason.write("Chromium isn't installed")
     sys.exit()
 
 twelve_members()
+for paper in [A4, A4_SIDEWAYS, LETTER]:
+    any_committee(30, 12, 12, paper)
+any_committee(150, 12, 12, A4)
+for count in range(2, 13):
+    any_committee(count, 14 - count, count - 1, A4)
