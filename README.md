@@ -21,7 +21,7 @@ browser holds one decision at a time, so keep the link to an old one if you want
 
     stet run --watch                   # serves the page, and needs Node 22.15 or later
     stet prove --thorough              # proves the claims
-    stet test --thorough --scripts     # runs the tests, some of them in Chromium
+    stet test --thorough --scripts     # runs the tests, some of them in Chromium, and needs Python 3.10
     stet release                       # writes the site to site/dist
 
 ## An open question
@@ -171,6 +171,9 @@ On examples:
 - That no total or range shows before there are weights.
 - That each of 144 scores can be reached from the keyboard, with both of its names in view, at 1280
   and 390 pixels.
+- That a printout has every figure of its tables beside and under its two names, for 2 to 150 members,
+  and that one for 12 members has the group's bars, spans and lines. `test/printout.py` prints them to
+  PDF in Chromium, and reads the paper back.
 - That each of the three ways to replace a decision warns, and offers a link to all of it.
 - Saving, undo, several tabs, damaged links, and the CSV file's quoting.
 
@@ -216,6 +219,9 @@ On examples:
 - In the circles and the map, a name wraps between words, on up to three lines, and ends with "…" if
   any is left off. A word of up to 14 letters stays whole there, on the bars and on the seesaw, in
   smaller type if need be. Widths are estimated, so a very wide font could still cut one.
+- On paper, the tables of Results and Choose go on in blocks of five columns, each with the rows' names,
+  in the order that's on screen. On A4, a name wraps between words, and a word of more than about 14
+  letters is split. Bars, scales and marks print even with the browser's backgrounds turned off.
 - Links aren't signed or secret. Whoever has one can read it, and answer under any name in it.
 
 ## How far Undo reaches
@@ -293,4 +299,5 @@ a dialog on a phone better than a table would.
 
 The scores are fields in a data table. Its `grid` is left out because it edits a row's typed fields,
 and these columns are made as the page runs, and because on a phone a score should take one tap. The
-marks in "Where you disagree most" aren't avatars, which can only show initials.
+marks in "Where you disagree most" aren't avatars, which can only show initials. On paper the tables
+are plain ones, since a data table that's too wide for the sheet loses columns.

@@ -37,9 +37,19 @@ h2 { font-size: 1.4rem }
   .top [role="tab"] { flex: 1 }
 }
 
+@media screen {
+  .paper-only { display: none }
+}
+
 @media print {
-  .top { display: none }
+  /* Bars, scales and marks are backgrounds, which a browser would leave out. */
+  .page { padding: 0; print-color-adjust: exact }
+  .top, .screen-only { display: none }
   .card { break-inside: avoid }
+
+  /* A grid that runs over several sheets can end too soon, under what comes next. */
+  .page :is(.screen, .disputes, .standings) { display: block }
+  .page :is(.screen, .disputes, .standings) > :not(:last-child) { margin-bottom: 1.25rem }
 }
 
 /* Each priority has one color wherever it's drawn. Red is kept for circles. */

@@ -43,7 +43,8 @@ def figures_on(sheets):
             beside = [it for it in names if abs(it.baseline - figure.baseline) < 3 and it.right < figure.left]
             if beside:
                 row = min(beside, key=lambda it: it.left).text
-                found[row, heading_of(figure, names)] = figure.text
+                # An option's total in the standings may be further down the same column.
+                found.setdefault((row, heading_of(figure, names)), figure.text)
     return found
 
 
@@ -65,7 +66,9 @@ def expect_figures(sheets, expected):
 
 def expect_bars_and_scales(sheets):
     for tone, percent in zip(TONES, [40, 25, 35]):
-        in_tone = [(it, sheet) for sheet in sheets for it in sheet.shapes if it.color == tone and it.width > 40]
+        # The seesaws' balls have these colors too.
+        in_tone = [(it, sheet) for sheet in sheets for it in sheet.shapes if it.color == tone]
+        in_tone = [(it, sheet) for it, sheet in in_tone if it.width > 3 * it.height]
         bars = [it for it, _ in in_tone if it.height > 10]
         assert len(bars) == 1, f"the group's {percent}% has {len(bars)} bars"
         [(span, sheet)] = [(it, sheet) for it, sheet in in_tone if it.height <= 10]

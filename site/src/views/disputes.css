@@ -1,4 +1,4 @@
-h2 + small { margin-top: -0.75rem }
+h2 + small { display: block; margin-top: -0.75rem }
 header { display: grid; grid-template-columns: minmax(0, 1fr) auto; align-items: baseline; gap: 0 0.6rem; margin-bottom: 0.7rem }
 header small { grid-area: 2 / 1 / 3 / 3 }
 h3 { margin: 0; font: 600 1rem var(--font-sans) }
@@ -6,6 +6,7 @@ h3 { margin: 0; font: 600 1rem var(--font-sans) }
 .key { display: flex; flex-wrap: wrap; gap: 0.3rem 0.9rem; margin: -0.5rem 0 0; padding: 0; font-size: 0.85rem }
 .key li { display: flex; align-items: center; gap: 0.35rem; margin: 0 }
 
+.spread, .dispute { break-inside: avoid }
 .scale { position: relative; margin: 0 14px 0.5rem; background: linear-gradient(var(--border) 0 0) center / 100% 2px no-repeat }
 .scale > * { position: absolute }
 .span { top: calc(50% - 4px); height: 8px; border-radius: 4px; background: var(--tone) }

@@ -1,8 +1,9 @@
 // The option that each member would choose by their own weights.
 import extra/data_table
-import ../rules/favorites
+import ../rules/favorites { Row }
 import ../rules/group { Group }
 import ../rules/scores { Option }
+import ./paper_table { Cell, PaperRow, PaperTable }
 
 pub view Favorites(options: List<Option>, found: Group) {
   live rows = favorites.rows(options, found)
@@ -23,17 +24,31 @@ pub view Favorites(options: List<Option>, found: Group) {
   <section class="card screen favorites">
     <h2>"Each member's choice"</h2>
     <p class="muted">"The totals by each member's own weights, with their first place marked."</p>
-    <data_table.Table table={@table} label="Each member's totals" class="pin-first">
+    <data_table.Table table={@table} label="Each member's totals" class="pin-first screen-only">
       view cell(row, field) {
         if field.to_int() is some(voice) {
           vote = row.votes.get(voice) else return
           if vote.is_first { <mark>{vote.total}</mark> } else { <span>{vote.total}</span> }
         } else if field == "firsts" {
-          "{row.firsts} of {row.votes.size.with_noun("member", "members")}"
+          {firsts_of(row)}
         } else {
           <b>{row.option}</b>
         }
       }
     </data_table.Table>
+    <PaperTable
+      corner="Option"
+      headings={@columns[1..].map(column => column.label)}
+      rows={@rows.map(row => on_paper(row))}
+    />
   </section>
+}
+
+fn firsts_of(row: Row) -> Text {
+  "{row.firsts} of {row.votes.size.with_noun("member", "members")}"
+}
+
+fn on_paper(row: Row) -> PaperRow {
+  totals = row.votes.map(vote => Cell { text: vote.total, is_marked: vote.is_first })
+  PaperRow { name: row.option, cells: [Cell { text: firsts_of(row) }] + totals }
 }

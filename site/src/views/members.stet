@@ -8,6 +8,7 @@ import ../rules/decision { Member }
 import ../rules/group { Group }
 import ../rules/summary { Row }
 import ./findings { CircleList }
+import ./paper_table { Cell, PaperRow, PaperTable }
 
 pub view MemberTable(names: List<Text>, found: Group) {
   live rows = summary.rows(names, found)
@@ -29,7 +30,7 @@ pub view MemberTable(names: List<Text>, found: Group) {
       <h2>"Member by member"</h2>
       <button on.click={download()}><Icon name={icons.download}/>"Download CSV"</button>
     </header>
-    <data_table.Table table={@table} label="Each member's weights">
+    <data_table.Table table={@table} label="Each member's weights" class="screen-only">
       view cell(row, field) {
         if field.to_int() is some(voice) {
           if row.own.get(voice) is some(percent) { "{percent}%" }
@@ -40,7 +41,17 @@ pub view MemberTable(names: List<Text>, found: Group) {
         }
       }
     </data_table.Table>
+    <PaperTable
+      corner="Priority"
+      headings={@columns[1..].map(column => column.label)}
+      rows={@table.page.map(row => on_paper(row.record))}
+    />
   </section>
+}
+
+fn on_paper(row: Row) -> PaperRow {
+  own = row.own.map(percent => Cell { text: "{percent}%" })
+  PaperRow { name: row.priority, cells: [Cell { text: "{row.shared}%", is_bold: true }] + own }
 }
 
 pub view MemberCircles(names: List<Text>, member: Member) {

@@ -13,10 +13,6 @@ label :is(.swatch, .priority) { display: none }
   b { display: block; width: max-content; max-width: 12rem }
 }
 
-@media print {
-  .scores { max-height: none }
-}
-
 /* On a phone, an option's scores go down the page, under a name that stays in view. */
 @media (width <= 44rem) {
   .scores { overflow: visible }

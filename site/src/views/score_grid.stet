@@ -5,6 +5,7 @@ import extra/data_table
 import widgets/toasts
 import ../desk
 import ../rules/scores { BadScore, Option }
+import ./paper_table { Cell, PaperRow, PaperTable }
 
 data Line { at: Size, option: Text, shown: List<Text> }
 Line is fields.Fields
@@ -24,7 +25,12 @@ pub view ScoreGrid(names: List<Text>, options: List<Option>) {
 
   live table = data_table.table(@lines, line => "{line.at}", @columns)
 
-  <data_table.Table table={@table} label="Scores" cards={false} class="scores pin-first">
+  <data_table.Table
+    table={@table}
+    label="Scores"
+    cards={false}
+    class="scores pin-first screen-only"
+  >
     view cell(line, field) {
       if field.to_int() is some(priority) {
         (some(name), some(shown)) = (names.get(priority), line.shown.get(priority)) else return
@@ -45,6 +51,11 @@ pub view ScoreGrid(names: List<Text>, options: List<Option>) {
       }
     }
   </data_table.Table>
+  <PaperTable corner="Option" headings={names} rows={@lines.map(line => on_paper(line))}/>
+}
+
+fn on_paper(line: Line) -> PaperRow {
+  PaperRow { name: line.option, cells: line.shown.map(text => Cell { text }) }
 }
 
 // It has the names, since another tab may move or remove either while the score is being typed.
