@@ -24,12 +24,6 @@ browser holds one decision at a time, so keep the link to an old one if you want
     stet test --thorough --scripts     # runs the tests, some of them in Chromium, and needs Python 3.10
     stet release                       # writes the site to site/dist
 
-## An open question
-
-Equal weights are meant to show the same percentage, and percentages to total 100, but three equal
-weights can't do both. Which should give way? For now the total is kept, so thirds are 34, 33, 33.
-See [How percentages are rounded](#how-percentages-are-rounded).
-
 ## The rules, and what's proved
 
 These are proved of the functions in `site/src/rules`. [Where the proofs stop](#where-the-proofs-stop)
@@ -252,7 +246,7 @@ An empty decision, or the example as it came, is replaced without a warning.
   earliest priority on which they differ.
 - **Where there's no such way, the total of 100 comes first, and equal weights show a point apart.**
   The largest remainder then stands for every priority. So thirds are 34, 33, 33, and 3 : 1 : 1 : 1 is
-  50, 17, 17, 16. The brief asks for the total, and the ticket on equal weights doesn't give it up.
+  50, 17, 17, 16.
 - Equal means equal before rounding. In a compromise or an average, figures within a millionth of a
   point are equal, be they two shares, two remainders, two sums of differences, or a share and a
   whole number. With exact weights, they have to be the same.
