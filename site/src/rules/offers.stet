@@ -21,7 +21,8 @@ pub fn Offer.is_ticked(self, ticks: Ticks) -> Bool {
   match ticks.get(@member.name) {
     none => @changes.is_empty() and not @is_new
     some(:cleared) => false
-    some(:ticked(shown, as_new)) => @changes.all(change => shown.has(change)) and (as_new or not @is_new)
+    some(:ticked(shown, as_new)) =>
+      @changes.all(change => shown.has(change)) and (as_new or not @is_new)
   }
 }
 
@@ -117,7 +118,12 @@ fn offer_from(member: Member, theirs: Decision, places: [Size?], mine: Decision)
     not is_same_name(here.name, member.name) or are_all_changes(changes, here.answers, sheet)
   }
 
-  Offer { member: Member { name: member.name, answers: sheet }, is_new: held is none, left_out, changes }
+  Offer {
+    member: Member { name: member.name, answers: sheet },
+    is_new: held is none,
+    left_out,
+    changes,
+  }
 }
 
 fn is_among(sent: Answer, held: [Answer]) -> Bool {
