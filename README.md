@@ -18,10 +18,11 @@ It's written in Stet, whose pages are experimental, and has only been tried in C
 
 Members can pass one device round, or **Share** makes a link for each, who sends one back. The
 browser holds one decision at a time, so keep the link to an old one if you want it again.
+[Undo may not bring it back.](#how-far-undo-reaches)
 
     stet run --watch                   # serves the page, and needs Node 22.15 or later
     stet prove --thorough              # proves the claims
-    stet test --thorough --scripts     # runs the tests, some of them in Chromium, and needs Python 3.10
+    stet test --thorough --scripts     # runs the tests, and needs Chromium and Python 3.10 or later
     stet release                       # writes the site to site/dist
 
 ## The rules, and what's proved
@@ -115,8 +116,10 @@ has the gaps that they share. Weights are *exact* if they fit all of the answers
 
 ## Where the proofs stop
 
-- **The screens, saving and Undo are only tested.** That includes what's drawn, whose turn it is, and
-  what's passed to the rules. (`views`, `desk`, `labels`, `wording`)
+- **The screens, printing, saving and Undo are only tested.** That includes what's drawn, whose turn it
+  is, and what's passed to the rules. (`views`, `desk`, `labels`, `wording`) A turn ends when its
+  name's count changes. It's proved that the count changes just when the name leaves the list or the
+  decision is replaced, and never returns, but only tested that every step is counted. (`tenures`)
 - **Turning text into data, and back, is only tested.** That includes that a link reads back as it was
   written, that a typed score becomes the right number, and how a total or a CSV file is written out.
 - **What floating point comes to is only tested.** That's the weights in a compromise or an average,
@@ -141,8 +144,8 @@ On generated input:
 - What the other answers imply and how far off an answer is, against that model, for five
   priorities. Consistent answers raise no doubts.
 - That a link reads back as it was written, and that two devices which edit, match, tick and swap
-  links end up with the right answers. That covers who starts ticked, how many answers would change,
-  and which second looks are kept.
+  links end up with the right answers. That covers who starts ticked, who is added, how many
+  answers would change, and which second looks are kept.
 - That adding, renaming and removing members, replacing the decision, undoing and redoing, in two tabs,
   never pass a turn to another member, even when a name changes hands or a tab sleeps through it.
 - That Undo and Redo on Weigh stop at another member's answer, and at no other step.
@@ -223,7 +226,8 @@ On examples:
 Undo is for a slip that's just been made. To be sure of keeping a decision, keep its link.
 
 - It goes back 200 steps at most. Each saved answer, name or score is a step.
-- Each tab has its own steps, and forgets them when it's reloaded or closed, or goes to another site.
+- Each tab has its own steps, and forgets them when it's reloaded or closed. Going to another site
+  may do the same.
 - A tab also forgets them when any other tab changes the decision, as by opening a reply, and when
   the browser brings back a change after a crash.
 - On Weigh, Undo and Redo are disabled at an answer that was saved, kept or forgotten by anyone but
