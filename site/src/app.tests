@@ -1,10 +1,9 @@
 import test_tabs { css, open_tab }
 import ./rules/decision { Decision }
-import ./rules/links
 import ./rules/questions
 import ./rules/samples { add_scored }
 import ./rules/scores { Score }
-import ./steps { answer, overlap, start_three }
+import ./steps { answer, link_to, overlap, start_three }
 
 with test_tabs
 
@@ -29,7 +28,7 @@ fn crowded() -> Text {
     add_scored(edit made, "{number}. The old biscuit factory by the canal", tenths)
   }
 
-  "/#{links.prefix}{links.write(made)}"
+  link_to(made)
 }
 
 test "the largest decision fits a phone, totals 100 and shows every circle" {

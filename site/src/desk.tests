@@ -1,7 +1,6 @@
 import test_tabs { BrowserTab, css, open_tab }
-import ./rules/links
 import ./rules/samples { committee, over }
-import ./steps { add_names, answer, start_three }
+import ./steps { add_names, answer, link_to, start_three }
 
 with test_tabs
 
@@ -27,7 +26,7 @@ type Moves = List<Move> where it.size <= 10
 // Both members have a circle, so there are answers to keep and to forget from the start.
 fn tab_with_circles() -> BrowserTab {
   round: List<Answer> = [over(0, 1, 2), over(1, 2, 3), over(2, 0, 4)]
-  tab = open_tab("/#{links.prefix}{links.write(committee([round, round]))}")
+  tab = open_tab(link_to(committee([round, round])))
   tab.click("Review as A")
 
   // Otherwise Undo could take back the link, and the members with it.

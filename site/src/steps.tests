@@ -2,7 +2,7 @@
 import test_tabs { BoundingBox, BrowserTab, css, open_tab }
 import ./rules/decision { Decision }
 import ./rules/links
-import ./rules/samples { transport }
+import ./rules/samples { over, transport }
 
 pub fn add_names(tab: BrowserTab, field: Str, names: [Str]) {
   for name in names {
@@ -11,8 +11,8 @@ pub fn add_names(tab: BrowserTab, field: Str, names: [Str]) {
   }
 }
 
-pub fn rename(tab: BrowserTab, from: Str, to: Str) {
-  tab.click("Set up")
+pub fn rename(tab: BrowserTab, from: Str, to: Str, stage: Str = "Set up") {
+  tab.click(stage)
   tab.type("Rename {from}", to)
   tab.press("enter")
 }
@@ -71,6 +71,17 @@ pub fn split_committee() -> BrowserTab {
 
 pub fn link_to(shared: Decision) -> Text { "/#{links.prefix}{links.write(shared)}" }
 
+// The link that was last copied, as an address that a tab can open.
+pub fn copied_address(tab: BrowserTab) -> Text { "/#{tab.copied()?.cut('#').1 else ""}" }
+
+// Copies the link in the Share dialog, and closes that.
+pub fn copy_address(tab: BrowserTab) -> Text {
+  tab.click("Copy link")
+  expect tab.is_visible("Copied.") and tab.copied() == tab.value("Link")
+  tab.click("Close")
+  copied_address(tab)
+}
+
 pub fn choose(shared: Decision = transport()) -> BrowserTab {
   tab = open_tab(link_to(shared))
   tab.click("Choose")
@@ -85,6 +96,18 @@ pub fn score(tab: BrowserTab, option: Str, typed: [Str]) {
   }
 }
 
+// The weights are thirds, by which Van and Bike tie for first place.
+pub fn tied_options() -> BrowserTab {
+  var level = transport()
+  level.remove_member(1)
+  for (a, b) in [(0, 1), (0, 2), (1, 2)] { level.record(0, over(Size(a), Size(b), 1)) }
+  tab = choose(level)
+  score(tab, "Van", ["9", "3", "3"])
+  score(tab, "Bike", ["3", "3", "9"])
+  score(tab, "Train", ["4", "4", "4"])
+  tab
+}
+
 pub fn scores_of(
   tab: BrowserTab,
   option: Str,
@@ -94,6 +117,13 @@ pub fn scores_of(
 }
 
 pub fn standings(tab: BrowserTab) -> List<Text> { tab.texts(css(".standings header")) }
+
+// The lines of the stage's CSV file, from its headings on, without their quotes.
+pub fn download(tab: BrowserTab) -> List<Text> {
+  tab.click("Download CSV")
+  expect tab.downloads()[0].body.starts_with("\u{feff}")
+  tab.downloads()[0].text().replace("\"", "").lines().map(line => "{line}")
+}
 
 pub fn overlap(a: BoundingBox, b: BoundingBox) -> Bool {
   a.x - b.width < b.x < a.x + a.width and a.y - b.height < b.y < a.y + a.height

@@ -15,7 +15,7 @@ fn chair_tab() -> BrowserTab {
 fn link_from_bo(answers: List<Answer>) -> Text {
   var sent = committee([answers])
   sent.rename_member(0, "Bo")
-  "/#{links.prefix}{links.write(sent)}"
+  link_to(sent)
 }
 
 // Bo has 20, 20 and 60.

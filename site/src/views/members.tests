@@ -1,6 +1,6 @@
 import test_tabs { css, open_tab }
 import ../rules/samples { over, three_ms }
-import ../steps { answer, link_to, split_committee, start_three }
+import ../steps { answer, download, link_to, split_committee, start_three }
 
 with test_tabs
 
@@ -9,9 +9,7 @@ test "the table and its download have each member's percentages" {
   expect tab.texts(css("thead th")) == ["Priority", "Group", "Ann", "Bo"]
   expect tab.texts(css("tbody td")).join(" ")
     == "Cost 40% 60% 20% Quality 35% 10% 60% Speed 25% 30% 20%"
-  tab.click("Download CSV")
-  expect tab.downloads()[0].body.starts_with("\u{feff}")
-  expect tab.downloads()[0].text().replace("\"", "").lines()
+  expect download(tab)
     == ["Priority,Group %,Ann %,Bo %", "Cost,40,60,20", "Quality,35,10,60", "Speed,25,30,20"]
 }
 

@@ -1,7 +1,7 @@
 import test_tabs { BrowserTab, css, open_tab }
 import ../rules/answers { Answer }
 import ../rules/samples { add_scored, committee, over }
-import ../steps { answer, bars, link_to, split_committee, standings, start_three }
+import ../steps { answer, bars, download, link_to, split_committee, standings, start_three }
 
 with test_tabs
 
@@ -44,9 +44,7 @@ test "a tie in an average goes to the earlier priority, in the bars, the table a
   expect bars(tab) == ["Speed 43%", "Quality 38%", "Cost 19%"]
   expect tab.texts(css("tbody td")).join(" ")
     == "Speed 43% 66% 20% Quality 38% 17% 60% Cost 19% 17% 20%"
-  tab.click("Download CSV")
-  expect tab.downloads()[0].text().replace("\"", "").lines()[1..]
-    == ["Speed,43,66,20", "Quality,38,17,60", "Cost,19,17,20"]
+  expect download(tab)[1..] == ["Speed,43,66,20", "Quality,38,17,60", "Cost,19,17,20"]
 }
 
 test "a tie in a compromise goes to the earlier priority, on Weigh and on Results" {
@@ -67,10 +65,9 @@ test "equal weights in a compromise show the same, on Weigh and on Results" {
 
 // The member table's rows, once the file has been seen to have the same.
 fn table_and_file(tab: BrowserTab) -> List<Text> {
-  tab.click("Download CSV")
-  rows = tab.downloads()[0].text().replace("\"", "").lines()[1..]
+  rows = download(tab)[1..]
   expect tab.texts(css("tbody td")).join(",").replace("%", "") == rows.join(",")
-  rows.map(row => "{row}")
+  rows
 }
 
 test "equal weights show the same everywhere, and keep their ratios and totals" {

@@ -1,8 +1,7 @@
 import test_tabs { BoundingBox, BrowserTab, css, open_tab }
 import ../rules/decision { Decision }
-import ../rules/links
 import ../rules/samples { over }
-import ../steps { overlap }
+import ../steps { link_to, overlap }
 
 with test_tabs
 
@@ -13,7 +12,7 @@ fn tab_with(names: [Text]) -> BrowserTab {
   made.add_member("Ann")
   for at in 0..3 { made.record(0, over(at, (at + 1) % 3, 2)) }
   for at in 3..names.size { made.record(0, over(at - 1, at, 2)) }
-  open_tab("/#{links.prefix}{links.write(made)}")
+  open_tab(link_to(made))
 }
 
 // Whether no match has more lines than the first.

@@ -1,5 +1,5 @@
 import test_tabs { css, open_tab }
-import ../steps { add_names, choose, score, scores_of, set_up }
+import ../steps { add_names, choose, rename, score, scores_of, set_up }
 
 with test_tabs
 
@@ -60,8 +60,7 @@ test "after a refusal, Escape or the last score, typing starts afresh" {
 test "a score, a rename and a removal are each one step to undo" {
   tab = choose()
   score(tab, "Bike", [""])
-  tab.type("Rename Bike", "Cycle")
-  tab.press("enter")
+  rename(tab, "Bike", "Cycle", stage: "Choose")
   tab.click("Remove Van")
   expect scores_of(tab, "Cycle") == ",7,9" and scores_of(tab, "Train") == "6,10,4"
   tab.click("Undo")

@@ -1,13 +1,12 @@
 import test_tabs { css, open_tab }
-import ../steps { add_names, set_up }
+import ../steps { add_names, rename, set_up }
 
 with test_tabs
 
 test "names are kept after a reload" {
   tab = set_up(["Cost", "Speed"], ["Ann"])
   tab.type("What are you deciding?", "A new van")
-  tab.type("Rename Speed", "Pace")
-  tab.press("enter")
+  rename(tab, "Speed", "Pace")
   tab.reload()
   tab.click("Set up")
   expect tab.value("What are you deciding?") == "A new van"
@@ -23,16 +22,14 @@ test "a name that's refused stays in the field, with the reason" {
 
 test "a name that's wiped out comes back" {
   tab = set_up(["Cost"], [])
-  tab.type("Rename Cost", " ")
-  tab.press("enter")
+  rename(tab, "Cost", " ")
   expect tab.is_visible("A name can't be blank.")
   expect tab.value("Rename Cost") == "Cost"
 }
 
 test "a member can't be renamed to another's name" {
   tab = set_up([], ["Ann", "Bo"])
-  tab.type("Rename Ann", "bo")
-  tab.press("enter")
+  rename(tab, "Ann", "bo")
   expect tab.is_visible("That name is already on the list.")
   expect tab.value("Rename Ann") == "Ann"
 }

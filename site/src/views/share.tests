@@ -1,19 +1,12 @@
-import test_tabs { BrowserTab, css, open_tab, role }
+import test_tabs { css, open_tab, role }
 import ../rules/example
 import ../rules/samples { committee, over }
 import ../steps {
-  add_names, answer, bars, choose, score, set_up, split_committee, standings, start_three,
+  add_names, answer, bars, choose, copy_address, link_to, rename, score, set_up, split_committee,
+  standings, start_three,
 }
 
 with test_tabs
-
-fn copy_address(tab: BrowserTab) -> Text {
-  tab.click("Copy link")
-  expect tab.is_visible("Copied.") and tab.copied() == tab.value("Link")
-  link = tab.value("Link")
-  tab.click("Close")
-  "/#{link.cut('#').1 else ""}"
-}
 
 test "a member answers on another device, without seeing the others' answers" {
   chair = start_three(members: ["Ann", "Bo"])
@@ -60,7 +53,7 @@ test "answers that are already here can be kept" {
 }
 
 test "a link to another decision asks before it replaces this one" {
-  address = "/#{links.prefix}{links.write(example.office())}"
+  address = link_to(example.office())
   tab = set_up(["Price"], [])
   tab.visit(address)
   tab.click("Cancel")
@@ -122,9 +115,7 @@ test "there's no link to the part of a member whom another tab has renamed" {
   answer(tab, [-2, -6, -3])
   tab.click("Share")
   tab.type("What to share", "Only Ann's part")
-  other = open_tab("/")
-  other.type("Rename Ann", "Anna")
-  other.press("enter")
+  rename(open_tab("/"), "Ann", "Anna")
   expect not tab.is_visible("Copy link")
   tab.type("What to share", "Only Anna's part")
   expect bars(open_tab(copy_address(tab), browser: "phone"))[0] == "Cost 60%"
@@ -132,9 +123,9 @@ test "there's no link to the part of a member whom another tab has renamed" {
 
 test "declining one link's answers doesn't decline those of a link that takes its place" {
   tab = start_three(members: ["A"])
-  tab.visit("/#{links.prefix}{links.write(committee([[over(0, 1, 3)]]))}")
+  tab.visit(link_to(committee([[over(0, 1, 3)]])))
   tab.click("A: 1 answer coming in, none left out")
-  tab.visit("/#{links.prefix}{links.write(committee([[over(0, 1, 3), over(2, 0, 2)]]))}")
+  tab.visit(link_to(committee([[over(0, 1, 3), over(2, 0, 2)]])))
   expect tab.is_checked("A: 2 answers coming in, none left out")
 }
 

@@ -1,6 +1,5 @@
 import test_tabs { BrowserTab, css }
-import ../rules/samples { over, transport }
-import ../steps { add_names, bars, choose, score, scores_of, standings }
+import ../steps { add_names, bars, choose, rename, score, scores_of, standings, tied_options }
 
 with test_tabs
 
@@ -38,13 +37,7 @@ test "two totals can show the same, and one still win" {
 }
 
 test "a tie goes by the unrounded weights, and isn't declared while a blank could change it" {
-  var level = transport()
-  level.remove_member(1)
-  for (a, b) in [(0, 1), (0, 2), (1, 2)] { level.record(0, over(Size(a), Size(b), 1)) }
-  tab = choose(level)
-  score(tab, "Van", ["9", "3", "3"])
-  score(tab, "Bike", ["3", "3", "9"])
-  score(tab, "Train", ["4", "4", "4"])
+  tab = tied_options()
   expect standings(tab) == ["1 Van 50.0", "1 Bike 50.0", "3 Train 40.0"]
   expect headline(tab) == "Van and Bike tie for first place"
   add_names(tab, "New option", ["Bus"])
@@ -63,9 +56,7 @@ test "with one ranked option there's no lead, and with none there's no leader" {
 
 test "totals follow the priorities, and go when the weights do" {
   tab = choose()
-  tab.click("Set up")
-  tab.type("Rename Cost", "Price")
-  tab.press("enter")
+  rename(tab, "Cost", "Price")
   for step in ["Remove Speed", "Choose"] { tab.click(step) }
   expect standings(tab) == ["1 Van 63.2", "2 Bike 62.3", "3 Train 51.1"]
   tab.click("Undo")

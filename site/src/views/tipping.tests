@@ -1,6 +1,5 @@
 import test_tabs { css }
-import ../rules/samples { over, transport }
-import ../steps { choose, score, standings }
+import ../steps { choose, score, standings, tied_options }
 
 with test_tabs
 
@@ -22,13 +21,7 @@ test "a leader that's only ahead so far has tipping points among the ranked opti
 }
 
 test "a tie has no tipping points" {
-  var level = transport()
-  level.remove_member(1)
-  for (a, b) in [(0, 1), (0, 2), (1, 2)] { level.record(0, over(Size(a), Size(b), 1)) }
-  tab = choose(level)
-  score(tab, "Van", ["9", "3", "3"])
-  score(tab, "Bike", ["3", "3", "9"])
-  score(tab, "Train", ["4", "4", "4"])
+  tab = tied_options()
   expect tab.texts(css(".tipping p"))
     == ["There are no tipping points while first place is shared."]
 }

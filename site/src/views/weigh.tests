@@ -1,5 +1,5 @@
 import test_tabs { BrowserTab, css, open_tab }
-import ../steps { answer, ends, start_three }
+import ../steps { answer, ends, rename, start_three }
 
 with test_tabs
 
@@ -95,9 +95,8 @@ test "a second look that makes an answer the worst offender doesn't settle it" {
 
 test "a member keeps their turn when they, or someone else, are renamed" {
   tab = start_three(members: ["Ann", "Bo"])
-  for step in ["Answer as Bo", "Set up"] { tab.click(step) }
-  tab.type(each("Rename Ann", "Rename Bo"), "Robin")
-  tab.press("enter")
+  tab.click("Answer as Bo")
+  rename(tab, each("Ann", "Bo"), "Robin")
   tab.click("Weigh")
   answer(tab, [2])
   expect tab.texts(css(".seats small")) == ["0/3", "1/3"]
@@ -105,9 +104,8 @@ test "a member keeps their turn when they, or someone else, are renamed" {
 
 test "undoing a rename doesn't give the turn to the first member" {
   tab = start_three(members: ["Ann", "Bo"])
-  for step in ["Answer as Bo", "Set up"] { tab.click(step) }
-  tab.type("Rename Bo", "Robin")
-  tab.press("enter")
+  tab.click("Answer as Bo")
+  rename(tab, "Bo", "Robin")
   for step in ["Undo", "Start weighing"] { tab.click(step) }
   expect tab.is_visible("Who is answering?") and not tab.is_visible("Save answer")
   tab.click("Answer as Bo")
@@ -128,8 +126,7 @@ fn make(change: Edit, tab: BrowserTab) {
   tab.click("Set up")
   match change {
     :rename(person) => if name_of(person, tab) is some(name) {
-      tab.type("Rename {name}", if name == person.name { "{name} 2" } else { person.name })
-      tab.press("enter")
+      rename(tab, name, if name == person.name { "{name} 2" } else { person.name })
     }
     :remove(person) => if name_of(person, tab) is some(name) { tab.click("Remove {name}") }
     :undo => if not tab.is_disabled("Undo") { tab.click("Undo") }

@@ -1,7 +1,7 @@
 import test_tabs { css, open_tab }
 import ../rules/example
 import ../rules/samples { transport }
-import ../steps { answer, link_to, set_up, standings, start_three }
+import ../steps { answer, copied_address, link_to, set_up, standings, start_three }
 
 with test_tabs
 
@@ -46,7 +46,7 @@ test "a decision that the example replaces can be had back from the link in the 
   for step in ["Set up", "See a finished example"] { tab.click(step) }
   expect tab.has_text(css("dialog"), "may be gone for good")
   for step in ["Copy link", "Replace"] { tab.click(step) }
-  kept = "/#{tab.copied()?.cut('#').1 else ""}"
+  kept = copied_address(tab)
   other = open_tab(link_to(transport().only("Bo")))
   expect tab.is_disabled("Undo")
   other.visit(kept)
