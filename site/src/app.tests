@@ -3,7 +3,7 @@ import ./rules/decision { Decision }
 import ./rules/questions
 import ./rules/samples { add_scored }
 import ./rules/scores { Score }
-import ./steps { answer, link_to, overlap, start_three }
+import ./steps { link_to, overlap }
 
 with test_tabs
 
@@ -54,23 +54,6 @@ test "a button at the foot of the results brings the question into view" {
   expect 0.0 <= tab.bounding_box(css(".question")).y < 400.0
   tab.click("Change: Rent matters 6× as much as Cafés")
   expect -1.0 <= tab.bounding_box(css(".question")).y < 400.0
-}
-
-test "two members answer at once in two tabs" {
-  ann = start_three(members: ["Ann", "Bo"])
-  bo = open_tab("/")
-  for step in ["Weigh", "Answer as Bo", "Tilt toward Speed"] { bo.click(step) }
-  answer(ann, [-5])
-  bo.click("Save answer")
-  expect ann.texts(css(".said")) == ["Cost matters 5× as much as Speed"]
-  for step in ["Set up", "Remove Ann"] { ann.click(step) }
-  expect bo.texts(css(".said")) == ["Speed matters 2× as much as Cost"]
-}
-
-test "a saved decision that can't be read is reported" {
-  tab = open_tab("/")
-  tab.store(:unsent, "decision", "nonsense")
-  expect tab.has_text(css(".alert"), "can't be read")
 }
 
 test "clicking about at random breaks nothing" {

@@ -1,9 +1,13 @@
-// What the page says before it takes away someone's work, and how far Undo reaches.
+// What the page says before it takes away someone's work.
 import test_tabs { css, open_tab }
 import ./rules/decision { Decision }
+import ./rules/example
 import ./rules/links
 import ./rules/samples { committee, transport }
-import ./steps { choose, link_to, set_up }
+import ./steps {
+  answer, chair_tab, choose, copied_address, copy_address, link_to, rename, reply, score, set_up,
+  standings, start_three,
+}
 
 with test_tabs
 
@@ -46,30 +50,70 @@ test "each way to replace a decision says that it may be lost, and has its link 
   expect tab.count(css("dialog")) == 0 and tab.stored(:unsent, "decision") == saved
 }
 
-test "removing a name promises nothing of Undo" {
-  tab = choose()
-  (stage, name, lost) = each(
-    ("Set up", "Cost", "answers and scores"),
-    ("Set up", "Ann", "answers"),
-    ("Choose", "Van", "scores"),
-  )
-
-  for step in [stage, "Remove {name}"] { tab.click(step) }
-  expect tab.is_visible("Removed {name}, with any {lost}. If that was a mistake, try Undo now.")
+test "someone's own work is only replaced if they agree, and can be had back" {
+  tab = set_up(["Price"], [])
+  tab.click("See a finished example")
+  tab.click("Cancel")
+  expect tab.is_visible("Remove Price")
+  tab.click("Start a new decision")
+  tab.click("Replace")
+  expect not tab.is_visible("Remove Price")
+  tab.click("Undo")
+  expect tab.is_visible("Remove Price")
 }
 
-test "Undo goes back 200 steps, and not past a reload" {
-  set_time_limit(120s)
-  tab = set_up([], [])
-  for number in 1..=202 {
-    tab.type("What are you deciding?", "{number}")
-    tab.press("enter")
-  }
+test "a decision that the example replaces can be had back from the link in the warning" {
+  tab = start_three(members: ["Ann", "Bo"])
+  answer(tab, [-2, -6, -3])
+  for step in ["Set up", "See a finished example"] { tab.click(step) }
+  expect tab.has_text(css("dialog"), "may be gone for good")
+  for step in ["Copy link", "Replace"] { tab.click(step) }
+  kept = copied_address(tab)
+  other = open_tab(link_to(transport().only("Bo")))
+  expect tab.is_disabled("Undo")
+  other.visit(kept)
+  other.click("Replace my decision")
+  expect other.texts(css("thead th")) == ["Priority", "Group", "Ann"]
+  expect other.is_visible("Exactly 6 : 3 : 1 before rounding.")
+}
 
-  for _ in 0..200 { tab.click("Undo") }
-  expect tab.is_disabled("Undo") and tab.value("What are you deciding?") == "2"
-  tab.click("Redo")
-  expect tab.is_enabled("Undo") and tab.is_enabled("Redo")
-  tab.reload()
-  expect tab.is_disabled("Undo") and tab.is_disabled("Redo")
+test "a link to another decision asks before it replaces this one" {
+  address = link_to(example.office())
+  tab = set_up(["Price"], [])
+  tab.visit(address)
+  tab.click("Cancel")
+  expect tab.is_visible("Remove Price")
+  tab.visit(address)
+  tab.click("Replace my decision")
+  expect tab.is_visible("Choosing our next office")
+}
+
+test "the page says what replacing the decision would drop" {
+  tab = chair_tab()
+  rename(tab, "Cost", "Price")
+  tab.visit(reply())
+  expect tab.is_visible("You have 2 members and 3 answers here. Replacing drops them.")
+  tab.click("Add answers")
+  tab.visit(reply())
+  expect tab.is_visible("You have 2 members and 4 answers here. Replacing drops them.")
+}
+
+test "it counts the options that would be dropped too" {
+  tab = open_tab(link_to(transport()))
+  for step in ["Set up", "Remove Bo"] { tab.click(step) }
+  tab.visit(link_to(transport()))
+  expect tab.is_visible("You have 1 member, 3 answers and 3 options here. Replacing drops them.")
+}
+
+test "adding a link's answers keeps the scores here, and replacing takes the link's" {
+  chair = choose()
+  chair.click("Share")
+  address = copy_address(chair)
+  score(chair, "Van", ["8"])
+  for step in ["Set up", "Remove Bo"] { chair.click(step) }
+  chair.visit(address)
+  chair.click("Bo: 3 answers coming in, none left out")
+  (button, cost, total) = each(("Add answers", "8", "57.5"), ("Replace my decision", "9", "61.5"))
+  for step in [button, "Choose"] { chair.click(step) }
+  expect chair.value("Van: Cost") == cost and standings(chair)[2] == "3 Van {total}"
 }

@@ -1,8 +1,9 @@
 // Steps that the page tests share.
 import test_tabs { BoundingBox, BrowserTab, css, open_tab }
+import ./rules/answers { Answer }
 import ./rules/decision { Decision }
 import ./rules/links
-import ./rules/samples { over, transport }
+import ./rules/samples { committee, over, transport }
 
 pub fn add_names(tab: BrowserTab, field: Str, names: [Str]) {
   for name in names {
@@ -70,6 +71,22 @@ pub fn split_committee() -> BrowserTab {
 }
 
 pub fn link_to(shared: Decision) -> Text { "/#{links.prefix}{links.write(shared)}" }
+
+// Ann has 60, 30 and 10, and Bo has no answers here.
+pub fn chair_tab() -> BrowserTab {
+  tab = start_three(members: ["Ann", "Bo"])
+  answer(tab, [-2, -6, -3])
+  tab
+}
+
+pub fn link_from_bo(answers: List<Answer>) -> Text {
+  var sent = committee([answers])
+  sent.rename_member(0, "Bo")
+  link_to(sent)
+}
+
+// Bo has 20, 20 and 60.
+pub fn reply() -> Text { link_from_bo([over(0, 1, 1), over(2, 0, 3), over(2, 1, 3)]) }
 
 // The link that was last copied, as an address that a tab can open.
 pub fn copied_address(tab: BrowserTab) -> Text { "/#{tab.copied()?.cut('#').1 else ""}" }

@@ -1,7 +1,7 @@
 // Whose turn it is, on the whole page.
 import test_tabs { BrowserTab, css, open_tab, role }
 import ./rules/samples { committee, transport }
-import ./steps { add_names, answer, link_to, rename, set_up }
+import ./steps { add_names, answer, copy_address, link_to, rename, set_up, start_three }
 
 with test_tabs
 
@@ -33,6 +33,24 @@ test "someone who adds their name to a link's decision is asked who is answering
   add_names(tab, "New member", ["Cy"])
   tab.click("Start weighing")
   expect is_asking(tab)
+}
+
+test "whoever opens a link to a whole committee isn't taken for its first member" {
+  chair = start_three(members: ["Ann", "Bo"])
+  chair.click("Share")
+  phone = open_tab(copy_address(chair), browser: "phone")
+  expect phone.is_visible("Who is answering?") and not phone.is_visible("Save answer")
+}
+
+test "members take turns, and a reload keeps the turn" {
+  tab = start_three(members: ["Ann", "Bo"])
+  answer(tab, [-2, -6, -3])
+  expect tab.is_visible("You've weighed every pair.")
+  tab.click("Hand over to Bo")
+  tab.reload()
+  answer(tab, [1])
+  expect tab.texts(css(".seats small")) == ["3/3", "1/3"]
+  expect tab.is_visible("Bo · pair 2 of 3")
 }
 
 test "a lone member starts at once" {
@@ -127,6 +145,26 @@ test "among several members, no way of getting to Weigh gives the turn to one wh
   expect is_asking(tab)
   for step in ["Answer as B", stage, button] { tab.click(step) }
   expect tab.is_visible("B · pair 1 of 3")
+}
+
+test "a member keeps their turn when they, or someone else, are renamed" {
+  tab = start_three(members: ["Ann", "Bo"])
+  tab.click("Answer as Bo")
+  rename(tab, each("Ann", "Bo"), "Robin")
+  tab.click("Weigh")
+  answer(tab, [2])
+  expect tab.texts(css(".seats small")) == ["0/3", "1/3"]
+}
+
+test "undoing a rename doesn't give the turn to the first member" {
+  tab = start_three(members: ["Ann", "Bo"])
+  tab.click("Answer as Bo")
+  rename(tab, "Bo", "Robin")
+  for step in ["Undo", "Start weighing"] { tab.click(step) }
+  expect tab.is_visible("Who is answering?") and not tab.is_visible("Save answer")
+  tab.click("Answer as Bo")
+  answer(tab, [2])
+  expect tab.texts(css(".seats small")) == ["0/3", "1/3"]
 }
 
 test "undoing two renames doesn't pass the turn to the member whose name was borrowed" {

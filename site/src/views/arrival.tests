@@ -1,25 +1,11 @@
-import test_tabs { BrowserTab, css, open_tab, role }
-import ../rules/answers { Answer }
+import test_tabs { css, open_tab, role }
 import ../rules/samples { committee, over, transport }
-import ../steps { answer, bars, choose, link_to, rename, standings, start_three }
+import ../steps {
+  add_names, answer, bars, chair_tab, choose, copy_address, link_from_bo, link_to, rename, reply,
+  set_up, split_committee, standings, start_three,
+}
 
 with test_tabs
-
-// Ann has 60, 30 and 10, and Bo has no answers here.
-fn chair_tab() -> BrowserTab {
-  tab = start_three(members: ["Ann", "Bo"])
-  answer(tab, [-2, -6, -3])
-  tab
-}
-
-fn link_from_bo(answers: List<Answer>) -> Text {
-  var sent = committee([answers])
-  sent.rename_member(0, "Bo")
-  link_to(sent)
-}
-
-// Bo has 20, 20 and 60.
-fn reply() -> Text { link_from_bo([over(0, 1, 1), over(2, 0, 3), over(2, 1, 3)]) }
 
 test "a reply comes in without the answers about a priority that was removed" {
   tab = chair_tab()
@@ -144,23 +130,12 @@ test "an old reply doesn't take back the second looks that were had since" {
   expect tab.is_visible("You already have all of its answers.")
 }
 
-test "the page says what replacing the decision would drop" {
-  tab = chair_tab()
-  rename(tab, "Cost", "Price")
-  tab.visit(reply())
-  expect tab.is_visible("You have 2 members and 3 answers here. Replacing drops them.")
-  tab.click("Add answers")
-  tab.visit(reply())
-  expect tab.is_visible("You have 2 members and 4 answers here. Replacing drops them.")
-}
-
-test "the page says that a link's options won't be added, and counts those that replacing drops" {
+test "the page says that a link's options won't be added" {
   warning = "Adding answers won't bring the link's options and scores."
   tab = open_tab(link_to(transport()))
   for step in ["Set up", "Remove Bo"] { tab.click(step) }
   tab.visit(link_to(transport()))
   expect tab.is_visible(warning)
-  expect tab.is_visible("You have 1 member, 3 answers and 3 options here. Replacing drops them.")
   tab.visit(link_to(transport().only("Bo")))
   tab.click(role(:checkbox))
   expect tab.is_visible("Add answers") and not tab.is_visible(warning)
@@ -211,4 +186,77 @@ test "a renamed member's reply is recognized once their old name is put back" {
   rename(tab, "Ann Lee", "Ann")
   tab.visit(link_to(transport().only("Ann")))
   expect tab.is_visible("You already have all of its answers.")
+}
+
+test "answers that are already here can be kept" {
+  sender = split_committee()
+  sender.click("Share")
+  address = copy_address(sender)
+  other = open_tab(address, browser: "phone")
+  expect bars(other) == bars(sender)
+  for step in [
+    "Set up",
+    "Remove Bo",
+    "Start weighing",
+    "Answer as Ann",
+    "Forget: Cost matters 2× as much as Speed",
+  ] {
+    other.click(step)
+  }
+
+  other.visit(address)
+  other.click("Bo: 2 answers coming in, none left out")
+  for step in ["Ann: 3 answers coming in, none left out", "Add answers", "Weigh"] {
+    other.click(step)
+  }
+
+  expect other.texts(css(".seats small")) == ["2/3", "1/3", "2/3"]
+}
+
+test "a damaged link says so, and changes nothing" {
+  tab = set_up(["Price"], [])
+  tab.visit("/#decision=eyJ0aXRs")
+  expect tab.is_visible("That link is damaged. It may have been cut short.")
+  expect tab.is_visible("Remove Price")
+}
+
+test "several members arrive at once, though the names here are in another order and case" {
+  sender = split_committee()
+  sender.click("Share")
+  other = open_tab("/", browser: "phone")
+  add_names(other, "New priority", ["quality", "cost", "speed"])
+  add_names(other, "New member", ["BO"])
+  other.visit(copy_address(sender))
+  other.click("Ann: 3 answers coming in, none left out")
+  other.click("Cy: 1 answer coming in, none left out")
+  other.click("Add answers")
+  expect other.texts(css("thead th")) == ["Priority", "Group", "BO", "Ann"]
+  expect other.texts(css("tbody td")).join(" ")
+    == "cost 40% 20% 60% quality 35% 60% 10% speed 25% 20% 30%"
+}
+
+test "a reply keeps the answers that its member has given here since the invitation" {
+  chair = start_three()
+  chair.click("Share")
+  phone = open_tab(copy_address(chair), browser: "phone")
+  answer(phone, [-2, -6, -3])
+  phone.click("Send my answers")
+  chair.click("Set up")
+  add_names(chair, "New priority", ["Looks"])
+  chair.click("Weigh")
+  answer(chair, [-5, 1])
+  chair.visit(copy_address(phone))
+  offered = chair.texts(css("dialog label:has([type=checkbox], select)"))
+  chair.click(role(:checkbox))
+  chair.click("Add answers")
+  expect chair.is_visible("Exactly 6 : 3 : 1 : 1 before rounding.")
+  expect offered == ["Ann: 3 answers coming in, none left out, changing 1 here"]
+}
+
+test "declining one link's answers doesn't decline those of a link that takes its place" {
+  tab = start_three(members: ["A"])
+  tab.visit(link_to(committee([[over(0, 1, 3)]])))
+  tab.click("A: 1 answer coming in, none left out")
+  tab.visit(link_to(committee([[over(0, 1, 3), over(2, 0, 2)]])))
+  expect tab.is_checked("A: 2 answers coming in, none left out")
 }

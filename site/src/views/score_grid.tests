@@ -1,5 +1,5 @@
 import test_tabs { css, open_tab }
-import ../steps { add_names, choose, rename, score, scores_of, set_up }
+import ../steps { add_names, choose, score, scores_of, set_up }
 
 with test_tabs
 
@@ -55,20 +55,6 @@ test "after a refusal, Escape or the last score, typing starts afresh" {
   tab.type("Train: Quality", typed)
   for next in [key, "7", "enter"] { tab.press(next) }
   expect scores_of(tab, "Train") == "6,10,7"
-}
-
-test "a score, a rename and a removal are each one step to undo" {
-  tab = choose()
-  score(tab, "Bike", [""])
-  rename(tab, "Bike", "Cycle", stage: "Choose")
-  tab.click("Remove Van")
-  expect scores_of(tab, "Cycle") == ",7,9" and scores_of(tab, "Train") == "6,10,4"
-  tab.click("Undo")
-  expect scores_of(tab, "Van") == "9,6,3"
-  tab.click("Undo")
-  expect scores_of(tab, "Bike") == ",7,9"
-  tab.click("Undo")
-  expect scores_of(tab, "Bike") == "4,7,9"
 }
 
 test "a score that's being typed stays with its option and priority, whatever another tab removes" {

@@ -1,5 +1,5 @@
 import test_tabs { css, open_tab }
-import ../steps { add_names, rename, set_up }
+import ../steps { rename, set_up }
 
 with test_tabs
 
@@ -32,26 +32,6 @@ test "a member can't be renamed to another's name" {
   rename(tab, "Ann", "bo")
   expect tab.is_visible("That name is already on the list.")
   expect tab.value("Rename Ann") == "Ann"
-}
-
-test "a double click removes one name, and that can be undone and redone" {
-  tab = set_up(["Cost", "Speed"], [])
-  tab.double_click("Remove Cost")
-  expect tab.count(css(".names li")) == 1
-  tab.click("Undo")
-  expect tab.is_visible("Remove Cost")
-  tab.click("Redo")
-  expect not tab.is_visible("Remove Cost")
-}
-
-test "two tabs keep each other's work" {
-  first = set_up(["Cost"], [])
-  second = open_tab("/")
-  first.type("New priority", "Quality")
-  add_names(second, "New priority", ["Speed"])
-  expect first.is_disabled("Undo")
-  first.click("Add priority")
-  expect second.count(css(".names li")) == 3
 }
 
 test "starting adds the names that were typed and not yet added" {

@@ -3,17 +3,6 @@ import ../steps { answer, ends, rename, start_three }
 
 with test_tabs
 
-test "members take turns, and a reload keeps the turn" {
-  tab = start_three(members: ["Ann", "Bo"])
-  answer(tab, [-2, -6, -3])
-  expect tab.is_visible("You've weighed every pair.")
-  tab.click("Hand over to Bo")
-  tab.reload()
-  answer(tab, [1])
-  expect tab.texts(css(".seats small")) == ["3/3", "1/3"]
-  expect tab.is_visible("Bo · pair 2 of 3")
-}
-
 test "saving twice, by mouse or keyboard, answers one question" {
   tab = start_three()
   tab.click("Tilt toward Cost")
@@ -91,26 +80,6 @@ test "a second look that makes an answer the worst offender doesn't settle it" {
   tab.focus("Tilt")
   for key in ["enter", "enter"] { tab.press(key) }
   expect tab.is_visible("1 circle") and ends(tab) == ["Cost", "Quality"]
-}
-
-test "a member keeps their turn when they, or someone else, are renamed" {
-  tab = start_three(members: ["Ann", "Bo"])
-  tab.click("Answer as Bo")
-  rename(tab, each("Ann", "Bo"), "Robin")
-  tab.click("Weigh")
-  answer(tab, [2])
-  expect tab.texts(css(".seats small")) == ["0/3", "1/3"]
-}
-
-test "undoing a rename doesn't give the turn to the first member" {
-  tab = start_three(members: ["Ann", "Bo"])
-  tab.click("Answer as Bo")
-  rename(tab, "Bo", "Robin")
-  for step in ["Undo", "Start weighing"] { tab.click(step) }
-  expect tab.is_visible("Who is answering?") and not tab.is_visible("Save answer")
-  tab.click("Answer as Bo")
-  answer(tab, [2])
-  expect tab.texts(css(".seats small")) == ["0/3", "1/3"]
 }
 
 // A person's names all begin alike, so the test can tell who's being asked.
