@@ -178,20 +178,29 @@ test "undoing two renames doesn't pass the turn to the member whose name was bor
   expect is_asking(tab)
 }
 
-// With so few names, one often passes from member to member. Y and Z are never touched, so there
-// are always several members.
+// With so few names, one often passes from member to member.
 type Name = a | b | c
 type Edit = rename(Name, Name) | remove(Name) | add(Name) | replace | undo | redo
 type Move = choose(Name) | here(Edit) | elsewhere(Edit)
 type Moves = List<Move> where it.size <= 8
 
-// The model knows who is who, whatever they're called. `people` has a number for each name.
+// The model knows who is who, whatever they're called. `people` has a number for each name, and
+// `bystanders` are further members, who are never touched.
 type People = Map<Name, Int>
-data Model { people: People, earlier: List<People> = [], later: List<People> = [] }
 
-fn committee_link() -> Text {
+data Model {
+  people: People,
+  bystanders: List<Text>,
+  earlier: List<People> = [],
+  later: List<People> = [],
+}
+
+fn Model.size(self) -> Int { @people.size + @bystanders.size }
+
+fn committee_link(bystanders: [Text]) -> Text {
   var made = committee([])
-  for name in ["a", "b", "Y", "Z"] { made.add_member(name) }
+  for name in ["a", "b"] { made.add_member(name) }
+  for name in bystanders { made.add_member(name) }
   link_to(made)
 }
 
@@ -215,7 +224,7 @@ fn Model.make(edit self, change: Edit, number: Int, tab: BrowserTab) {
       tab.type("What are you deciding?", "Decision {number}")
       tab.press("enter")
       @earlier.push(was)
-      tab.visit(committee_link())
+      tab.visit(committee_link(@bystanders))
       tab.click("Replace my decision")
       @people = newcomers(number)
     }
@@ -234,50 +243,80 @@ fn Model.make(edit self, change: Edit, number: Int, tab: BrowserTab) {
   if change is not :undo | :redo and @people != was { @earlier.push(was) }
 }
 
-fn expect_turn(turn: Name?, tab: BrowserTab) {
-  tab.click("Weigh")
-  expect tab.texts(css(".caption")) == [turn].filter_map(it => "{(try it).name} · pair 1 of 3")
-  expect is_asking(tab) == (turn is none)
+// Whom a tab last gave the turn to. They've left once their name has stopped being theirs.
+data Holder { name: Name, was_chosen: Bool, has_left: Bool = false }
+
+fn Model.follow(self, was: People, holder: Holder?) -> Holder? {
+  held = try holder
+  Holder { ..held, has_left: held.has_left or @people.get(held.name) != was.get(held.name) }
 }
 
-fn follow_the_turn(moves: [Move]) {
-  tab = open_tab(committee_link())
+fn Model.turn(self, holder: Holder?) -> Name? {
+  held = try holder
+  if held.has_left or not (held.was_chosen or @size() == 1) { none } else { held.name }
+}
+
+// Coming to the Weigh tab starts a lone member, unless the turn was last under a name that's gone.
+fn Model.come_to_weigh(self, holder: Holder?) -> Holder? {
+  is_name_gone = holder is some(held) and not @people.has(held.name)
+  if @size() != 1 or @turn(holder) is not none or is_name_gone { return holder }
+  Holder { name: @people.keys()[0], was_chosen: false }
+}
+
+fn Model.expect_turn(self, holder: Holder?, tab: BrowserTab) {
+  tab.click("Weigh")
+  turn = @turn(holder)
+  expect tab.texts(css(".caption")) == [turn].filter_map(it => "{(try it).name} · pair 1 of 3")
+  expect is_asking(tab) == (turn is none and @size() > 0)
+  if @size() == 0 { expect tab.is_visible("Nothing to weigh yet") }
+}
+
+fn follow_the_turn(moves: [Move], bystanders: List<Text>) {
+  tab = open_tab(committee_link(bystanders))
   tab.reload()
   other = open_tab("/")
-  var model = Model { people: newcomers(0) }, turn: Name? = none, place: Text? = none
+  var model = Model { people: newcomers(0), bystanders }
+  var holder: Holder? = none, stored: Text? = none
   for at, move in [Move.choose(:a)] + moves {
-    was = copy model.people
+    (was, turn) = (copy model.people, model.turn(holder))
     match move {
       :choose(name) => if was.has(name) {
         for step in ["Weigh", "Answer as {name.name}"] { tab.click(step) }
-        turn = name
+        holder = Holder { name, was_chosen: true }
       }
       :here(change) => model.make(change, at, tab)
       :elsewhere(change) => model.make(change, at, other)
     }
 
     // It stays while the same person has the name, and follows a rename that's made in this tab.
-    if move is :here(:rename(from, to)) and turn == from and not was.has(to) {
-      turn = to
-    } else if turn is some(name) and model.people.get(name) != was.get(name) {
-      turn = none
+    holder = match move {
+      :here(:rename(from, to)) if turn == from and not was.has(to) =>
+        holder.map(held => Holder { ..held, name: to })
+      :here(:replace) => none
+      else => model.follow(was, holder)
     }
 
-    expect_turn(turn, tab)
-    if move is not :elsewhere(_) { place = tab.stored(:tab, "place") }
+    if move is :here(_) { holder = model.come_to_weigh(holder) }
+    model.expect_turn(holder, tab)
+    if move is not :elsewhere(_) { stored = tab.stored(:tab, "place") }
   }
 
   // It's the same if the tab was asleep during the other's last edits, and only sees their sum.
-  tab.store(:tab, "place", place else panic("a member was chosen"))
+  tab.store(:tab, "place", stored else panic("a member was chosen"))
   tab.reload()
-  expect_turn(turn, tab)
+  model.expect_turn(holder, tab)
 }
 
 test "a turn stays with its member, or else is nobody's, whatever becomes of their name" (
   moves: Moves,
 ) {
   set_time_limit(120s)
-  follow_the_turn(moves)
+  follow_the_turn(moves, ["Y", "Z"])
+}
+
+test "so it does on a list that can shrink to one member or none" (moves: Moves) {
+  set_time_limit(120s)
+  follow_the_turn(moves, [])
 }
 
 test "a turn doesn't go with a name that changes hands" {
@@ -293,5 +332,18 @@ test "a turn doesn't go with a name that changes hands" {
       + [:here(:redo), :here(:redo)],
   ]
 
-  follow_the_turn(ways[each(0..ways.size)])
+  follow_the_turn(ways[each(0..ways.size)], ["Y", "Z"])
+}
+
+test "a turn doesn't go to whoever is left on the list" {
+  set_time_limit(120s)
+  ways: List<List<Move>> = [
+    [:here(:remove(:a)), :here(:remove(:b)), :here(:undo), :here(:undo)],
+    [:here(:remove(:b)), :here(:remove(:a)), :here(:undo), :here(:undo), :here(:redo)],
+    [:choose(:b), :elsewhere(:remove(:b)), :elsewhere(:rename(:a, :c)), :elsewhere(:remove(:c))],
+    [:elsewhere(:remove(:b)), :elsewhere(:rename(:a, :c)), :elsewhere(:undo), :elsewhere(:undo)],
+    [:here(:add(:c)), :choose(:c), :here(:remove(:a)), :here(:remove(:c)), :here(:undo)],
+  ]
+
+  follow_the_turn(ways[each(0..ways.size)], [])
 }

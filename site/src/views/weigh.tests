@@ -1,5 +1,5 @@
-import test_tabs { BrowserTab, css, open_tab }
-import ../steps { answer, ends, rename, start_three }
+import test_tabs { css }
+import ../steps { answer, ends, start_three }
 
 with test_tabs
 
@@ -80,45 +80,4 @@ test "a second look that makes an answer the worst offender doesn't settle it" {
   tab.focus("Tilt")
   for key in ["enter", "enter"] { tab.press(key) }
   expect tab.is_visible("1 circle") and ends(tab) == ["Cost", "Quality"]
-}
-
-// A person's names all begin alike, so the test can tell who's being asked.
-type Person = ann | bo | cy
-type Edit = rename(Person) | remove(Person) | undo | redo
-type Edits = List<(Bool, Edit)> where it.size <= 5
-
-fn name_of(person: Person, tab: BrowserTab) -> Text? {
-  ["{person.name}", "{person.name} 2"].first_where(name => tab.is_visible("Remove {name}"))
-}
-
-fn make(change: Edit, tab: BrowserTab) {
-  tab.click("Set up")
-  match change {
-    :rename(person) => if name_of(person, tab) is some(name) {
-      rename(tab, name, if name == person.name { "{name} 2" } else { person.name })
-    }
-    :remove(person) => if name_of(person, tab) is some(name) { tab.click("Remove {name}") }
-    :undo => if not tab.is_disabled("Undo") { tab.click("Undo") }
-    :redo => if not tab.is_disabled("Redo") { tab.click("Redo") }
-  }
-
-  tab.click("Weigh")
-}
-
-test "no edit, in this tab or another, passes the turn to someone else" (
-  chosen: Person?,
-  edits: Edits,
-) {
-  set_time_limit(120s)
-  tab = start_three(members: ["ann", "bo", "cy"])
-  other = open_tab("/")
-  if chosen is some(person) { tab.click("Answer as {person.name}") }
-  asked = (chosen else :ann).name
-  expect tab.texts(css(".caption")) == ["{asked} · pair 1 of 3"]
-  for (is_here, change) in edits {
-    make(change, if is_here { tab } else { other })
-    captions = tab.texts(css(".caption"))
-    expect captions.all(caption => caption.starts_with(asked))
-    expect tab.is_visible(css(".empty")) == captions.is_empty()
-  }
 }
