@@ -53,15 +53,30 @@ test "members take turns, and a reload keeps the turn" {
   expect tab.is_visible("Bo · pair 2 of 3")
 }
 
+test "the hand-over goes round to the next member who has pairs left" {
+  tab = start_three(members: ["Ann", "Bo", "Cy"])
+  answer(tab, [-2, -6, -3])
+  tab.click("Answer as Cy")
+  answer(tab, [1, 3, 3])
+  expect tab.is_visible("Hand over to Bo")
+}
+
 test "a lone member starts at once" {
   tab = set_up(three, ["Ann"])
   tab.click("Start weighing")
   expect tab.is_visible("Ann · pair 1 of 3")
 }
 
-test "a lone member starts at once, though the turn was last another's" {
+test "if the turn was last a removed member's, the Weigh tab asks, and Start weighing doesn't" {
   tab = set_up(three, ["Ann", "Bo"])
-  for step in ["Weigh", "Answer as Bo", "Set up", "Remove Bo", "Start weighing"] { tab.click(step) }
+  for step in ["Weigh", "Answer as Bo", "Set up", "Remove Bo"] { tab.click(step) }
+  if each(false, true) {
+    tab.click("Weigh")
+    expect is_asking(tab)
+    tab.click("Set up")
+  }
+
+  tab.click("Start weighing")
   expect tab.is_visible("Ann · pair 1 of 3")
 }
 
@@ -76,6 +91,34 @@ test "a turn that an earlier version of the page saved is kept" {
   tab.store(:tab, "place", `{"stage":"weigh","member":"Bo"}`)
   tab.reload()
   expect tab.is_visible("Bo · pair 1 of 3")
+}
+
+test "so is one whose name had left the list and come back" {
+  tab = open_tab("/")
+  tab.store(
+    :unsent,
+    "decision",
+    `{"title":"","priorities":["Cost","Speed","Quality"],"members":[`
+      + `{"name":"Ann","answers":[]},`
+      + `{"name":"Bo","answers":[{"heavier":0,"lighter":1,"times":2,"is_confirmed":false}]}`
+      + `],"options":[]}`,
+  )
+  tab.store(:unsent, "tenures", `{"replacements":0,"departures":{"bo":1,"bob":1}}`)
+  tab.store(:tab, "place", `{"stage":"weigh","member":"Bo","tenure":[0,1],"is_by_default":false}`)
+  tab.reload()
+  expect tab.is_visible("Bo · pair 2 of 3") and tab.texts(css(".seats small")) == ["0/3", "1/3"]
+}
+
+test "a lone member who is renamed only keeps the turn when another joins if they've answered" {
+  var invitation = committee([])
+  invitation.add_member("Ann")
+  tab = open_tab(link_to(invitation))
+  has_answered = each(false, true)
+  if has_answered { answer(tab, [-2]) }
+  rename(tab, "Ann", "Anna")
+  add_names(tab, "New member", ["Bo"])
+  tab.click("Weigh")
+  expect if has_answered { tab.is_visible("Anna · pair 2 of 3") } else { is_asking(tab) }
 }
 
 test "a lone member who has answered keeps the turn when another joins" {

@@ -2,7 +2,10 @@
 import test_tabs { BrowserTab, css, open_tab }
 import ./rules/answers { Answer }
 import ./rules/samples { committee, over }
-import ./steps { add_names, answer, choose, link_to, rename, score, scores_of, set_up, start_three }
+import ./steps {
+  add_names, answer, chair_tab, choose, link_to, rename, reply, score, scores_of, set_up,
+  start_three,
+}
 
 with test_tabs
 
@@ -72,6 +75,16 @@ test "Undo and Redo stop at another member's answer" {
   tab.click("Undo")
   expect tab.texts(css(".said"))
     == ["Cost matters 2× as much as Speed", "Cost matters 6× as much as Quality"]
+}
+
+test "adding a link's answers can be undone and redone in anyone's turn" {
+  tab = chair_tab()
+  tab.visit(reply())
+  tab.click("Add answers")
+  for (step, bo) in [("Weigh", "3/3"), ("Undo", "0/3"), ("Redo", "3/3")] {
+    tab.click(step)
+    expect tab.texts(css(".seats small")) == ["3/3", bo] and tab.is_visible("Thank you, Ann")
+  }
 }
 
 type Move = hand_over | save | keep | forget | add_member | undo | redo

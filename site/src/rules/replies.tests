@@ -25,6 +25,20 @@ test "an offer counts just the answers here whose tilt it would change" {
   expect offers.find(mine, theirs, Matches()).map(offer => offer.changes.size) == [1]
 }
 
+test "a repeated answer is only offered for its second look, or if it's level and turned round" {
+  level = over(0, 1, 1)
+  kept = Answer { ..level, is_confirmed: true }
+  for (here, sent, is_offered) in [
+    (level, level, false),
+    (kept, level, false),
+    (level, kept, true),
+    (level, over(1, 0, 1), true),
+  ] {
+    found = offers.find(committee([[here]]), committee([[sent]]), Matches())
+    expect found.size == Int(is_offered) and found.all(offer => offer.changes.is_empty())
+  }
+}
+
 test "a circle that's only made by adding a link's answers has had no second look" {
   round = [over(0, 1, 2), over(1, 2, 3), over(2, 0, 4)]
   kept = round.map(answer => Answer { ..answer, is_confirmed: true })

@@ -1,7 +1,26 @@
-import test_tabs
-import ../steps { add_names, choose, download, score }
+import test_tabs { css }
+import ../rules/samples { add_scored, transport }
+import ../steps { add_names, choose, download, score, standings }
 
 with test_tabs
+
+test "a winner is named over two that share a place, and one that can't catch up" {
+  var made = transport()
+  made.remove_option(2)
+  add_scored(edit made, "Truck", [90, 60, 30])
+  add_scored(edit made, "Bus", [10, 10, none])
+  tab = choose(made)
+  expect tab.is_visible("Bike wins by 3.5")
+  expect tab.has_text(
+    css(".verdict"),
+    "That's over the next ranked option, and none with a blank can catch up.",
+  )
+  expect standings(tab) == ["1 Bike 65.0", "2 Van 61.5", "2 Truck 61.5", "Bus 6.5 to 41.5"]
+  expect tab.texts(css(".tips li")) == [
+    "Cost up to 44%, from 40%: Van and Truck share the lead",
+    "Quality down to 30%, from 35%: Van and Truck share the lead",
+  ]
+}
 
 test "the file has the options in ranked order" {
   tab = choose()

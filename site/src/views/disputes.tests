@@ -1,5 +1,6 @@
 import test_tabs { css, open_tab }
-import ../rules/samples { three_ms }
+import ../rules/questions
+import ../rules/samples { committee, over, three_ms }
 import ../steps { answer, link_to, split_committee, start_three }
 
 expect lanes_for([10, 10, 12, 30].map(percent => Mark { member: "", percent }), 50) == [0, 1, 2, 0]
@@ -15,6 +16,20 @@ test "disagreements are listed from the widest down" with test_tabs {
   expect tab.texts(css(".dispute .badge")) == ["18× apart", "2× apart"]
   expect tab.texts(css(".dispute p"))[1] == "Bo: Quality matters 3× as much as Cost"
   expect tab.texts(css(".dispute text")).join("") == "61132111"
+}
+
+test "just the widest five questions are to be talked over" with test_tabs {
+  var made = committee([[], []])
+  for name in ["Safety", "Comfort", "Range"] { made.add_priority(name) }
+  for pair in questions.all_pairs(6) {
+    made.record(0, over(pair.left, pair.right, 2))
+    made.record(1, over(pair.right, pair.left, if pair.left == 4 { 9 } else { 2 }))
+  }
+
+  tab = open_tab(link_to(made))
+  expect tab.texts(css(".dispute h3"))[0] == "Comfort or Range?"
+  expect tab.texts(css(".dispute .badge"))
+    == ["18× apart", "4× apart", "4× apart", "4× apart", "4× apart"]
 }
 
 test "marks are drawn where their weights are on the scale" with test_tabs {

@@ -1,5 +1,5 @@
 import test_tabs { css, open_tab }
-import ../rules/samples { over, three_ms }
+import ../rules/samples { committee, over, three_ms }
 import ../steps { answer, download, link_to, split_committee, start_three }
 
 with test_tabs
@@ -11,6 +11,14 @@ test "the table and its download have each member's percentages" {
     == "Cost 40% 60% 20% Quality 35% 10% 60% Speed 25% 30% 20%"
   expect download(tab)
     == ["Priority,Group %,Ann %,Bo %", "Cost,40,60,20", "Quality,35,10,60", "Speed,25,30,20"]
+}
+
+test "the table sorts by the group's percentages as numbers, and not by a member's" {
+  tab = open_tab(link_to(committee([[over(0, 1, 2), over(1, 2, 4)]])))
+  tab.click("Results")
+  expect tab.texts(css("th button")) == ["Priority", "Group"]
+  tab.click(css("th button", text: "Group"))
+  expect tab.texts(css("tbody tr")) == ["Quality 8% 8%", "Speed 31% 31%", "Cost 61% 61%"]
 }
 
 test "a member's circles are in the results, and lead back to the question" {
