@@ -2,7 +2,8 @@ import icons { Icon }
 import widgets/tabs
 import widgets/toasts
 import widgets/tooltips
-import ./desk { Stage }
+import ./desk
+import ./this_tab { Stage }
 import ./views/arrival { Arrival }
 import ./views/choose { Choose }
 import ./views/results { Results }
@@ -21,8 +22,8 @@ view Page() {
         id="stages"
         aria-label="Stages"
         items={Stage.all}
-        selected={desk.stage}
-        on.select={desk.go_to(value)}
+        selected={this_tab.stage}
+        on.select={this_tab.go_to(value)}
       >
         view label(stage) { {stage.label} }
       </tabs.Tabs>
@@ -57,9 +58,9 @@ view Page() {
         </p>
       }
       // It goes at the first edit, so above a field it would pull the page from under a click.
-      if desk.is_example and desk.stage is :weigh | :results { <ExampleNotice/> }
+      if desk.is_example and this_tab.stage is :weigh | :results { <ExampleNotice/> }
       <tabs.Panel id="stages">
-        match desk.stage {
+        match this_tab.stage {
           :set_up => <SetUp/>
           :choose => <Choose/>
           _ if not desk.decision.is_ready() => <NotReady/>
@@ -80,6 +81,6 @@ view NotReady() {
   <section class="card empty">
     <h1>"Nothing to weigh yet"</h1>
     <p>"A decision needs at least two priorities and one member."</p>
-    <button class="primary" on.click={desk.go_to(:set_up)}>"Set it up"</button>
+    <button class="primary" on.click={this_tab.go_to(:set_up)}>"Set it up"</button>
   </section>
 }

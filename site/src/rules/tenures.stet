@@ -4,7 +4,8 @@ import json { Json }
 import unicode
 
 // How many times the decision has been replaced, and how many times since then the name has left.
-pub type Tenure = (Int, Int)
+pub data Tenure { replacements: Int, departures: Int }
+pub Tenure is Ordered
 
 // A name goes by its key, which is the same for each way of spelling it.
 pub type Tenures { replacements: Int = 0, departures: Map<Text, Int> = Map() }
@@ -14,7 +15,9 @@ pub fn Tenures.new() -> Tenures { Tenures {} }
 
 pub fn Tenures.current(self, name: Str) -> Tenure { @under(unicode.name_key(name)) }
 
-fn Tenures.under(self, key: Str) -> Tenure { (@replacements, @departures.get(key) else 0) }
+fn Tenures.under(self, key: Str) -> Tenure {
+  Tenure { replacements: @replacements, departures: @departures.get(key) else 0 }
+}
 
 // Notes an edit that took the list of members' names from `was` to `now`.
 pub fn Tenures.note_edit(edit self, was: [Text], now: [Text]) {
@@ -31,7 +34,9 @@ pub fn Tenures.note_edit(edit self, was: [Text], now: [Text]) {
   gone = keys_of(was).filter(key => not staying.has(key))
   for at, departed in gone {
     invariant every key: Text {
-      @under(key) == (old @replacements, (old @under(key)).1 + gone[..at].count(it => it == key))
+      @under(key).replacements == old @replacements
+        and @under(key).departures
+          == (old @under(key)).departures + gone[..at].count(it => it == key)
     }
 
     @departures.get_or_insert(departed, 0) += 1

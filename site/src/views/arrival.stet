@@ -9,6 +9,7 @@ import ../rules/matching { Matches }
 import ../rules/offers { Change, Offer, Ticks }
 import ../rules/replies
 import ../rules/wording
+import ../this_tab
 import ./share { LossWarning }
 
 pub view Arrival() {
@@ -50,7 +51,7 @@ view Choice(theirs: Decision, on.close) {
   fn add_answers() {
     (sent, chosen, ticked) = (theirs, @matches, @ticks)
     desk.change(it => replies.add(edit it, sent, chosen, ticked))
-    desk.go_to(:results)
+    this_tab.go_to(:results)
     on.close()
   }
 

@@ -4,6 +4,7 @@ import icons { Icon }
 import ../desk
 import ../rules/group
 import ../rules/score_sheet
+import ../this_tab
 import ./favorites { Favorites }
 import ./name_list { NameList, NewName }
 import ./score_grid { ScoreGrid }
@@ -54,7 +55,7 @@ pub view Choose() {
         <section class="card empty">
           <h2>"No totals yet"</h2>
           <p>"They appear with the weights, once a member's answers connect every priority."</p>
-          <button class="primary" on.click={desk.go_to(:weigh)}>"Go on weighing"</button>
+          <button class="primary" on.click={this_tab.go_to(:weigh)}>"Go on weighing"</button>
         </section>
       }
     }

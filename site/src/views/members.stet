@@ -2,11 +2,11 @@
 import browser
 import icons { Icon }
 import extra/data_table
-import ../desk
 import ../rules/circles
 import ../rules/decision { Member }
 import ../rules/group { Group }
 import ../rules/summary { Row }
+import ../this_tab
 import ./findings { CircleList }
 import ./paper_table { Cell, PaperRow, PaperTable }
 
@@ -68,7 +68,7 @@ pub view MemberCircles(names: List<Text>, member: Member) {
           "{member.name} has {found.size.with_noun("circle", "circles")} of contradictory answers"
         </button>
       </h2>
-      <button on.click={desk.hand_to(member.name)}>"Review as {member.name}"</button>
+      <button on.click={this_tab.hand_to(member.name)}>"Review as {member.name}"</button>
     </header>
     if @is_open {
       <CircleList names={names} answers={member.answers} found={found}/>

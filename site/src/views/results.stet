@@ -1,6 +1,7 @@
 // The third stage, with the group's weights and its disagreements.
 import ../desk
 import ../rules/group { Group }
+import ../this_tab
 import ./disputes { Splits, Spreads }
 import ./findings { WeightBars }
 import ./members { MemberCircles, MemberTable }
@@ -24,7 +25,7 @@ pub view Results() {
       <section class="card empty">
         <h2>"No weights yet"</h2>
         <p>"They appear once a member's answers connect every priority to the rest."</p>
-        <button class="primary" on.click={desk.go_to(:weigh)}>"Go on weighing"</button>
+        <button class="primary" on.click={this_tab.go_to(:weigh)}>"Go on weighing"</button>
       </section>
     }
     for member in desk.decision.members key member.name {

@@ -3,6 +3,7 @@ import unicode
 import ../desk
 import ../rules/decision { max_title_length }
 import ../rules/questions { pair_count }
+import ../this_tab
 import ./name_list { NameList, NewName }
 import ./welcome { Welcome }
 
@@ -22,7 +23,7 @@ pub view SetUp() {
 
     if not @new_member.text.is_blank() { @new_member = name_list.add(:member, @new_member.text) }
     if not (@new_priority.text.is_blank() and @new_member.text.is_blank()) { return }
-    if desk.decision.is_ready() { desk.start_weighing() } else { @was_too_soon = true }
+    if desk.decision.is_ready() { this_tab.start_weighing() } else { @was_too_soon = true }
   }
 
   <div class="screen">

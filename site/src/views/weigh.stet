@@ -5,6 +5,7 @@ import ../rules/answers { Answer, Pair, answer_to }
 import ../rules/decision { Member }
 import ../rules/doubts
 import ../rules/questions { pair_count }
+import ../this_tab
 import ./answer_table { AnswerTable }
 import ./findings { AnswerMap, OwnCircles, OwnWeights }
 import ./question { Question }
@@ -18,7 +19,7 @@ pub view Weigh() {
       <h1>{desk.title}</h1>
       <Seats/>
     </header>
-    if desk.seat is some(seat) {
+    if this_tab.seat is some(seat) {
       member = desk.decision.members[seat]
       // A half-made answer must never pass to another member, or to other priorities.
       <Interview
@@ -43,8 +44,8 @@ view Seats() {
     for seat, member in desk.decision.members key seat {
       <button
         aria-label="Answer as {member.name}"
-        aria-pressed={seat == desk.seat}
-        on.click={desk.hand_to(member.name)}
+        aria-pressed={seat == this_tab.seat}
+        on.click={this_tab.hand_to(member.name)}
       >
         <Avatar class="wide-only" name={member.name}/>
         {member.name}
@@ -144,11 +145,11 @@ view Finished(seat: Size, member: Member, on.resume) {
         <button on.click={on.resume()}>"Go back to what I skipped"</button>
       }
       <button on.click={@is_sharing = true}>"Send my answers"</button>
-      <button class.primary={waiting is none} on.click={desk.go_to(:results)}>
+      <button class.primary={waiting is none} on.click={this_tab.go_to(:results)}>
         "See the results"
       </button>
       if waiting is some(next) {
-        <button class="primary" on.click={desk.hand_to(next)}>"Hand over to {next}"</button>
+        <button class="primary" on.click={this_tab.hand_to(next)}>"Hand over to {next}"</button>
       }
     </div>
   </section>

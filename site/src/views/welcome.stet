@@ -1,9 +1,10 @@
 // Says what the page is for, with a seesaw to play on.
 import widgets/dialog
-import ../desk { Stage }
+import ../desk
 import ../rules/answers { Pair, Tilt }
 import ../rules/decision { Decision }
 import ../rules/example
+import ../this_tab { Stage }
 import ./seesaw { Seesaw }
 import ./share { LossWarning }
 
