@@ -3,6 +3,7 @@ import widgets/tabs
 import widgets/toasts
 import widgets/tooltips
 import ./desk
+import ./history
 import ./this_tab { Stage }
 import ./views/arrival { Arrival }
 import ./views/choose { Choose }
@@ -32,8 +33,8 @@ view Page() {
           class="ghost icon"
           aria-label="Undo"
           data-tip="Undo"
-          disabled={not desk.can_undo}
-          on.click={desk.step_back()}
+          disabled={not history.can_undo}
+          on.click={history.step_back()}
         >
           <Icon name={icons.undo_2}/>
         </button>
@@ -41,8 +42,8 @@ view Page() {
           class="ghost icon"
           aria-label="Redo"
           data-tip="Redo"
-          disabled={not desk.can_redo}
-          on.click={desk.step_forward()}
+          disabled={not history.can_redo}
+          on.click={history.step_forward()}
         >
           <Icon name={icons.redo_2}/>
         </button>

@@ -1,6 +1,6 @@
-// The saved decision, and its history.
+// What the tabs share: the saved decision, and the steps that change it.
 import storage
-import extra/undo
+import ./history
 import ./rules/answers { Answer, Pair }
 import ./rules/decision { Decision }
 import ./rules/example
@@ -8,20 +8,13 @@ import ./rules/tenures { Tenures }
 import ./rules/turns { Roster }
 import ./this_tab { Stage }
 
-live saved =
-  storage.slot("decision", Decision(), area: :unsent, on.outside_change: @history.clear())
+// An answer's step saves, keeps or forgets it.
+pub type Step = answer(seat: Size) | replacement | other
 
-// The tabs share this, and Undo never winds it back.
+live saved = storage.slot("decision", Decision(), area: :unsent, on.outside_change: history.clear())
+
+// Undo never winds this back.
 live tenures = storage.slot("tenures", Tenures(), area: :unsent)
-
-// What made a version. An answer's step saves, keeps or forgets it.
-type Step = answer(seat: Size) | replacement | other
-
-// The decision is frozen so that the history is cheap to copy.
-data Version { decision: Frozen<Decision>, made_by: Step }
-
-var history = undo.History<Version>.new(max_steps: 200)
-var last_step = Step.other
 
 pub live decision = @saved.value
 pub live title = if @decision.title.is_empty() { "What matters most?" } else { @decision.title }
@@ -29,44 +22,34 @@ pub live roster = Roster { names: @decision.member_names(), tenures: @tenures.va
 pub live is_example = example.is_office(@decision)
 pub live has_own_work = @decision != Decision() and not @is_example
 pub live is_unreadable = @saved.is_unreadable
-pub live can_undo = @history.can_undo() and is_allowed(@last_step)
-pub live can_redo = @history.can_redo() and is_allowed(next_step(copy @history))
 
-// On Weigh, an answer can only be undone or redone in its own member's turn.
-fn is_allowed(step: Step) -> Bool {
-  if step is :answer(author) and this_tab.stage == :weigh { author == this_tab.seat } else { true }
-}
-
-// The only way to see the next version is to redo it, so this does that on a copy.
-fn next_step(take trial: undo.History<Version>) -> Step {
-  var next = Version { decision: Frozen.of(Decision()), made_by: :other }
-  trial.redo(edit next)
-  next.made_by
-}
-
-// Saves a change as one step that can be undone.
-pub fn change<E>(make_change: pure fn(edit Decision) fails E, step: Step = :other) fails E {
+// Nothing else writes the decision, so a name can't leave the list without ending its tenure. This
+// returns the decision as it was, or none if nothing changed.
+fn save<E>(make_change: pure fn(edit Decision) fails E, step: Step) -> Decision? fails E {
   before = @saved.change(it => {
     was = copy it
     make_change(edit it)
     was
   })
 
-  if before == @saved.value { return }
-  end_tenures(before, step)
-  @history.record(Version { decision: Frozen.of(before), made_by: @last_step })
-  @last_step = step
-}
-
-// This follows each step, whether it's taken, undone or redone.
-fn end_tenures(before: Decision, step: Step) {
-  (was, now) = (before.member_names(), @saved.value.member_names())
+  if before == @saved.value { return none }
+  (had, has) = (before.member_names(), @saved.value.member_names())
   if step == :replacement {
     @tenures.change(it => it.note_replacement())
-  } else if was != now {
-    @tenures.change(it => it.note_edit(was, now))
+  } else if had != has {
+    @tenures.change(it => it.note_edit(had, has))
   }
+
+  before
 }
+
+// Saves a change as one step that can be undone.
+pub fn change<E>(make_change: pure fn(edit Decision) fails E, step: Step = :other) fails E {
+  if save(make_change, step) is some(before) { history.record(before, step) }
+}
+
+// Saves the version that undoing or redoing a step leads to.
+pub fn restore(version: Decision, crossed: Step) { _ = save(it => it = version, crossed) }
 
 pub fn give(member: Size, answer: Answer) {
   change(it => it.give(member, answer), step: :answer(member))
@@ -89,26 +72,4 @@ pub fn open(next: Decision, first_stage: Stage) {
   change(it => it = next, step: :replacement)
   this_tab.note(:replacement)
   this_tab.go_to(first_stage)
-}
-
-pub fn step_back() {
-  var version = current_version()
-  if @history.undo(edit version) { restore(version, @last_step) }
-}
-
-pub fn step_forward() {
-  var version = current_version()
-  if @history.redo(edit version) { restore(version, version.made_by) }
-}
-
-fn current_version() -> Version {
-  Version { decision: Frozen.of(@saved.value), made_by: @last_step }
-}
-
-// `crossed` is the step between that version and this.
-fn restore(version: Version, crossed: Step) {
-  before = copy @saved.value
-  @saved.set(version.decision)
-  end_tenures(before, crossed)
-  @last_step = version.made_by
 }

@@ -33,6 +33,21 @@ test "a double click removes one name, and that can be undone and redone" {
   expect not tab.is_visible("Remove Cost")
 }
 
+test "Undo and Redo work, and still end a turn, while the browser refuses to save" {
+  tab = start_three(members: ["Ann", "Bo"])
+  tab.set_storage_full(true)
+  answer(tab, [-2, -6])
+  for (step, count) in [("Undo", "1/3"), ("Undo", "0/3"), ("Redo", "1/3")] {
+    tab.click(step)
+    expect tab.texts(css(".seats small")) == [count, "0/3"]
+  }
+
+  rename(tab, "Bo", "Bob")
+  rename(tab, "Ann", "Bo")
+  for step in ["Undo", "Undo", "Weigh"] { tab.click(step) }
+  expect tab.is_visible("Answer as Ann") and tab.is_visible("Who is answering?")
+}
+
 test "removing a name promises nothing of Undo" {
   tab = choose()
   (stage, name, lost) = each(
