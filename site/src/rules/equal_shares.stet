@@ -1,16 +1,8 @@
 // Rounds shares so that priorities of equal weight show the same percentage.
 //
 // Shares and distances are whole numbers in which one point is the sum of the weights' parts.
+import ./equality { are_equal, is_more }
 import ./weights { Weights }
-
-// `a` is more than `b`, and by over a millionth of a point if the weights aren't exact.
-spec fn is_more(a: Int, b: Int, by: Weights) -> Bool {
-  a > b and (by.is_exact or (a - b) * 1_000_000 > by.parts.sum())
-}
-
-spec fn are_equal(a: Int, b: Int, by: Weights) -> Bool {
-  not is_more(a, b, by) and not is_more(b, a, by)
-}
 
 pub spec fn shows_equals_alike(shown: [Int], by: Weights) -> Bool {
   shown.size == by.parts.size and every a in 0..shown.size {

@@ -4,8 +4,9 @@
 // So nothing is rounded until it's shown.
 import ./answers { max_priorities }
 import ./compromise
+import ./equality { is_more, is_more_in }
 import ./scores { Score, top_score }
-import ./weights { Weights, tie_precision }
+import ./weights { Weights }
 
 pub type Figure = Int where 0 <= it <= top_score * max_priorities * compromise.most_parts
 
@@ -51,31 +52,38 @@ pub proof fn better_totals_more(a: [Score], b: [Score], by: Weights) {
 pub fn exceeds(a: Figure, b: Figure, by: Weights) -> Bool {
   claim never panics
   claim terminates
-  claim result == (a > b and (by.is_exact or (a - b) * 1_000_000 > by.parts.sum()))
+  claim result == is_more(a, b, by)
 
   a - b > by.slack()
 }
 
+// The figure is less than this many twentieths of a point, and doesn't count as equal to them.
+spec fn is_under(twentieths: Int, figure: Int, by: Weights) -> Bool {
+  point = by.parts.sum()
+  is_more_in(20 * point, twentieths * point, 20 * figure, by)
+}
+
+// Rounding to a tenth turns on half of one, which is a twentieth.
+const twentieths_per_point = 20
+
+// How many whole twentieths of a point a figure reaches, or is equal to.
+fn twentieths_in(figure: Figure, by: Weights) -> Int {
+  point = by.parts.sum()
+  (twentieths_per_point * figure + by.slack_for(twentieths_per_point * point)) / point
+}
+
 // The nearest whole number of tenths of a point, with halves rounded up.
 pub fn tenths(figure: Figure, by: Weights) -> Int {
-  spec point = by.parts.sum()
-
-  // In millionths of a point, with one more allowed if the weights aren't exact.
-  spec lifted = 1_000_000 * figure + (if by.is_exact { 0 } else { point })
   claim never panics
-  claim (100_000 * result - 50_000) * point <= lifted < (100_000 * result + 50_000) * point
+  claim not is_under(2 * result - 1, figure, by) and is_under(2 * result + 1, figure, by)
 
-  sum = by.parts.sum()
-  allowance = if by.is_exact { 0 } else { 20 * sum / tie_precision }
-  (20 * figure + sum + allowance) / (2 * sum)
+  (twentieths_in(figure, by) + 1) / 2
 }
 
 pub fn is_under_a_tenth(figure: Figure, by: Weights) -> Bool {
-  spec point = by.parts.sum()
-  claim result == (1_000_000 * figure + (if by.is_exact { 0 } else { point }) < 100_000 * point)
+  claim result == is_under(2, figure, by)
 
-  sum = by.parts.sum()
-  sum - 10 * figure > if by.is_exact { 0 } else { 10 * sum / tie_precision }
+  twentieths_in(figure, by) < 2
 }
 
 pub fn write(figure: Figure, by: Weights) -> Text {

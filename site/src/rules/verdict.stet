@@ -1,4 +1,5 @@
 // Says whether there's a winner yet.
+import ./equality { is_more }
 import ./ranking { Standing, are_sized, rank }
 import ./scores { Option, Score, top_score }
 import ./totals { Figure, exceeds, weighted }
@@ -83,7 +84,7 @@ pub fn decide(options: [Option], by: Weights) -> Verdict {
     every other in ranked {
       other.option == own.option
         or not is_safe(own.option, options, by)
-        or is_lead(own.total - other.total, by)
+        or is_more(own.total, other.total, by)
     }
   }
 
@@ -122,11 +123,7 @@ spec fn is_safe(leader: Size, options: [Option], by: Weights) -> Bool {
 }
 
 spec fn beats(a: [Score], b: [Score], by: Weights) -> Bool {
-  is_lead(weighted(a, by) - weighted(b, by), by)
-}
-
-spec fn is_lead(gap: Int, by: Weights) -> Bool {
-  gap > 0 and (by.is_exact or gap * 1_000_000 > by.parts.sum())
+  is_more(weighted(a, by), weighted(b, by), by)
 }
 
 // However the blanks are filled in, no other option equals or beats one that's called the winner.

@@ -2,13 +2,14 @@
 import ./answers { Answer, Count, are_within, max_priorities }
 import ./compromise
 import ./equal_shares { is_best, is_fair, shows_equals_alike }
+import ./equality { are_equal }
 import ./exact { fits, is_consistent }
 import ./islands { is_connected }
 
 type Points = Decimal(0)
 
 // Weights that aren't exact tie to within a millionth of a point, which is far above their error.
-pub const tie_precision = 1_000_000
+const tie_precision = 1_000_000
 
 // Only the ratios between the parts mean anything.
 pub type Weights { pub readonly parts: List<Int>, pub readonly is_exact: Bool }
@@ -48,10 +49,13 @@ pub fn average(count: Count, all: [Weights]) -> Weights {
   Weights { parts: means.map(mean => compromise.to_parts(mean.round_to(12))), is_exact: false }
 }
 
-// The most by which two figures can differ and be equal, where a point is the sum of the parts.
-pub fn Weights.slack(self) -> Int {
-  if @is_exact { 0 } else { @parts.sum() / tie_precision }
+// The most by which two figures can differ and be equal, if one point is `point` in their units.
+pub fn Weights.slack_for(self, point: Int) -> Int {
+  if @is_exact { 0 } else { point / tie_precision }
 }
+
+// The same for the usual units, in which a point is the sum of the parts.
+pub fn Weights.slack(self) -> Int { @slack_for(@parts.sum()) }
 
 // Whole percentages, which are the same for equal weights wherever they can be and total 100.
 pub fn Weights.percentages(self) -> List<Int> {
@@ -146,8 +150,7 @@ spec fn Weights.is_rounded_to(self, shown: [Int]) -> Bool {
 // Both shares have the same fraction of a point over, yet the earlier went down and the later up.
 spec fn Weights.is_lost_tie(self, earlier: Int, later: Int, shown: [Int]) -> Bool {
   total = @parts.sum()
-  apart = (100 * @parts[earlier] % total - 100 * @parts[later] % total).abs()
-  (apart == 0 or (not @is_exact and apart * 1_000_000 <= total))
+  are_equal(100 * @parts[earlier] % total, 100 * @parts[later] % total, self)
     and shown[earlier] * total < 100 * @parts[earlier]
     and shown[later] * total > 100 * @parts[later]
 }

@@ -1,8 +1,9 @@
 // Who would be ahead if one priority had another weight, while the others kept their proportions.
+import ./equality { is_more_in }
 import ./ranking { are_sized }
 import ./scores { Option, Score }
 import ./totals { Figure, weighted }
-import ./weights { Weights, tie_precision }
+import ./weights { Weights }
 
 pub type Percent = Int where 0 <= it <= 100
 
@@ -26,11 +27,9 @@ pub spec fn is_overtaken(
   by: Weights,
 ) -> Bool {
   any other in options {
-    lead = moved_total(other.filled(0), priority, percent, by)
-      - moved_total(own.filled(0), priority, percent, by)
-    not other.has_blank()
-      and lead > 0
-      and (by.is_exact or lead * 1_000_000 > 100 * rest(priority, by))
+    theirs = moved_total(other.filled(0), priority, percent, by)
+    mine = moved_total(own.filled(0), priority, percent, by)
+    not other.has_blank() and is_more_in(100 * rest(priority, by), theirs, mine, by)
   }
 }
 
@@ -102,8 +101,7 @@ pub fn leaders(priority: Size, options: [Option], by: Weights) -> List<List<Size
 
   lines = options.map(option => line_for(option.filled(0), priority, by))
   is_ranked = options.map(option => not option.has_blank())
-  point = 100 * (by.parts.sum() - by.parts[priority])
-  slack = if by.is_exact { 0 } else { point / tie_precision }
+  slack = by.slack_for(100 * (by.parts.sum() - by.parts[priority]))
   List.filled_by(101, percent => unbeaten(lines.map(line => line.at(percent)), is_ranked, slack))
 }
 
