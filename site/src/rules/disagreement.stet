@@ -2,6 +2,7 @@
 import ./answers { Answer, Count, Pair, answer_to }
 import ./group { Voice }
 import ./questions
+import ./rounding { percentages }
 
 pub data Mark { member: Text, percent: Int }
 
@@ -47,9 +48,9 @@ pub fn spreads(count: Count, voices: [Voice]) -> List<Spread> {
     }
   }
 
-  shown = voices.map(voice => (voice.member.name, voice.weights.percentages()))
+  shown = voices.map(voice => (voice.member.name, percentages(voice.weights)))
   found = List.filled_by(count, priority => {
-    marks = shown.map(((member, percentages)) => Mark { member, percent: percentages[priority] })
+    marks = shown.map(((member, own)) => Mark { member, percent: own[priority] })
     Spread { priority, marks: marks.sorted_by(mark => mark.percent) }
   })
 
@@ -57,7 +58,7 @@ pub fn spreads(count: Count, voices: [Voice]) -> List<Spread> {
 }
 
 spec fn is_mark_of(voice: Voice, priority: Size, mark: Mark) -> Bool {
-  mark.member == voice.member.name and voice.weights.percentages().get(priority) == mark.percent
+  mark.member == voice.member.name and percentages(voice.weights).get(priority) == mark.percent
 }
 
 pub data Stand { member: Text, answer: Answer }

@@ -1,3 +1,4 @@
+import ./rounding { percentages }
 import ./samples { PriorityCount, Sheets, committee, committee_from, over }
 
 test "the widest disagreements come first" {
@@ -21,7 +22,7 @@ test "a priority's spread is the most that two members differ on it" (
 ) {
   found = group.gather(committee_from(count, sheets)) else return
   for spread in spreads(count, found.voices) {
-    given = found.voices.map(voice => voice.weights.percentages()[spread.priority])
+    given = found.voices.map(voice => percentages(voice.weights)[spread.priority])
     expect given.flat_map(one => given.map(other => one - other)).max() == spread.width()
   }
 }

@@ -1,5 +1,6 @@
 import ./answers { Tilt }
 import ./plain
+import ./rounding { heaviest_first, percentages }
 import ./samples { PriorityCount, Sheet, Sheets, committee, committee_from, over }
 
 test "members whose answers connect count equally, however many they gave" {
@@ -11,7 +12,7 @@ test "members whose answers connect count equally, however many they gave" {
   ])
   found = gather(decided) else panic("two members are counted")
   expect found.voices.map(voice => voice.member.name) == ["A", "B"]
-  expect found.weights.percentages() == [40, 25, 35] and not found.weights.is_exact
+  expect percentages(found.weights) == [40, 25, 35] and not found.weights.is_exact
 }
 
 test "members who agree get their exact ratios, even from different questions" {
@@ -26,7 +27,7 @@ test "a group of one has that member's percentages, even when rounding has a tie
     (1, 5, 7), (2, 3, -7), (2, 4, 7), (3, 4, 7), (3, 5, 7), (4, 5, 0),
   ]
   found = gather(committee_from(6, [Sheet { chain: none, more }])) else panic("they connect")
-  expect found.weights.percentages() == found.voices[0].weights.percentages()
+  expect percentages(found.weights) == percentages(found.voices[0].weights)
 }
 
 test "halves from different members don't make a whole" {
@@ -54,7 +55,7 @@ test "one member of a hundred has a hundredth of the say, however far they tilt"
   // On the steepest chain, the shares fall from 88.9% to 9.9% and 1.1%.
   sheets =
     List.filled_by(100, seat => Sheet { chain: [if seat == 0 { 8 } else { -8 }; 11], more: [] })
-  expect gather(committee_from(12, sheets))?.weights.percentages()
+  expect gather(committee_from(12, sheets)).map(found => percentages(found.weights))
     == [88, 10, 1, 0, 0, 0, 0, 0, 0, 0, 0, 1]
 }
 
@@ -70,12 +71,11 @@ fn expect_plain_percentages(decided: Decision) {
   found = gather(decided) else return
   counted = decided.members.filter_map(member => plain.shares(count, member.answers))
   means = List.filled_by(count, at => counted.sum(own => own[at]) / F64(counted.size))
-  shown = found.weights.percentages()
+  shown = percentages(found.weights)
   expect shown == plain_percentages(found.weights, means)
-  expect found.weights.heaviest_first().map(at => shown[at]) == shown.sorted().reversed()
+  expect heaviest_first(found.weights).map(at => shown[at]) == shown.sorted().reversed()
   for at, own in counted {
-    expect found.voices[at].weights.percentages()
-      == plain_percentages(found.voices[at].weights, own)
+    expect percentages(found.voices[at].weights) == plain_percentages(found.voices[at].weights, own)
   }
 }
 
@@ -116,6 +116,7 @@ test "exact weights don't tie, though their remainders are within a millionth of
   // The last two shares are 8.33333345 and 33.33333382.
   steep = Sheet { chain: [6, 6, 6, 6, 6, 6, 6, 6, -5, 3, 0], more: [] }
   decided = committee_from(11, [steep])
-  expect gather(decided)?.weights.percentages() == [0, 0, 0, 0, 0, 0, 1, 7, 50, 8, 34]
+  expect gather(decided).map(found => percentages(found.weights))
+    == [0, 0, 0, 0, 0, 0, 1, 7, 50, 8, 34]
   expect_plain_percentages(decided)
 }

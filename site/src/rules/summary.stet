@@ -2,6 +2,7 @@
 import csv
 import fields
 import ./group { Group }
+import ./rounding { heaviest_first, percentages }
 
 // `own` has a percentage for each of the group's voices.
 pub data Row { priority: Text, shared: Int, own: List<Int> }
@@ -14,7 +15,7 @@ pub fn rows(names: [Text], found: Group) -> List<Row> {
 
   // Each priority has one row, the heaviest first, and each figure is under the right name.
   claim result.size == names.size
-  claim every at, priority in found.weights.heaviest_first() {
+  claim every at, priority in heaviest_first(found.weights) {
     is_row_for(priority, result[at], names, found)
   }
 
@@ -25,9 +26,9 @@ pub fn rows(names: [Text], found: Group) -> List<Row> {
     result.sum(row => row.own.get(column) else 0) == 100
   }
 
-  shared = found.weights.percentages()
-  columns = found.voices.map(voice => voice.weights.percentages())
-  order = found.weights.heaviest_first()
+  shared = percentages(found.weights)
+  columns = found.voices.map(voice => percentages(voice.weights))
+  order = heaviest_first(found.weights)
   made = order.map(at => Row {
     priority: names[at],
     shared: shared[at],
@@ -52,9 +53,9 @@ proof fn order_keeps_total(figures: [Int], order: [Size]) {
 
 spec fn is_row_for(priority: Size, row: Row, names: [Text], found: Group) -> Bool {
   names.get(priority) == row.priority
-    and found.weights.percentages().get(priority) == row.shared
+    and percentages(found.weights).get(priority) == row.shared
     and (every column, voice in found.voices {
-      voice.weights.percentages().get(priority) == row.own.get(column)
+      percentages(voice.weights).get(priority) == row.own.get(column)
     })
 }
 

@@ -1,12 +1,8 @@
-// Turns answers into weights, and weights into percentages.
+// Turns answers into weights.
 import ./answers { Answer, Count, are_within, max_priorities }
 import ./compromise
-import ./equal_shares { is_best, is_fair, shows_equals_alike }
-import ./equality { are_equal }
 import ./exact { fits, is_consistent }
 import ./islands { is_connected }
-
-type Points = Decimal(0)
 
 // Weights that aren't exact tie to within a millionth of a point, which is far above their error.
 const tie_precision = 1_000_000
@@ -57,104 +53,6 @@ pub fn Weights.slack_for(self, point: Int) -> Int {
 // The same for the usual units, in which a point is the sum of the parts.
 pub fn Weights.slack(self) -> Int { @slack_for(@parts.sum()) }
 
-// Whole percentages, which are the same for equal weights wherever they can be and total 100.
-pub fn Weights.percentages(self) -> List<Int> {
-  claim never panics
-  claim terminates
-  claim result.size == @parts.size and result.sum() == 100
-  claim every percent in result { 0 <= percent <= 100 }
-
-  // Each is less than one point from its true share.
-  claim every at in 0..@parts.size {
-    (result[at] - 1) * @parts.sum() < 100 * @parts[at] < (result[at] + 1) * @parts.sum()
-  }
-
-  // Equal weights show the same, unless no fair way of rounding totals 100.
-  spec can_be_fair = any shown: List<Int> { is_fair(shown, self) }
-  claim if can_be_fair { shows_equals_alike(result, self) }
-
-  // The largest remainder stands, unless it parts equal weights that needn't be.
-  claim if can_be_fair and not shows_equals_alike(@by_largest_remainder(), self) {
-    is_best(result, self)
-  } else {
-    result == @by_largest_remainder()
-  }
-
-  usual = @by_largest_remainder()
-  if not equal_shares.splits_equals(usual, self) { return usual }
-  equal_shares.nearest(self) else usual
-}
-
-fn Weights.by_largest_remainder(self) -> List<Int> {
-  claim never panics
-  claim terminates
-  claim result.sum() == 100 and @is_rounded_to(result)
-
-  // A tie goes to the earlier priority.
-  claim every later in 0..@parts.size {
-    every earlier in 0..later { not @is_lost_tie(earlier, later, result) }
-  }
-
-  shares = Points.units(100).split_by_weights(@parts) else panic("every part is positive")
-  var shown = shares.map(share => share.units)
-  while @lost_tie(shown) is some((earlier, later)) {
-    invariant shown.sum() == 100 and @is_rounded_to(shown)
-    decreases lateness(shown).sum()
-
-    spec before = lateness(shown)
-    shown[earlier] += 1
-    shown[later] -= 1
-    prove lateness(shown) == before
-      .with_item_at(earlier, before[earlier] + earlier)
-      .with_item_at(later, before[later] - later)
-  }
-
-  shown
-}
-
-// Each point counts for its priority's place, so moving one earlier brings the total down.
-spec fn lateness(shown: [Int]) -> List<Int> { range_list(0, shown.size).map(at => at * shown[at]) }
-
-// Two priorities that tie, of which only the later has been rounded up.
-fn Weights.lost_tie(self, shown: [Int]) -> (Size, Size)? {
-  proved require @is_rounded_to(shown)
-  claim if result is some((earlier, later)) {
-    earlier < later < shown.size and @is_lost_tie(earlier, later, shown)
-  } else {
-    every later in 0..shown.size {
-      every earlier in 0..later { not @is_lost_tie(earlier, later, shown) }
-    }
-  }
-
-  (point, slack) = (@parts.sum(), @slack())
-  for later in 0..shown.size {
-    for earlier in 0..later {
-      (first, second) = (100 * @parts[earlier], 100 * @parts[later])
-      is_later_ahead = shown[earlier] * point < first and shown[later] * point > second
-      if is_later_ahead and (first % point - second % point).abs() <= slack {
-        return (earlier, later)
-      }
-    }
-  }
-
-  none
-}
-
-spec fn Weights.is_rounded_to(self, shown: [Int]) -> Bool {
-  shown.size == @parts.size and every at, percent in shown {
-    0 <= percent <= 100
-      and (percent - 1) * @parts.sum() < 100 * @parts[at] < (percent + 1) * @parts.sum()
-  }
-}
-
-// Both shares have the same fraction of a point over, yet the earlier went down and the later up.
-spec fn Weights.is_lost_tie(self, earlier: Int, later: Int, shown: [Int]) -> Bool {
-  total = @parts.sum()
-  are_equal(100 * @parts[earlier] % total, 100 * @parts[later] % total, self)
-    and shown[earlier] * total < 100 * @parts[earlier]
-    and shown[later] * total > 100 * @parts[later]
-}
-
 // A priority's unrounded share, from 0 to 1.
 pub fn Weights.share(self, priority: Size) -> F64 { F64(@parts[priority]) / F64(@parts.sum()) }
 
@@ -166,26 +64,6 @@ pub fn Weights.ratio(self, over: Size, under: Size) -> F64 {
   claim is_ratio(result)
 
   F64(@parts[over]) / F64(@parts[under])
-}
-
-pub fn Weights.heaviest_first(self) -> List<Size> {
-  claim never panics
-  claim terminates
-
-  // Each priority is listed once, so what's shown in this order still totals 100.
-  claim result.size == @parts.size and (every at in 0..@parts.size { result.has(at) })
-  claim every at in result { at < @parts.size }
-  claim is_permutation(result, range_list(0, @parts.size))
-
-  // The percentages come first, since the winner of a tie may be a hair lighter than the loser.
-  claim every at in 1..result.size {
-    (above, below) = (@percentages()[result[at - 1]], @percentages()[result[at]])
-    above > below or (above == below and @parts[result[at - 1]] >= @parts[result[at]])
-  }
-
-  shown = @percentages()
-  places: List<Size> = List.filled_by(@parts.size, at => at)
-  places.sorted_by(at => (-shown[at], -@parts[at]))
 }
 
 pub fn Weights.lowest_terms(self) -> List<Int> {

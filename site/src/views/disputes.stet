@@ -2,6 +2,7 @@
 import ../rules/disagreement { Mark, Split, Spread }
 import ../rules/group { Group }
 import ../rules/marks
+import ../rules/rounding { percentages }
 import ../rules/wording
 import ./seesaw { SeesawPicture }
 
@@ -24,7 +25,7 @@ fn tokens_for(members: [Text]) -> Map<Text, Token> {
 
 pub view Spreads(names: List<Text>, found: Group) {
   spreads = disagreement.spreads(names.size, found.voices)
-  shared = found.weights.percentages()
+  shared = percentages(found.weights)
   tokens = tokens_for(found.voices.map(voice => voice.member.name))
   scale = (spreads.map(spread => spread.highest().percent).max() else 100).ceil_div(10) * 10
 

@@ -3,6 +3,7 @@ import ../rules/answers { Answer }
 import ../rules/circles { Circle }
 import ../rules/islands
 import ../rules/labels
+import ../rules/rounding { heaviest_first, percentages }
 import ../rules/weights { Weights }
 import ../rules/wording
 import ./ring { Arrow, Ring }
@@ -23,22 +24,22 @@ pub view OwnWeights(names: List<Text>, answers: List<Answer>) {
 }
 
 pub view WeightBars(names: List<Text>, found: Weights) {
-  percentages = found.percentages()
-  longest = percentages.max() else 100
+  shown = percentages(found)
+  longest = shown.max() else 100
 
   <ol class="bars">
-    for priority in found.heaviest_first() {
+    for priority in heaviest_first(found) {
       <li class="tone-{priority}">
         <span style.--ems="{labels.least_room(names[priority])}">{names[priority]}</span>
-        <div class="bar" style.width="{100 * percentages[priority] / longest}%"></div>
-        <b>"{percentages[priority]}%"</b>
+        <div class="bar" style.width="{100 * shown[priority] / longest}%"></div>
+        <b>"{shown[priority]}%"</b>
       </li>
     }
   </ol>
   <small class="muted ratios">
     if found.is_exact {
       terms = found.lowest_terms()
-      ordered = found.heaviest_first().map(priority => "{terms[priority]}")
+      ordered = heaviest_first(found).map(priority => "{terms[priority]}")
       "Exactly {ordered.join(" : ")} before rounding."
     } else {
       "The answers don't all agree exactly, so these are a compromise."

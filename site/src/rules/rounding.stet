@@ -1,10 +1,131 @@
-// Rounds shares so that priorities of equal weight show the same percentage.
+// Rounds weights to whole percentages. The usual way, by largest remainder, comes first in this
+// file. The rest finds a fair way, for when the usual one would show equal weights differently.
 //
 // Shares and distances are whole numbers in which one point is the sum of the weights' parts.
 import ./equality { are_equal, is_more }
 import ./weights { Weights }
 
-pub spec fn shows_equals_alike(shown: [Int], by: Weights) -> Bool {
+type Points = Decimal(0)
+
+// Whole percentages, which are the same for equal weights wherever they can be and total 100.
+pub fn percentages(by: Weights) -> List<Int> {
+  claim never panics
+  claim terminates
+  claim result.size == by.parts.size and result.sum() == 100
+  claim every percent in result { 0 <= percent <= 100 }
+
+  // Each is less than one point from its true share.
+  claim every at in 0..by.parts.size {
+    (result[at] - 1) * by.parts.sum() < 100 * by.parts[at] < (result[at] + 1) * by.parts.sum()
+  }
+
+  // Equal weights show the same, unless no fair way of rounding totals 100.
+  spec can_be_fair = any shown: List<Int> { is_fair(shown, by) }
+  claim if can_be_fair { shows_equals_alike(result, by) }
+
+  // The largest remainder stands, unless it parts equal weights that needn't be.
+  claim if can_be_fair and not shows_equals_alike(by_largest_remainder(by), by) {
+    is_best(result, by)
+  } else {
+    result == by_largest_remainder(by)
+  }
+
+  usual = by_largest_remainder(by)
+  if not splits_equals(usual, by) { return usual }
+  nearest(by) else usual
+}
+
+pub fn heaviest_first(by: Weights) -> List<Size> {
+  claim never panics
+  claim terminates
+
+  // Each priority is listed once, so what's shown in this order still totals 100.
+  claim result.size == by.parts.size and (every at in 0..by.parts.size { result.has(at) })
+  claim every at in result { at < by.parts.size }
+  claim is_permutation(result, range_list(0, by.parts.size))
+
+  // The percentages come first, since the winner of a tie may be a hair lighter than the loser.
+  claim every at in 1..result.size {
+    (above, below) = (percentages(by)[result[at - 1]], percentages(by)[result[at]])
+    above > below or (above == below and by.parts[result[at - 1]] >= by.parts[result[at]])
+  }
+
+  shown = percentages(by)
+  all: List<Size> = List.filled_by(by.parts.size, at => at)
+  all.sorted_by(at => (-shown[at], -by.parts[at]))
+}
+
+fn by_largest_remainder(by: Weights) -> List<Int> {
+  claim never panics
+  claim terminates
+  claim result.sum() == 100 and is_rounded_to(result, by)
+
+  // A tie goes to the earlier priority.
+  claim every later in 0..by.parts.size {
+    every earlier in 0..later { not is_lost_tie(earlier, later, result, by) }
+  }
+
+  shares = Points.units(100).split_by_weights(by.parts) else panic("every part is positive")
+  var shown = shares.map(share => share.units)
+  while lost_tie(shown, by) is some((earlier, later)) {
+    invariant shown.sum() == 100 and is_rounded_to(shown, by)
+    decreases lateness(shown).sum()
+
+    spec before = lateness(shown)
+    shown[earlier] += 1
+    shown[later] -= 1
+    prove lateness(shown) == before
+      .with_item_at(earlier, before[earlier] + earlier)
+      .with_item_at(later, before[later] - later)
+  }
+
+  shown
+}
+
+// Each point counts for its priority's position, so moving one earlier brings the total down.
+spec fn lateness(shown: [Int]) -> List<Int> { range_list(0, shown.size).map(at => at * shown[at]) }
+
+// Two priorities that tie, of which only the later has been rounded up.
+fn lost_tie(shown: [Int], by: Weights) -> (Size, Size)? {
+  proved require is_rounded_to(shown, by)
+  claim if result is some((earlier, later)) {
+    earlier < later < shown.size and is_lost_tie(earlier, later, shown, by)
+  } else {
+    every later in 0..shown.size {
+      every earlier in 0..later { not is_lost_tie(earlier, later, shown, by) }
+    }
+  }
+
+  (point, slack) = (by.parts.sum(), by.slack())
+  for later in 0..shown.size {
+    for earlier in 0..later {
+      (first, second) = (100 * by.parts[earlier], 100 * by.parts[later])
+      is_later_ahead = shown[earlier] * point < first and shown[later] * point > second
+      if is_later_ahead and (first % point - second % point).abs() <= slack {
+        return (earlier, later)
+      }
+    }
+  }
+
+  none
+}
+
+spec fn is_rounded_to(shown: [Int], by: Weights) -> Bool {
+  shown.size == by.parts.size and every at, percent in shown {
+    0 <= percent <= 100
+      and (percent - 1) * by.parts.sum() < 100 * by.parts[at] < (percent + 1) * by.parts.sum()
+  }
+}
+
+// Both shares have the same fraction of a point over, yet the earlier went down and the later up.
+spec fn is_lost_tie(earlier: Int, later: Int, shown: [Int], by: Weights) -> Bool {
+  total = by.parts.sum()
+  are_equal(100 * by.parts[earlier] % total, 100 * by.parts[later] % total, by)
+    and shown[earlier] * total < 100 * by.parts[earlier]
+    and shown[later] * total > 100 * by.parts[later]
+}
+
+spec fn shows_equals_alike(shown: [Int], by: Weights) -> Bool {
   shown.size == by.parts.size and every a in 0..shown.size {
     every b in 0..shown.size {
       if are_equal(100 * by.parts[a], 100 * by.parts[b], by) { shown[a] == shown[b] }
@@ -33,7 +154,7 @@ spec fn starts_fairly(shown: [Int], by: Weights) -> Bool {
     })
 }
 
-pub spec fn is_fair(shown: [Int], by: Weights) -> Bool {
+spec fn is_fair(shown: [Int], by: Weights) -> Bool {
   shown.size == by.parts.size and shown.sum() == 100 and starts_fairly(shown, by)
 }
 
@@ -51,7 +172,7 @@ spec fn is_nearest(shown: [Int], by: Weights) -> Bool {
 }
 
 // Of the nearest, it gives more to the earliest priority on which they differ, as lists compare.
-pub spec fn is_best(shown: List<Int>, by: Weights) -> Bool {
+spec fn is_best(shown: List<Int>, by: Weights) -> Bool {
   is_nearest(shown, by) and every other: List<Int> {
     if is_nearest(other, by) { not other > shown }
   }
@@ -81,7 +202,7 @@ pub proof fn best_is_as_promised(shown: List<Int>, by: Weights) {
   }
 }
 
-pub fn splits_equals(shown: [Int], by: Weights) -> Bool {
+fn splits_equals(shown: [Int], by: Weights) -> Bool {
   require shown.size == by.parts.size
   claim result == not shows_equals_alike(shown, by)
 
@@ -97,7 +218,7 @@ pub fn splits_equals(shown: [Int], by: Weights) -> Bool {
 }
 
 // The fair rounding that's nearest the shares, or none if no fair one totals 100, as with thirds.
-pub fn nearest(by: Weights) -> List<Int>? {
+fn nearest(by: Weights) -> List<Int>? {
   claim never panics
   claim terminates
   claim if result is some(shown) {
@@ -111,7 +232,7 @@ pub fn nearest(by: Weights) -> List<Int>? {
   near = nearest_among(fair, by)
   prove every shown: List<Int> { near.has(shown) == is_nearest(shown, by) }
 
-  // Lists compare by the first place in which they differ.
+  // Lists compare by the first item in which they differ.
   near.max()
 }
 
