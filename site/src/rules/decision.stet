@@ -3,13 +3,11 @@ import json { Json }
 import unicode
 import ./answers { Answer, Count, Pair, are_within, max_priorities }
 import ./circles { Circle }
+import ./naming { Refusal, checked_name, find_name, is_free, is_same_name }
 import ./scores { Option, Score, max_options }
 import ./second_looks { are_open_to_question, comes_from, is_kept, reopened }
 
-pub const max_name_length = 40
 pub const max_title_length = 120
-
-pub type Refusal = blank | too_long | taken | too_many
 
 pub data Member { name: Text, answers: List<Answer> = [] }
 pub Member is Json
@@ -425,12 +423,6 @@ fn circles_in_either(count: Count, here: [Answer], there: [Answer]) -> List<Circ
   circles.find(count, here) + circles.find(count, there)
 }
 
-pub fn is_same_name(a: Str, b: Str) -> Bool { unicode.name_key(a) == unicode.name_key(b) }
-
-pub fn find_name(names: [Text], name: Str) -> Size? {
-  names.find_where(other => is_same_name(other, name))
-}
-
 // Looking up a name never lands on another member, priority or option.
 pub proof fn names_find_their_owners(decided: Decision, at: Size) {
   claim if at < decided.members.size {
@@ -444,20 +436,4 @@ pub proof fn names_find_their_owners(decided: Decision, at: Size) {
   claim if at < decided.options.size {
     find_name(decided.option_names(), decided.options[at].name) == at
   }
-}
-
-// The name is neither blank nor too long, and nobody has it but the one who's being renamed.
-spec fn is_free(typed: Str, names: [Text], renamed: Size?) -> Bool {
-  name = unicode.trim(typed)
-  not name.is_empty()
-    and name.char_count() <= max_name_length
-    and (every at, other in names { at == renamed or not is_same_name(other, name) })
-}
-
-fn checked_name(typed: Str, names: [Text], replaces: Size? = none) -> Text {
-  name = unicode.trim(typed)
-  if name.is_empty() { fail Refusal.blank }
-  if name.char_count() > max_name_length { fail Refusal.too_long }
-  if find_name(names, name) is some(holder) and holder != replaces { fail Refusal.taken }
-  name
 }

@@ -55,8 +55,6 @@ test "saved text in which two names are the same isn't read" {
   expect json.try_decode<Decision>(text.replace("Looks", "cost ")) is none
 }
 
-expect is_same_name("Caf\u{e9}", " CAFE\u{301}") and not is_same_name("Caf\u{e9}", "Cafe")
-
 fn grid(made: Decision) -> List<Text> {
   made.options.map(option => "{option.name} {option.scores.map(it => scores.write(it)).join(",")}")
 }

@@ -1,6 +1,7 @@
 // Matches a link's priorities to the ones here, and moves its answers onto them.
 import ./answers { Answer, are_within }
-import ./decision { Decision, Member, find_name, has_no_repeats }
+import ./decision { Decision, Member, has_no_repeats }
+import ./naming { find_name }
 
 // The chair's choices: for a name in the link, the name here that it stands for. They go by name,
 // since another tab may change the list while she's choosing.

@@ -1,7 +1,8 @@
 // What a link has to offer: for each member, what would come in, be left out and change.
 import ./answers { Answer, are_within }
-import ./decision { Decision, Member, find_name, has_no_repeats, is_same_name }
+import ./decision { Decision, Member, has_no_repeats }
 import ./matching { Matches, are_places, carried_over, is_carried_over, lands_as, places_in }
+import ./naming { find_name, is_same_name }
 
 // An answer here, and the link's about the same pair, which is tilted differently.
 pub data Change { here: Answer, sent: Answer }

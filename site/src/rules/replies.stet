@@ -1,7 +1,8 @@
 // Adds a link's answers to the decision here, as the chair has matched and ticked them.
 import ./answers { Answer, are_within }
-import ./decision { Decision, Member, find_name, has_no_repeats, is_same_name }
+import ./decision { Decision, Member, has_no_repeats }
 import ./matching { Matches, has_a_pair, places_in }
+import ./naming { find_name, is_same_name }
 import ./offers { Offer, Ticks, contradicts, is_listed }
 
 // Brings in the answers of the members who are ticked.

@@ -1,6 +1,6 @@
 // Whose turn it is to answer, in one tab. These are all of the rules, and their aim is that
 // nobody's answer is saved under another's name.
-import ./decision { find_name }
+import ./naming { find_name }
 import ./tenures { Tenure, Tenures }
 
 // The members' names as they are now, and the tenure that each name is in.

@@ -3,9 +3,10 @@ import router
 import widgets/dialog
 import widgets/toasts
 import ../desk
-import ../rules/decision { Decision, find_name }
+import ../rules/decision { Decision }
 import ../rules/links
 import ../rules/matching { Matches }
+import ../rules/naming { find_name }
 import ../rules/offers { Change, Offer, Ticks }
 import ../rules/replies
 import ../rules/wording

@@ -4,7 +4,7 @@ import icons { Icon }
 import widgets/toasts
 import ../desk
 import ../rules/answers { max_priorities }
-import ../rules/decision { Refusal, max_name_length }
+import ../rules/naming { Refusal, max_name_length }
 import ../rules/scores { max_options }
 
 pub table Kind | heading: Str            | hint: Str {
