@@ -3,6 +3,7 @@ import ./answers { Answer, are_within }
 import ./decision { Decision, Member, has_no_repeats }
 import ./matching { Matches, are_places, carried_over, is_carried_over, lands_as, places_in }
 import ./naming { find_name, is_same_name }
+import ./repeats { adds_nothing, contradicts }
 
 // An answer here, and the link's about the same pair, which is tilted differently.
 pub data Change { here: Answer, sent: Answer }
@@ -108,7 +109,9 @@ fn offer_from(member: Member, theirs: Decision, places: [Size?], mine: Decision)
   held = find_name(mine.member_names(), member.name).map(seat => mine.members[seat].answers)
 
   // An invitation, or an earlier part of the same answers, has nothing to add.
-  if left_out == 0 and held is some(known) and sheet.all(sent => is_among(sent, known)) {
+  if left_out == 0
+      and held is some(known)
+      and sheet.all(sent => known.any(here => adds_nothing(sent, here))) {
     return none
   }
 
@@ -127,10 +130,6 @@ fn offer_from(member: Member, theirs: Decision, places: [Size?], mine: Decision)
   }
 }
 
-fn is_among(sent: Answer, held: [Answer]) -> Bool {
-  held.any(here => sent == here or sent == here.unconfirmed())
-}
-
 fn changes_between(held: [Answer], sheet: [Answer]) -> List<Change> {
   claim are_all_changes(result, held, sheet)
 
@@ -147,9 +146,4 @@ spec fn are_all_changes(changes: [Change], held: [Answer], sheet: [Answer]) -> B
       }
     }
   }
-}
-
-pub fn contradicts(a: Answer, b: Answer) -> Bool {
-  pair = a.pair()
-  b.is_about(pair) and a.tilt(pair) != b.tilt(pair)
 }

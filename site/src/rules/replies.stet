@@ -3,7 +3,8 @@ import ./answers { Answer, are_within }
 import ./decision { Decision, Member, has_no_repeats }
 import ./matching { Matches, has_a_pair, places_in }
 import ./naming { find_name, is_same_name }
-import ./offers { Offer, Ticks, contradicts, is_listed }
+import ./offers { Offer, Ticks, is_listed }
+import ./repeats { contradicts, has_tilt, is_stale }
 
 // Brings in the answers of the members who are ticked.
 pub fn add(edit mine: Decision, theirs: Decision, matches: Matches, ticks: Ticks) {
@@ -136,15 +137,5 @@ fn without_stale(sheet: [Answer], held: [Answer]) -> List<Answer> {
   claim has_no_repeats(result) and (every sent in result { sheet.has(sent) })
   claim every sent in sheet { result.has(sent) or has_tilt(held, sent) }
 
-  kept = held.filter(here => here.is_confirmed)
-  sheet.filter(sent => sent.is_confirmed or not has_tilt(kept, sent))
-}
-
-fn has_tilt(answers: [Answer], given: Answer) -> Bool {
-  answers.any(it => {
-    it.times == given.times
-      and it.mentions(given.heavier)
-      and it.mentions(given.lighter)
-      and (it.heavier == given.heavier or given.times == 1)
-  })
+  sheet.filter(sent => not held.any(here => is_stale(sent, here)))
 }
