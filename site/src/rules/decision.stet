@@ -1,7 +1,7 @@
 // All that's known about one decision: its priorities, its members' answers and its options.
 import json { Json }
 import unicode
-import ./answers { Answer, Count, Pair, are_within, max_priorities }
+import ./answers { Answer, Pair, are_within, max_priorities }
 import ./circles { Circle }
 import ./naming { Refusal, checked_name, find_name, is_free, is_same_name }
 import ./scores { Option, Score, max_options }
@@ -349,50 +349,6 @@ pub fn Decision.only(self, name: Str) -> Decision {
   Decision { ..self, members: @members.filter(member => member.name == name), options: [] }
 }
 
-// Adds a member with their answers, or records them for the member who already has that name.
-pub fn Decision.adopt(edit self, member: Member) {
-  proved require are_within(@priorities.size, member.answers)
-  spec count = old @priorities.size
-  spec namesake = find_name(old @member_names(), member.name)
-  spec held = old @answers_of(member.name)
-  spec own_seat = namesake else old @members.size
-  spec seen = circles_in_either(count, held, member.answers)
-  claim never panics
-  claim terminates
-  claim @title == old @title and @priorities == old @priorities and @options == old @options
-  claim @members.size == old @members.size + (if namesake is none { 1 } else { 0 })
-
-  // Everyone keeps their name and seat, and everyone else keeps their answers.
-  claim every seat, was in old @members {
-    @members[seat].name == was.name
-      and (is_same_name(was.name, member.name) or @members[seat] == was)
-  }
-
-  // Whoever has that name loses no answer, unless another about the same pair arrives.
-  claim every given in held {
-    is_kept(given, count, @members[own_seat].answers, seen)
-      or member.answers.any(sent => given.is_about(sent.pair()))
-  }
-
-  // They now have all of these answers, and no others that are new.
-  claim if has_no_repeats(member.answers) {
-    every sent in member.answers { is_kept(sent, count, @members[own_seat].answers, seen) }
-  }
-
-  claim every kept in @members[own_seat].answers {
-    comes_from(kept, member.answers) or comes_from(kept, held)
-  }
-
-  claim are_open_to_question(count, @members[own_seat].answers, seen)
-  claim if namesake is none { @members[old @members.size].name == member.name }
-
-  before = circles_in_either(@priorities.size, @answers_of(member.name), member.answers)
-  seat = find_name(@member_names(), member.name) else @members.size
-  if seat == @members.size { @members.push(Member { name: member.name }) }
-  @record_all(seat, member.answers)
-  @reopen(seat, before)
-}
-
 pub fn Decision.answers_of(self, name: Str) -> List<Answer> {
   claim every member in @members {
     not is_same_name(member.name, name) or result == member.answers
@@ -402,25 +358,22 @@ pub fn Decision.answers_of(self, name: Str) -> List<Answer> {
   @members[seat].answers
 }
 
-fn Decision.record_all(edit self, member: Size, answers: [Answer]) {
-  proved require member < @members.size and are_within(@priorities.size, answers)
-  spec held = old @members[member].answers
-  claim differs_only_in(member, old self, self)
-  claim every given in held {
-    @members[member].answers.has(given) or answers.any(sent => given.is_about(sent.pair()))
+// If nobody has that name, this adds a member who does.
+pub fn Decision.set_answers_of(edit self, name: Str, answers: List<Answer>) {
+  proved require are_within(@priorities.size, answers) and has_no_repeats(answers)
+  claim never panics
+  claim terminates
+  claim @title == old @title and @priorities == old @priorities and @options == old @options
+  claim if find_name(old @member_names(), name) is some(seat) {
+    differs_only_in(seat, old self, self) and @members[seat].answers == answers
+  } else {
+    @members == old @members + [Member { name, answers }]
   }
 
-  claim if has_no_repeats(answers) {
-    every sent in answers { @members[member].answers.has(sent) }
+  match find_name(@member_names(), name) {
+    some(seat) => @members[seat].answers = answers
+    none => @members.push(Member { name, answers })
   }
-
-  claim every kept in @members[member].answers { answers.has(kept) or held.has(kept) }
-
-  for answer in answers { @record(member, answer) }
-}
-
-fn circles_in_either(count: Count, here: [Answer], there: [Answer]) -> List<Circle> {
-  circles.find(count, here) + circles.find(count, there)
 }
 
 // Looking up a name never lands on another member, priority or option.

@@ -1,10 +1,12 @@
 // Adds a link's answers to the decision here, as the chair has matched and ticked them.
-import ./answers { Answer, are_within }
+import ./answers { Answer, Count, are_within }
+import ./circles
 import ./decision { Decision, Member, has_no_repeats }
 import ./matching { Matches, has_a_pair, places_in }
-import ./naming { find_name, is_same_name }
+import ./naming { is_same_name }
 import ./offers { Offer, Ticks, is_listed }
 import ./repeats { contradicts, has_tilt, is_stale }
+import ./second_looks { are_open_to_question, comes_from, is_kept, reopened }
 
 // Brings in the answers of the members who are ticked.
 pub fn add(edit mine: Decision, theirs: Decision, matches: Matches, ticks: Ticks) {
@@ -111,31 +113,52 @@ fn bring_in(edit mine: Decision, member: Member) {
     }
   }
 
-  spec own_seat = find_name(mine.member_names(), member.name) else mine.members.size
-  spec held = mine.answers_of(member.name)
-  news = Member { ..member, answers: without_stale(member.answers, mine.answers_of(member.name)) }
-  mine.adopt(news)
+  claim mine.answers_of(member.name)
+    == merged(mine.priorities.size, old mine.answers_of(member.name), member.answers)
 
-  spec now = mine.members[own_seat].answers
-  prove every sent in news.answers { has_tilt(now, sent) }
-  proof repeated_tilts_stay(held, member.answers, now)
+  held = mine.answers_of(member.name)
+  mine.set_answers_of(member.name, merged(mine.priorities.size, held, member.answers))
 }
 
-// An answer that the link only repeats is still here, since none of the link's others replaces it.
-proof fn repeated_tilts_stay(held: [Answer], sheet: [Answer], now: [Answer]) {
-  require has_no_repeats(sheet)
-  require every given in held {
-    has_tilt(now, given) or any sent in sheet { contradicts(sent, given) }
+// One member's answers here, with those from a link in the place of any about the same pairs.
+fn merged(count: Count, held: [Answer], sent: [Answer]) -> List<Answer> {
+  proved require are_within(count, held) and has_no_repeats(held)
+  proved require are_within(count, sent) and has_no_repeats(sent)
+  spec arriving = news_in(sent, held)
+  spec seen = circles.find(count, held) + circles.find(count, arriving)
+  claim never panics
+  claim terminates
+  claim are_within(count, result) and has_no_repeats(result)
+
+  // They have each tilt that was sent, and each of their own that the link doesn't contradict.
+  claim every given in sent { has_tilt(result, given) }
+  claim every given in held {
+    has_tilt(result, given) or any other in sent { contradicts(other, given) }
   }
 
-  claim every sent in sheet { has_tilt(now, sent) or not has_tilt(held, sent) }
+  // They have no others, and a second look is lost just if its answer is replaced or in a new
+  // circle.
+  claim every kept in result { comes_from(kept, arriving) or comes_from(kept, held) }
+  claim every given in arriving { is_kept(given, count, result, seen) }
+  claim every given in held {
+    is_kept(given, count, result, seen) or arriving.any(other => given.is_about(other.pair()))
+  }
+
+  claim are_open_to_question(count, result, seen)
+
+  news = news_in(sent, held)
+  staying = held.filter(here => not news.any(other => here.is_about(other.pair())))
+  both = staying + news
+  prove has_no_repeats(both)
+
+  // A circle isn't new if the member has had it in front of them on either device.
+  reopened(count, both, circles.find(count, held) + circles.find(count, news))
 }
 
-// A link's copy of an answer mustn't take the place of one that has had a second look since.
-fn without_stale(sheet: [Answer], held: [Answer]) -> List<Answer> {
-  proved require has_no_repeats(sheet)
-  claim has_no_repeats(result) and (every sent in result { sheet.has(sent) })
-  claim every sent in sheet { result.has(sent) or has_tilt(held, sent) }
+fn news_in(sent: [Answer], held: [Answer]) -> List<Answer> {
+  proved require has_no_repeats(sent)
+  claim has_no_repeats(result) and (every given in result { sent.has(given) })
+  claim every given in sent { result.has(given) != held.any(here => is_stale(given, here)) }
 
-  sheet.filter(sent => not held.any(here => is_stale(sent, here)))
+  sent.filter(given => not held.any(here => is_stale(given, here)))
 }

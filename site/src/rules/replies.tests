@@ -48,7 +48,7 @@ test "a circle that's only made by adding a link's answers has had no second loo
     (kept[..], kept[2..], kept[..]),
   ] {
     var mine = committee([here])
-    mine.adopt(Member { name: "A", answers: there })
+    bring_in(edit mine, Member { name: "A", answers: there })
     expect mine == committee([expected])
   }
 }
