@@ -1,16 +1,13 @@
 // How the ranked options do by each member's own weights.
-import fields
 import ./group { Group, Voice }
 import ./ranking { are_sized, rank }
 import ./scores { Option }
 import ./totals
 
 pub data Vote { total: Text, is_first: Bool }
-pub Vote is fields.Fields
 
 // `votes` has one for each of the group's voices.
 pub data Row { option: Text, firsts: Int, votes: List<Vote> }
-pub Row is fields.Fields
 
 pub fn rows(options: [Option], found: Group) -> List<Row> {
   require are_sized(options, found.weights)

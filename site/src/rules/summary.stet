@@ -1,12 +1,10 @@
 // The percentages of the group and of each member, as a table.
 import csv
-import fields
 import ./group { Group }
 import ./rounding { heaviest_first, percentages }
 
 // `own` has a percentage for each of the group's voices.
 pub data Row { priority: Text, shared: Int, own: List<Int> }
-pub Row is fields.Fields
 
 pub fn rows(names: [Text], found: Group) -> List<Row> {
   require names.size == found.weights.parts.size

@@ -1,25 +1,17 @@
 // Each member's weights side by side, and each member's circles.
 import browser
 import icons { Icon }
-import extra/data_table
 import ../rules/circles
 import ../rules/decision { Member }
 import ../rules/group { Group }
 import ../rules/summary { Row }
 import ../this_tab
+import ./cross_table { Cell, CrossTable, Line }
 import ./findings { CircleList }
-import ./paper_table { Cell, PaperRow, PaperTable }
 
 pub view MemberTable(names: List<Text>, found: Group) {
-  live rows = summary.rows(names, found)
-
-  // A member's column is named by their place among the voices.
-  live columns = [data_table.column("priority", "Priority"), data_table.column("shared", "Group")]
-    + List.filled_by(found.voices.size, at => {
-      data_table.column("{at}", found.voices[at].member.name, numeric: true, has_data: false)
-    })
-
-  live table = data_table.table(@rows, row => row.priority, @columns)
+  live lines = summary.rows(names, found).map(row => line_for(row, names))
+  live headings = ["Group"] + found.voices.map(voice => voice.member.name)
 
   fn download() {
     Files.download(File([summary.to_csv(names, found)], "weights.csv"))
@@ -30,28 +22,22 @@ pub view MemberTable(names: List<Text>, found: Group) {
       <h2>"Member by member"</h2>
       <button on.click={download()}><Icon name={icons.download}/>"Download CSV"</button>
     </header>
-    <data_table.Table table={@table} label="Each member's weights" class="screen-only">
-      view cell(row, field) {
-        if field.to_int() is some(voice) {
-          if row.own.get(voice) is some(percent) { "{percent}%" }
-        } else if field == "shared" {
-          <b>"{row.shared}%"</b>
-        } else {
-          {row.priority}
-        }
-      }
-    </data_table.Table>
-    <PaperTable
+    <CrossTable
+      label="Each member's weights"
       corner="Priority"
-      headings={@columns[1..].map(column => column.label)}
-      rows={@table.page.map(row => on_paper(row.record))}
+      headings={@headings}
+      lines={@lines}
+      is_sortable={true}
+      wraps_names={false}
     />
   </section>
 }
 
-fn on_paper(row: Row) -> PaperRow {
+fn line_for(row: Row, names: [Text]) -> Line {
+  id = names.find(row.priority) else panic("a row is a priority's")
+  shared = Cell { text: "{row.shared}%", style: :bold }
   own = row.own.map(percent => Cell { text: "{percent}%" })
-  PaperRow { name: row.priority, cells: [Cell { text: "{row.shared}%", is_bold: true }] + own }
+  Line { id, name: row.priority, cells: [shared] + own, sort_key: row.shared }
 }
 
 pub view MemberCircles(names: List<Text>, member: Member) {

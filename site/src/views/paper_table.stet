@@ -1,16 +1,12 @@
 // A table as it's printed. Paper can't scroll sideways, so the columns go on in further blocks,
 // each with the rows' names.
+import ./cross_table { Line }
 
 // A column is then wide enough for a word of 14 letters, on upright A4.
 const columns_across = 5
 
-pub data Cell { text: Text, is_bold: Bool = false, is_marked: Bool = false }
-
-// `cells` has one for each heading.
-pub data PaperRow { name: Text, cells: List<Cell> }
-
 // `corner` is the heading of the rows' names.
-pub view PaperTable(corner: Str, headings: List<Text>, rows: List<PaperRow>) {
+pub view PaperTable(corner: Str, headings: List<Text>, lines: List<Line>) {
   for block in 0..headings.size.ceil_div(columns_across) {
     first = block * columns_across
     last = min(first + columns_across, headings.size)
@@ -27,11 +23,13 @@ pub view PaperTable(corner: Str, headings: List<Text>, rows: List<PaperRow>) {
           </tr>
         </thead>
         <tbody>
-          for place, row in rows key place {
+          for row, line in lines key row {
             <tr>
-              <th scope="row">{row.name}</th>
-              for at, cell in row.cells[first..last] key at {
-                <td class.bold={cell.is_bold} class.marked={cell.is_marked}>{cell.text}</td>
+              <th scope="row">{line.name}</th>
+              for at, cell in line.cells[first..last] key at {
+                <td class.bold={cell.style == :bold} class.marked={cell.style == :marked}>
+                  {cell.text}
+                </td>
               }
             </tr>
           }

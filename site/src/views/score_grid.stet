@@ -1,61 +1,43 @@
 // The committee's scores, with a row for each option and a column for each priority.
 import browser
-import fields
-import extra/data_table
 import widgets/toasts
 import ../desk
 import ../rules/scores { BadScore, Option }
-import ./paper_table { Cell, PaperRow, PaperTable }
-
-data Line { at: Size, option: Text, shown: List<Text> }
-Line is fields.Fields
+import ./cross_table { Cell, CrossTable, Line }
 
 pub view ScoreGrid(names: List<Text>, options: List<Option>) {
   live lines = List.filled_by(options.size, at => Line {
-    at,
-    option: options[at].name,
-    shown: options[at].scores.map(score => scores.write(score)),
+    id: at,
+    name: options[at].name,
+    cells: options[at].scores.map(score => Cell { text: scores.write(score), style: :editable }),
   })
 
-  // A priority's column is named by its place in the list.
-  live columns = [data_table.column("option", "Option", sortable: false, cell_class: "wrap")]
-    + List.filled_by(names.size, at => {
-      data_table.column("{at}", names[at], numeric: true, has_data: false)
-    })
-
-  live table = data_table.table(@lines, line => "{line.at}", @columns)
-
-  <data_table.Table
-    table={@table}
+  <CrossTable
     label="Scores"
+    corner="Option"
+    headings={names}
+    lines={@lines}
     cards={false}
-    class="scores pin-first screen-only"
+    class="scores pin-first"
   >
-    view cell(line, field) {
-      if field.to_int() is some(priority) {
-        (some(name), some(shown)) = (names.get(priority), line.shown.get(priority)) else return
-        <label>
-          <span class="swatch tone-{priority}"></span>
-          <span class="priority">{name}</span>
-          <ScoreField
-            place={line.at * names.size + priority}
-            across={names.size}
-            down={options.size}
-            option={line.option}
-            priority={name}
-            shown={shown}
-          />
-        </label>
-      } else {
-        <b>{line.option}</b>
-      }
+    view name(option) { <b>{option}</b> }
+    view editor(row, priority, shown) {
+      option = options.get(row) else return
+      heading = names.get(priority) else return
+      <label>
+        <span class="swatch tone-{priority}"></span>
+        <span class="priority">{heading}</span>
+        <ScoreField
+          place={row * names.size + priority}
+          across={names.size}
+          down={options.size}
+          option={option.name}
+          priority={heading}
+          shown={shown}
+        />
+      </label>
     }
-  </data_table.Table>
-  <PaperTable corner="Option" headings={names} rows={@lines.map(line => on_paper(line))}/>
-}
-
-fn on_paper(line: Line) -> PaperRow {
-  PaperRow { name: line.option, cells: line.shown.map(text => Cell { text }) }
+  </CrossTable>
 }
 
 // It has the names, since another tab may move or remove either while the score is being typed.
