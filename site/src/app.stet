@@ -7,11 +7,12 @@ import ./history
 import ./this_tab { Stage }
 import ./views/arrival { Arrival }
 import ./views/choose { Choose }
+import ./views/replacing { ReplaceDialog }
 import ./views/results { Results }
 import ./views/set_up { SetUp }
 import ./views/share { ShareDialog }
 import ./views/weigh { Weigh }
-import ./views/welcome { ExampleNotice, ReplaceDialog }
+import ./views/welcome { ExampleNotice }
 
 view Page() {
   var is_sharing = false

@@ -2,5 +2,3 @@
 .changes { display: grid; gap: 0.5rem; margin: -0.75rem 0 0; padding: 0; list-style: none; font-size: 0.9rem }
 .newcomer { margin-top: -0.75rem; font-size: 0.9rem }
 .changes li, .newcomer { padding: 0.5rem 0.75rem; border-radius: var(--radius); background: var(--paper) }
-.replace { display: grid; grid-template-columns: minmax(0, 1fr); gap: 0.5rem; padding-top: 1.25rem; border-top: 1px solid var(--border); font-size: 0.9rem }
-.replace > button { justify-self: end; margin-top: 0.75rem }

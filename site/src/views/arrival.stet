@@ -11,7 +11,7 @@ import ../rules/offers { Change, Offer, Ticks }
 import ../rules/replies
 import ../rules/wording
 import ../this_tab
-import ./share { LossWarning }
+import ./replacing { ReplaceOffer }
 
 pub view Arrival() {
   var arrived: Decision? = none
@@ -82,13 +82,7 @@ view Choice(theirs: Decision, on.close) {
           <button type="button" class="primary end" on.click={add_answers()}>"Add answers"</button>
         }
       </div>
-      <div class="replace">
-        <p id="loss">{describe_loss(desk.decision)}</p>
-        <LossWarning/>
-        <button type="button" aria-describedby="loss for-good" on.click={replace_mine()}>
-          "Replace my decision"
-        </button>
-      </div>
+      <ReplaceOffer on.replace={replace_mine()}/>
     </div>
   </dialog.AlertDialog>
 }
@@ -155,17 +149,4 @@ fn describe(offer: Offer) -> Text {
   left_out = if offer.left_out == 0 { "none" } else { "{offer.left_out}" }
   brought = "{offer.member.name}: {coming_in} coming in, {left_out} left out"
   if offer.changes.is_empty() { brought } else { "{brought}, changing {offer.changes.size} here" }
-}
-
-fn describe_loss(mine: Decision) -> Text {
-  members = mine.members.size.with_noun("member", "members")
-  answers = mine.members.sum(member => member.answers.size).with_noun("answer", "answers")
-  options = mine.options.size.with_noun("option", "options")
-  held = if mine.options.is_empty() {
-    "{members} and {answers}"
-  } else {
-    "{members}, {answers} and {options}"
-  }
-
-  "You have {held} here. Replacing drops them."
 }

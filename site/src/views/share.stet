@@ -48,21 +48,8 @@ pub view ShareDialog(member: Text, on.close) {
   </dialog.Dialog>
 }
 
-// Every offer to replace the decision has this, since Undo can't be relied on to bring it back.
-pub view LossWarning() {
-  <p id="for-good">
-    "Once it's replaced, your decision may be gone for good."
-    if desk.decision.is_ready() { " To keep it, copy its link first." }
-  </p>
-  if desk.decision.is_ready() {
-    code = links.write(desk.decision)
-    // If another tab changes the decision, the link that was copied is no longer this one.
-    <LinkField key={code} label="Link to your decision" code={code}/>
-  }
-}
-
 // `children` has any other buttons.
-view LinkField(label: Str, code: Text, is_primary: Bool = false, children: view() = view() {}) {
+pub view LinkField(label: Str, code: Text, is_primary: Bool = false, children: view() = view() {}) {
   var origin = window.origin
   var notice = ""
   live link = "{@origin}{router.url.cut('#').0}#{links.prefix}{code}"

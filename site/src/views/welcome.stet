@@ -1,47 +1,10 @@
-// Says what the page is for, with a seesaw to play on.
-import widgets/dialog
+// Says what the page is for, with a seesaw to play on, and says when the example is showing.
 import ../desk
 import ../rules/answers { Pair, Tilt }
 import ../rules/decision { Decision }
 import ../rules/example
-import ../this_tab { Stage }
+import ./replacing { begin }
 import ./seesaw { Seesaw }
-import ./share { LossWarning }
-
-// A decision to open, and the stage to open it at.
-data Beginning { next: Decision, stage: Stage }
-
-// The one that's waiting for a yes.
-var proposed: Beginning? = none
-
-fn begin(next: Decision, stage: Stage) {
-  if desk.has_own_work { @proposed = Beginning { next, stage } } else { desk.open(next, stage) }
-}
-
-pub view ReplaceDialog() {
-  fn replace_mine() {
-    chosen = @proposed.take() else return
-    desk.open(chosen.next, chosen.stage)
-  }
-
-  if @proposed is none { return }
-
-  <dialog.AlertDialog
-    aria-label="Replace this decision?"
-    aria-describedby="what-goes for-good"
-    on.close={@proposed = none}
-  >
-    <div class="screen">
-      <h2>"Replace this decision?"</h2>
-      <p id="what-goes">"Its priorities, members, answers and options will go."</p>
-      <LossWarning/>
-      <div class="row">
-        <button type="button" class="end" autofocus on.click={@proposed = none}>"Cancel"</button>
-        <button type="button" class="danger" on.click={replace_mine()}>"Replace"</button>
-      </div>
-    </div>
-  </dialog.AlertDialog>
-}
 
 pub view Welcome() {
   var toy: Tilt? = -2

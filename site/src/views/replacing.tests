@@ -1,10 +1,10 @@
 // What the page says before it takes away someone's work.
 import test_tabs { css, open_tab }
-import ./rules/decision { Decision }
-import ./rules/example
-import ./rules/links
-import ./rules/samples { committee, transport }
-import ./steps {
+import ../rules/decision { Decision }
+import ../rules/example
+import ../rules/links
+import ../rules/samples { committee, transport }
+import ../steps {
   answer, chair_tab, choose, copied_address, copy_address, link_to, rename, reply, score, set_up,
   standings, start_three,
 }
