@@ -1,5 +1,5 @@
 import ./rounding { percentages }
-import ./samples { PriorityCount, Sheets, committee, committee_from, over }
+import ./samples { PriorityCount, Respondents, committee, committee_from, over }
 
 test "the widest disagreements come first" {
   // A has 60, 30 and 10, B has 20, 20 and 60, and C has 50, 25 and 25.
@@ -18,9 +18,9 @@ test "the widest disagreements come first" {
 
 test "a priority's spread is the most that two members differ on it" (
   count: PriorityCount,
-  sheets: Sheets,
+  respondents: Respondents,
 ) {
-  found = group.gather(committee_from(count, sheets)) else return
+  found = group.gather(committee_from(count, respondents)) else return
   for spread in spreads(count, found.voices) {
     given = found.voices.map(voice => percentages(voice.weights)[spread.priority])
     expect given.flat_map(one => given.map(other => one - other)).max() == spread.width()
@@ -40,9 +40,9 @@ fn ratios_given(left: Size, right: Size, voices: [Voice]) -> List<F64> {
 
 test "a question's gap is the largest factor between two answers to it" (
   count: PriorityCount,
-  sheets: Sheets,
+  respondents: Respondents,
 ) {
-  found = group.gather(committee_from(count, sheets)) else return
+  found = group.gather(committee_from(count, respondents)) else return
   listed = splits(count, found.voices)
   for right in 0..count {
     for left in 0..right {

@@ -1,7 +1,7 @@
 import ./answers { Tilt }
 import ./plain
 import ./rounding { heaviest_first, percentages }
-import ./samples { PriorityCount, Sheet, Sheets, committee, committee_from, over }
+import ./samples { PriorityCount, Respondent, Respondents, committee, committee_from, over }
 
 test "members whose answers connect count equally, however many they gave" {
   // A has 60, 30 and 10, and B has 20, 20 and 60. C's answers don't connect.
@@ -26,7 +26,7 @@ test "a group of one has that member's percentages, even when rounding has a tie
     (0, 1, 0), (0, 3, -7), (0, 4, 0), (1, 2, 0), (1, 3, 7), (1, 4, 7),
     (1, 5, 7), (2, 3, -7), (2, 4, 7), (3, 4, 7), (3, 5, 7), (4, 5, 0),
   ]
-  found = gather(committee_from(6, [Sheet { chain: none, more }])) else panic("they connect")
+  found = gather(committee_from(6, [Respondent { chain: none, more }])) else panic("they connect")
   expect percentages(found.weights) == percentages(found.voices[0].weights)
 }
 
@@ -34,9 +34,12 @@ test "halves from different members don't make a whole" {
   expect gather(committee([[over(0, 1, 2)], [over(1, 2, 2)]])) is none
 }
 
-test "the group's weights are a plain model's average" (count: PriorityCount, sheets: Sheets) {
+test "the group's weights are a plain model's average" (
+  count: PriorityCount,
+  respondents: Respondents,
+) {
   set_time_limit(120s)
-  decided = committee_from(count, sheets)
+  decided = committee_from(count, respondents)
   counted = decided.members.filter_map(member => plain.shares(count, member.answers))
   gathered = gather(decided)
   expect (gathered?.voices.size else 0) == counted.size
@@ -53,9 +56,12 @@ test "the group's weights are a plain model's average" (count: PriorityCount, sh
 
 test "one member of a hundred has a hundredth of the say, however far they tilt" {
   // On the steepest chain, the shares fall from 88.9% to 9.9% and 1.1%.
-  sheets =
-    List.filled_by(100, seat => Sheet { chain: [if seat == 0 { 8 } else { -8 }; 11], more: [] })
-  expect gather(committee_from(12, sheets)).map(found => percentages(found.weights))
+  respondents = List.filled_by(100, seat => Respondent {
+    chain: [if seat == 0 { 8 } else { -8 }; 11],
+    more: [],
+  })
+
+  expect gather(committee_from(12, respondents)).map(found => percentages(found.weights))
     == [88, 10, 1, 0, 0, 0, 0, 0, 0, 0, 0, 1]
 }
 
@@ -81,10 +87,10 @@ fn expect_plain_percentages(decided: Decision) {
 
 test "the percentages are a plain model's, from the largest down" (
   count: PriorityCount,
-  sheets: Sheets,
+  respondents: Respondents,
 ) {
   set_time_limit(120s)
-  expect_plain_percentages(committee_from(count, sheets))
+  expect_plain_percentages(committee_from(count, respondents))
 }
 
 // Generated committees seldom tie, but small ones often do.
@@ -92,11 +98,11 @@ test "any three answers get that model's percentages, alone or beside another me
   set_time_limit(120s)
   tilts: List<Tilt> = List.filled_by(17, at => Tilt(at - 8))
   others: List<List<(u8, u8, Tilt)>> = [[], [(0, 1, 3), (1, 2, -3)], [(0, 2, 2), (1, 2, 2)]]
-  other = Sheet { chain: none, more: others[each(0..3)] }
+  other = Respondent { chain: none, more: others[each(0..3)] }
   for first in tilts {
     for second in tilts {
       for third in tilts {
-        own = Sheet { chain: none, more: [(0, 1, first), (0, 2, second), (1, 2, third)] }
+        own = Respondent { chain: none, more: [(0, 1, first), (0, 2, second), (1, 2, third)] }
         expect_plain_percentages(committee_from(3, [own, other]))
       }
     }
@@ -114,7 +120,7 @@ test "the winner of a tie is listed first, though floating point makes it a litt
 
 test "exact weights don't tie, though their remainders are within a millionth of a point" {
   // The last two shares are 8.33333345 and 33.33333382.
-  steep = Sheet { chain: [6, 6, 6, 6, 6, 6, 6, 6, -5, 3, 0], more: [] }
+  steep = Respondent { chain: [6, 6, 6, 6, 6, 6, 6, 6, -5, 3, 0], more: [] }
   decided = committee_from(11, [steep])
   expect gather(decided).map(found => percentages(found.weights))
     == [0, 0, 0, 0, 0, 0, 1, 7, 50, 8, 34]

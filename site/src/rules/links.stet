@@ -46,9 +46,9 @@ pub fn read(code: Str) -> Decision? {
     made.add_priority(name) catch _ { return none }
   }
 
-  for seat, (name, sheet) in packed.members {
+  for seat, (name, given) in packed.members {
     made.add_member(name) catch _ { return none }
-    for (heavier, lighter, times, is_confirmed) in sheet {
+    for (heavier, lighter, times, is_confirmed) in given {
       if heavier == lighter or max(heavier, lighter) >= made.priorities.size { return none }
       made.record(seat, Answer { heavier, lighter, times, is_confirmed })
     }

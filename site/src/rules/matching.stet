@@ -71,26 +71,26 @@ pub fn carried_over(
   claim is_carried_over(member.answers, places, result)
   claim are_within(mine.priorities.size, result) and has_no_repeats(result)
 
-  var sheet = List<Answer>()
+  var incoming = List<Answer>()
   for at, sent in member.answers {
-    invariant has_no_repeats(sheet)
-    invariant is_carried_over(member.answers[..at], places, sheet)
+    invariant has_no_repeats(incoming)
+    invariant is_carried_over(member.answers[..at], places, incoming)
 
     heavier = places[sent.heavier] else continue
     lighter = places[sent.lighter] else continue
-    sheet.push(Answer { ..sent, heavier, lighter })
+    incoming.push(Answer { ..sent, heavier, lighter })
   }
 
-  sheet
+  incoming
 }
 
 // Each answer either comes in, once, or is left out, and nothing else comes in.
-pub spec fn is_carried_over(sent: [Answer], places: [Size?], sheet: [Answer]) -> Bool {
-  sheet.size + sent.count(given => is_left_out(given, places)) == sent.size
+pub spec fn is_carried_over(sent: [Answer], places: [Size?], incoming: [Answer]) -> Bool {
+  incoming.size + sent.count(given => is_left_out(given, places)) == sent.size
     and (every given in sent {
-      is_left_out(given, places) or any arrived in sheet { lands_as(given, places, arrived) }
+      is_left_out(given, places) or any arrived in incoming { lands_as(given, places, arrived) }
     })
-    and (every arrived in sheet {
+    and (every arrived in incoming {
       any given in sent { lands_as(given, places, arrived) }
     })
 }

@@ -104,43 +104,43 @@ fn offer_from(member: Member, theirs: Decision, places: [Size?], mine: Decision)
       and offer.is_new != is_listed(member.name, mine)
   }
 
-  sheet = carried_over(member, theirs, places, mine)
-  left_out = member.answers.size - sheet.size
+  incoming = carried_over(member, theirs, places, mine)
+  left_out = member.answers.size - incoming.size
   held = find_name(mine.member_names(), member.name).map(seat => mine.members[seat].answers)
 
   // An invitation, or an earlier part of the same answers, has nothing to add.
   if left_out == 0
       and held is some(known)
-      and sheet.all(sent => known.any(here => adds_nothing(sent, here))) {
+      and incoming.all(sent => known.any(here => adds_nothing(sent, here))) {
     return none
   }
 
-  changes = changes_between(held else [], sheet)
+  changes = changes_between(held else [], incoming)
 
   // Only one member here has that name, so these are the changes to their answers.
   prove every here in mine.members {
-    not is_same_name(here.name, member.name) or are_all_changes(changes, here.answers, sheet)
+    not is_same_name(here.name, member.name) or are_all_changes(changes, here.answers, incoming)
   }
 
   Offer {
-    member: Member { name: member.name, answers: sheet },
+    member: Member { name: member.name, answers: incoming },
     is_new: held is none,
     left_out,
     changes,
   }
 }
 
-fn changes_between(held: [Answer], sheet: [Answer]) -> List<Change> {
-  claim are_all_changes(result, held, sheet)
+fn changes_between(held: [Answer], incoming: [Answer]) -> List<Change> {
+  claim are_all_changes(result, held, incoming)
 
-  held.flat_map(here => sheet
+  held.flat_map(here => incoming
     .filter(sent => contradicts(sent, here))
     .map(sent => Change { here, sent }))
 }
 
-spec fn are_all_changes(changes: [Change], held: [Answer], sheet: [Answer]) -> Bool {
+spec fn are_all_changes(changes: [Change], held: [Answer], incoming: [Answer]) -> Bool {
   every here in held {
-    every sent in sheet {
+    every sent in incoming {
       if contradicts(sent, here) {
         any change in changes { change.here == here and change.sent == sent }
       }

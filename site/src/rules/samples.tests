@@ -24,12 +24,12 @@ pub fn answers_from(tilts: [(Place, Place, Tilt)]) -> List<Answer> {
 }
 
 // A decision about three priorities, whose members are named A, B and so on.
-pub fn committee(sheets: [List<Answer>]) -> Decision {
+pub fn committee(members: [List<Answer>]) -> Decision {
   var made = Decision()
   for name in ["Cost", "Speed", "Quality"] { made.add_priority(name) }
-  for seat, sheet in sheets {
+  for seat, given in members {
     made.add_member("ABCDEF"[seat..seat + 1])
-    for answer in sheet { made.record(seat, answer) }
+    for answer in given { made.record(seat, answer) }
   }
 
   made
@@ -68,21 +68,21 @@ pub type PriorityCount = Size where 2 <= it <= max_priorities
 
 // One member's generated answers. Few would connect without `chain`, which tilts each priority
 // against the next.
-pub data Sheet { chain: [Tilt; 11]?, more: List<(u8, u8, Tilt)> }
-pub type Sheets = List<Sheet> where it.size <= 10
+pub data Respondent { chain: [Tilt; 11]?, more: List<(u8, u8, Tilt)> }
+pub type Respondents = List<Respondent> where it.size <= 10
 
-pub fn committee_from(count: PriorityCount, sheets: [Sheet]) -> Decision {
+pub fn committee_from(count: PriorityCount, respondents: [Respondent]) -> Decision {
   var made = Decision()
   for priority in 0..count { made.add_priority("Priority {priority}") }
-  for seat, sheet in sheets {
+  for seat, respondent in respondents {
     made.add_member("Member {seat}")
-    if sheet.chain is some(tilts) {
+    if respondent.chain is some(tilts) {
       for right in 1..count {
         made.record(seat, Pair { left: right - 1, right }.answer(tilts[right - 1]))
       }
     }
 
-    for (one, other, tilt) in sheet.more {
+    for (one, other, tilt) in respondent.more {
       (left, right) = (Int(one) % count, Int(other) % count)
       if left != right { made.record(seat, Pair { left, right }.answer(tilt)) }
     }

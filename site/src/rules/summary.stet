@@ -1,5 +1,5 @@
 // The percentages of the group and of each member, as a table.
-import csv
+import ./csv_file
 import ./group { Group }
 import ./rounding { heaviest_first, percentages }
 
@@ -88,13 +88,5 @@ pub fn to_csv(names: [Text], found: Group) -> Text {
   claim never panics
   claim terminates
 
-  sheet_of(cells(names, found))
-}
-
-pub fn sheet_of(lines: [List<Text>]) -> Text {
-  var sheet = csv.Writer.for_people(',')
-  for line in lines { sheet.write_row(line) }
-
-  // Excel needs the byte order mark to read the file as UTF-8.
-  "\u{feff}{sheet.take_text()}"
+  csv_file.write(cells(names, found))
 }

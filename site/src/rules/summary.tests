@@ -1,3 +1,4 @@
+import csv
 import ./decision { Decision }
 import ./samples { over }
 

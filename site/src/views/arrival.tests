@@ -158,8 +158,8 @@ test "a renamed member's reply only counts them twice if the chair ticks it" {
 
 test "of a link's members, just those who are on the list start ticked" {
   tab = chair_tab()
-  sheet = transport().answers_of("Bo")
-  var sent = committee([sheet, sheet])
+  given = transport().answers_of("Bo")
+  var sent = committee([given, given])
   for seat, name in ["Bo", "Cy"] { sent.rename_member(seat, name) }
   tab.visit(link_to(sent))
   expect tab.is_checked("Bo: 3 answers coming in, none left out")

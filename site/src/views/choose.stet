@@ -3,7 +3,7 @@ import browser
 import icons { Icon }
 import ../desk
 import ../rules/group
-import ../rules/score_sheet
+import ../rules/options_csv
 import ../this_tab
 import ./favorites { Favorites }
 import ./name_list { NameList, NewName }
@@ -20,8 +20,8 @@ pub view Choose() {
   live gathered = group.gather(desk.decision)
 
   fn download() {
-    sheet = score_sheet.to_csv(@names, @options, @gathered?.weights)
-    Files.download(File([sheet], "options.csv"))
+    text = options_csv.write(@names, @options, @gathered?.weights)
+    Files.download(File([text], "options.csv"))
   }
 
   <div class="screen">

@@ -1,7 +1,7 @@
 // The options, with their places, scores and totals, as a CSV file.
+import ./csv_file
 import ./ranking { are_sized, rank }
 import ./scores { Option }
-import ./summary
 import ./totals
 import ./weights { Weights }
 
@@ -28,10 +28,10 @@ fn line_for(option: Option, place: Text, total: Text) -> List<Text> {
   [place, option.name] + option.scores.map(score => scores.write(score)) + [total]
 }
 
-pub fn to_csv(names: [Text], options: [Option], by: Weights?) -> Text {
+pub fn write(names: [Text], options: [Option], by: Weights?) -> Text {
   require by is none or (by is some(found) and are_sized(options, found))
   claim never panics
   claim terminates
 
-  summary.sheet_of(cells(names, options, by))
+  csv_file.write(cells(names, options, by))
 }
