@@ -72,8 +72,8 @@ test "each of 144 scores can be reached, with its option and its priority in vie
   tab.click("Choose")
   expect not tab.overflows_horizontally(css("html"))
   tab.focus(css("#score-0"))
-  for place in 0..144 {
-    (row, column) = (".scores tbody tr:nth-of-type({place / 12 + 1})", place % 12 + 2)
+  for number in 0..144 {
+    (row, column) = (".scores tbody tr:nth-of-type({number / 12 + 1})", number % 12 + 2)
     heading = if width == 390 {
       "{row} td:nth-child({column}) .priority"
     } else {

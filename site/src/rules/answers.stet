@@ -1,4 +1,4 @@
-// What a member says about one pair of priorities. A priority is known by its place in the list.
+// What a member says about one pair of priorities. A priority is known by its position in the list.
 import json { Json }
 
 // Twelve priorities already make 66 questions for each member.

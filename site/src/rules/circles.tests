@@ -1,5 +1,5 @@
 import ./answers { Tilt }
-import ./samples { Place, answers_from, over, sample_count }
+import ./samples { Position, answers_from, over, sample_count }
 
 test "a circle is found whichever way it turns" {
   forward = find(3, [over(0, 1, 2), over(1, 2, 3), over(2, 0, 4)])
@@ -30,7 +30,9 @@ fn agrees(answer: Answer, rungs: [Int]) -> Bool {
   if answer.times == 1 { lead == 0 } else { lead > 0 }
 }
 
-test "a trio is reported, once, just if no ranking fits it" (tilts: [(Place, Place, Tilt); 20]) {
+test "a trio is reported, once, just if no ranking fits it" (
+  tilts: [(Position, Position, Tilt); 20],
+) {
   answers = answers_from(tilts)
   found = find(sample_count, answers)
   for c in 0..sample_count {

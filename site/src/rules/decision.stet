@@ -111,7 +111,7 @@ pub fn Decision.rename_priority(edit self, priority: Size, typed: Str) {
   @priorities[priority] = checked_name(typed, @priorities, replaces: priority)
 }
 
-// The other priorities' answers and scores are kept, and follow them to their new places.
+// The other priorities' answers and scores are kept, and follow them to their new positions.
 pub fn Decision.remove_priority(edit self, priority: Size) {
   require priority < @priorities.size
   claim never panics
@@ -140,7 +140,7 @@ pub fn Decision.remove_priority(edit self, priority: Size) {
     }
   }
 
-  // Each option loses its score in the same place as the list loses the priority, and no other.
+  // Each option loses its score at the same position as the list loses the priority, and no other.
   claim @options.size == old @options.size
   claim every at, was in old @options {
     @options[at].name == was.name and @options[at].scores == was.scores.without(priority)

@@ -4,20 +4,21 @@ import ./group { Voice }
 import ./questions
 import ./rounding { percentages }
 
-pub data Mark { member: Text, percent: Int }
+// The percentage that one member gives a priority.
+pub data Opinion { member: Text, percent: Int }
 
 // What each member gives one priority, from the least to the most.
-pub data Spread { key priority: Size, marks: List<Mark> } where not marks.is_empty()
+pub data Spread { key priority: Size, opinions: List<Opinion> } where not opinions.is_empty()
 
-pub fn Spread.lowest(self) -> Mark { @marks[0] }
-pub fn Spread.highest(self) -> Mark { @marks[@marks.size - 1] }
+pub fn Spread.lowest(self) -> Opinion { @opinions[0] }
+pub fn Spread.highest(self) -> Opinion { @opinions[@opinions.size - 1] }
 pub fn Spread.width(self) -> Int { @highest().percent - @lowest().percent }
 
 // Two members really are as far apart as the page says.
 pub proof fn width_is_reached(spread: Spread) {
   claim if spread.width() returns width {
-    any a in spread.marks {
-      any b in spread.marks { a.percent - b.percent == width }
+    any a in spread.opinions {
+      any b in spread.opinions { a.percent - b.percent == width }
     }
   }
 }
@@ -34,31 +35,32 @@ pub fn spreads(count: Count, voices: [Voice]) -> List<Spread> {
 
   claim every at in 1..result.size { result[at - 1].width() >= result[at].width() }
 
-  // Each member has one mark, at their own percentage.
+  // Each member has one opinion, which is their own percentage.
   claim every spread in result {
-    spread.marks.size == voices.size and every voice in voices {
-      any mark in spread.marks { is_mark_of(voice, spread.priority, mark) }
+    spread.opinions.size == voices.size and every voice in voices {
+      any opinion in spread.opinions { is_opinion_of(voice, spread.priority, opinion) }
     }
   }
 
   // No two members are further apart than the page says.
   claim every spread in result {
-    every a in spread.marks {
-      every b in spread.marks { a.percent - b.percent <= spread.width() }
+    every a in spread.opinions {
+      every b in spread.opinions { a.percent - b.percent <= spread.width() }
     }
   }
 
   shown = voices.map(voice => (voice.member.name, percentages(voice.weights)))
   found = List.filled_by(count, priority => {
-    marks = shown.map(((member, own)) => Mark { member, percent: own[priority] })
-    Spread { priority, marks: marks.sorted_by(mark => mark.percent) }
+    opinions = shown.map(((member, own)) => Opinion { member, percent: own[priority] })
+    Spread { priority, opinions: opinions.sorted_by(opinion => opinion.percent) }
   })
 
   found.sorted_by(spread => -spread.width())
 }
 
-spec fn is_mark_of(voice: Voice, priority: Size, mark: Mark) -> Bool {
-  mark.member == voice.member.name and percentages(voice.weights).get(priority) == mark.percent
+spec fn is_opinion_of(voice: Voice, priority: Size, opinion: Opinion) -> Bool {
+  opinion.member == voice.member.name
+    and percentages(voice.weights).get(priority) == opinion.percent
 }
 
 pub data Stand { member: Text, answer: Answer }

@@ -166,7 +166,7 @@ fn among(island: [Int], answers: [Answer], count: Count) -> List<Answer> {
   found
 }
 
-// The same answer, with each priority known by its place on the island.
+// The same answer, with each priority known by its position on the island.
 fn renumbered(answer: Answer, island: [Int]) -> Answer? {
   Answer {
     ..answer,

@@ -1,6 +1,6 @@
 import ./answers { Tilt }
 import ./plain
-import ./samples { Place, answers_from, over, sample_count }
+import ./samples { Position, answers_from, over, sample_count }
 
 test "consistent answers raise no doubts" {
   expect find(3, [over(0, 1, 2), over(1, 2, 3), over(0, 2, 6)]).is_empty()
@@ -55,7 +55,7 @@ fn is_circle(a: Int, b: Int, c: Int, answers: [Answer]) -> Bool {
   leads.size == 3 and leads.has(1) != leads.has(-1)
 }
 
-test "the doubts are those of a plain model" (tilts: List<(Place, Place, Tilt)>) {
+test "the doubts are those of a plain model" (tilts: List<(Position, Position, Tilt)>) {
   answers = answers_from(tilts)
   found = find(sample_count, answers)
   for answer in answers {
@@ -86,10 +86,10 @@ type Rung = Int where 0 <= it <= 6
 
 test "nobody who answers from fixed weights is doubted" (
   rungs: [Rung; 5],
-  pairs: List<(Place, Place)>,
+  pairs: List<(Position, Position)>,
 ) {
   // Each rung doubles a weight, and the seesaw can show up to three rungs.
-  tilts: List<(Place, Place, Tilt)> = pairs
+  tilts: List<(Position, Position, Tilt)> = pairs
     .filter(((low, high)) => 0 <= rungs[high] - rungs[low] <= 3)
     .map(((low, high)) => (low, high, Tilt(2.pow(rungs[high] - rungs[low]) - 1)))
   expect find(sample_count, answers_from(tilts)).is_empty()

@@ -1,7 +1,7 @@
 // What a link has to offer: for each member, what would come in, be left out and change.
 import ./answers { Answer, are_within }
 import ./decision { Decision, Member, has_no_repeats }
-import ./matching { Matches, are_places, carried_over, is_carried_over, lands_as, places_in }
+import ./matching { Matches, are_positions, carried_over, is_carried_over, lands_as, positions_in }
 import ./naming { find_name, is_same_name }
 import ./repeats { adds_nothing, contradicts }
 
@@ -30,7 +30,7 @@ pub fn Offer.is_ticked(self, ticks: Ticks) -> Bool {
 
 // What's new in a link.
 pub fn find(mine: Decision, theirs: Decision, matches: Matches) -> List<Offer> {
-  spec matched = places_in(mine, theirs, matches)
+  spec matched = positions_in(mine, theirs, matches)
   claim never panics
   claim terminates
 
@@ -56,18 +56,18 @@ pub fn find(mine: Decision, theirs: Decision, matches: Matches) -> List<Offer> {
     is_known(member, matched, mine) or any offer in result { offer.member.name == member.name }
   }
 
-  places = places_in(mine, theirs, matches)
+  positions = positions_in(mine, theirs, matches)
   var found = List<Offer>()
   for member in theirs.members {
-    if offer_from(member, theirs, places, mine) is some(offer) { found.push(offer) }
+    if offer_from(member, theirs, positions, mine) is some(offer) { found.push(offer) }
   }
 
   found
 }
 
-spec fn accounts_for(sent: Member, places: [Size?], offer: Offer) -> Bool {
+spec fn accounts_for(sent: Member, positions: [Size?], offer: Offer) -> Bool {
   offer.member.name == sent.name
-    and is_carried_over(sent.answers, places, offer.member.answers)
+    and is_carried_over(sent.answers, positions, offer.member.answers)
     and offer.member.answers.size + offer.left_out == sent.answers.size
 }
 
@@ -83,28 +83,28 @@ pub spec fn is_listed(name: Str, mine: Decision) -> Bool {
   any held in mine.members { is_same_name(held.name, name) }
 }
 
-spec fn is_known(sent: Member, places: [Size?], mine: Decision) -> Bool {
+spec fn is_known(sent: Member, positions: [Size?], mine: Decision) -> Bool {
   any held in mine.members {
     is_same_name(held.name, sent.name) and every given in sent.answers {
       any known in held.answers {
-        lands_as(given, places, known) or lands_as(given, places, known.unconfirmed())
+        lands_as(given, positions, known) or lands_as(given, positions, known.unconfirmed())
       }
     }
   }
 }
 
-fn offer_from(member: Member, theirs: Decision, places: [Size?], mine: Decision) -> Offer? {
-  proved require theirs.members.has(member) and are_places(places, theirs, mine)
-  claim if result is none { is_known(member, places, mine) }
+fn offer_from(member: Member, theirs: Decision, positions: [Size?], mine: Decision) -> Offer? {
+  proved require theirs.members.has(member) and are_positions(positions, theirs, mine)
+  claim if result is none { is_known(member, positions, mine) }
   claim if result is some(offer) {
-    accounts_for(member, places, offer)
+    accounts_for(member, positions, offer)
       and are_within(mine.priorities.size, offer.member.answers)
       and has_no_repeats(offer.member.answers)
       and lists_its_changes(offer, mine)
       and offer.is_new != is_listed(member.name, mine)
   }
 
-  incoming = carried_over(member, theirs, places, mine)
+  incoming = carried_over(member, theirs, positions, mine)
   left_out = member.answers.size - incoming.size
   held = find_name(mine.member_names(), member.name).map(seat => mine.members[seat].answers)
 

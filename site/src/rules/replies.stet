@@ -2,7 +2,7 @@
 import ./answers { Answer, Count, are_within }
 import ./circles
 import ./decision { Decision, Member, has_no_repeats }
-import ./matching { Matches, has_a_pair, places_in }
+import ./matching { Matches, has_a_pair, positions_in }
 import ./naming { is_same_name }
 import ./offers { Offer, Ticks, is_listed }
 import ./repeats { contradicts, has_tilt, is_stale }
@@ -14,17 +14,17 @@ pub fn add(edit mine: Decision, theirs: Decision, matches: Matches, ticks: Ticks
   claim terminates
   claim mine.title == old mine.title and mine.priorities == old mine.priorities
   claim mine.options == old mine.options
-  claim has_a_pair(places_in(old mine, theirs, matches)) or mine == old mine
+  claim has_a_pair(positions_in(old mine, theirs, matches)) or mine == old mine
   claim changes_only_by_hand(old mine, mine, ticks)
   claim joins_only_by_hand(old mine, mine, ticks)
   claim adds_only_the_ticked(old mine, mine, offers.find(old mine, theirs, matches), ticks)
-  claim if has_a_pair(places_in(old mine, theirs, matches)) {
+  claim if has_a_pair(positions_in(old mine, theirs, matches)) {
     every offer in offers.find(old mine, theirs, matches) {
       if offer.is_ticked(ticks) { has_arrived(offer.member, mine) }
     }
   }
 
-  if not has_a_pair(places_in(mine, theirs, matches)) { return }
+  if not has_a_pair(positions_in(mine, theirs, matches)) { return }
   found = offers.find(mine, theirs, matches)
   for offer in found {
     invariant changes_only_by_hand(old mine, mine, ticks)
@@ -120,7 +120,7 @@ fn bring_in(edit mine: Decision, member: Member) {
   mine.set_answers_of(member.name, merged(mine.priorities.size, held, member.answers))
 }
 
-// One member's answers here, with those from a link in the place of any about the same pairs.
+// One member's answers here, with those from a link in place of any about the same pairs.
 fn merged(count: Count, held: [Answer], sent: [Answer]) -> List<Answer> {
   proved require are_within(count, held) and has_no_repeats(held)
   proved require are_within(count, sent) and has_no_repeats(sent)

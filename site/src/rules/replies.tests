@@ -2,7 +2,7 @@ import ./answers { Times }
 import ./links
 import ./samples { committee, over }
 
-test "answers follow their priorities' names, and not their places" {
+test "answers follow their priorities' names, and not their positions" {
   var theirs = Decision()
   for name in ["quality", "Cost"] { theirs.add_priority(name) }
   theirs.add_member("a")
@@ -75,7 +75,7 @@ type Step =
   | forget(Fact)
   | take_link(wishes: [Name?; 4], boxes: [Bool?; 4])
 
-// The model knows everything by name, so it has no places to get wrong.
+// The model knows everything by name, so it has no positions to get wrong.
 data Fact { member: Name, heavier: Name, lighter: Name, times: Times, is_confirmed: Bool }
 data Device { real: Decision = Decision(), facts: List<Fact> = [] }
 
@@ -85,11 +85,11 @@ fn Fact.clashes(self, other: Fact) -> Bool {
   @member == other.member and @mentions(other.heavier) and @mentions(other.lighter)
 }
 
-fn Device.place(self, priority: Name) -> Size? { @real.priorities.find(priority.name) }
+fn Device.position(self, priority: Name) -> Size? { @real.priorities.find(priority.name) }
 fn Device.seat(self, member: Name) -> Size? { @real.member_names().find(member.name) }
 
 fn Device.locate(self, fact: Fact) -> (Size, Answer)? {
-  (heavier, lighter) = (try @place(fact.heavier), try @place(fact.lighter))
+  (heavier, lighter) = (try @position(fact.heavier), try @position(fact.lighter))
   if heavier == lighter { return none }
   answer = Answer { heavier, lighter, times: fact.times, is_confirmed: fact.is_confirmed }
   (try @seat(fact.member), answer)
@@ -97,17 +97,17 @@ fn Device.locate(self, fact: Fact) -> (Size, Answer)? {
 
 fn Device.apply(edit self, step: Step, other: Device) {
   match step {
-    :add_priority(name) => if @place(name) is none { @real.add_priority(name.name) }
+    :add_priority(name) => if @position(name) is none { @real.add_priority(name.name) }
     :add_member(name) => if @seat(name) is none { @real.add_member(name.name) }
-    :rename_priority(from, to) => if @place(from) is some(place) and @place(to) is none {
-      @real.rename_priority(place, to.name)
+    :rename_priority(from, to) => if @position(from) is some(position) and @position(to) is none {
+      @real.rename_priority(position, to.name)
       for edit fact in @facts {
         if fact.heavier == from { fact.heavier = to }
         if fact.lighter == from { fact.lighter = to }
       }
     }
-    :remove_priority(name) => if @place(name) is some(place) {
-      @real.remove_priority(place)
+    :remove_priority(name) => if @position(name) is some(position) {
+      @real.remove_priority(position)
       @facts.retain(fact => not fact.mentions(name))
     }
     :remove_member(name) => if @seat(name) is some(seat) {
@@ -129,17 +129,17 @@ fn Device.apply(edit self, step: Step, other: Device) {
 // `wishes` has what the chair would match each name to. She can only choose what's on offer.
 fn Device.matches_for(self, sender: Device, wishes: [Name?]) -> Matches {
   var matches = Matches()
-  for name in Name.all.filter(it => sender.place(it) is not none and @place(it) is none) {
+  for name in Name.all.filter(it => sender.position(it) is not none and @position(it) is none) {
     wish = wishes[Int(name)] else continue
-    is_free = sender.place(wish) is none and not matches.values().has(wish.name)
-    if @place(wish) is not none and is_free { matches[name.name] = wish.name }
+    is_free = sender.position(wish) is none and not matches.values().has(wish.name)
+    if @position(wish) is not none and is_free { matches[name.name] = wish.name }
   }
 
   matches
 }
 
 fn Device.name_for(self, sent: Name, matches: Matches) -> Name? {
-  if @place(sent) is not none { sent } else { Name.from_name(try matches.get(sent.name)) }
+  if @position(sent) is not none { sent } else { Name.from_name(try matches.get(sent.name)) }
 }
 
 // `boxes` says whether the chair ticks or clears each member's box, if she touches it.

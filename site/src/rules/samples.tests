@@ -5,14 +5,14 @@ import ./scores { Score }
 
 pub const sample_count = 5
 
-pub type Place = Size where it < sample_count
+pub type Position = Size where it < sample_count
 
 pub fn over(heavier: Size, lighter: Size, times: Times) -> Answer {
   Answer { heavier, lighter, times }
 }
 
 // Turns generated values into answers, with at most one for each pair.
-pub fn answers_from(tilts: [(Place, Place, Tilt)]) -> List<Answer> {
+pub fn answers_from(tilts: [(Position, Position, Tilt)]) -> List<Answer> {
   var made = List<Answer>()
   for (left, right, tilt) in tilts {
     if left == right { continue }

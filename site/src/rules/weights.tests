@@ -1,6 +1,6 @@
 import ./answers { Tilt }
 import ./rounding { percentages }
-import ./samples { Place, answers_from, over, sample_count }
+import ./samples { Position, answers_from, over, sample_count }
 
 fn weigh(count: Size, answers: [Answer]) -> Weights {
   derive(count, answers) else panic("these answers connect")
@@ -42,8 +42,11 @@ test "an even circle favors nobody" {
 }
 
 // That's true of the best fit by least squares, and of no other weights.
-test "each priority's misses cancel out" (chain: [Tilt; 4], more: List<(Place, Place, Tilt)>) {
-  links: List<(Place, Place, Tilt)> = [
+test "each priority's misses cancel out" (
+  chain: [Tilt; 4],
+  more: List<(Position, Position, Tilt)>,
+) {
+  links: List<(Position, Position, Tilt)> = [
     (0, 1, chain[0]),
     (1, 2, chain[1]),
     (2, 3, chain[2]),

@@ -45,9 +45,9 @@ fn open(theirs: Decision) {
 view Choice(theirs: Decision, on.close) {
   var matches = Matches()
   var ticks = Ticks()
-  live places = matching.places_in(desk.decision, theirs, @matches)
+  live positions = matching.positions_in(desk.decision, theirs, @matches)
   live offered = offers.find(desk.decision, theirs, @matches)
-  live has_a_pair = matching.has_a_pair(@places)
+  live has_a_pair = matching.has_a_pair(@positions)
 
   fn add_answers() {
     (sent, chosen, ticked) = (theirs, @matches, @ticks)
@@ -66,7 +66,7 @@ view Choice(theirs: Decision, on.close) {
       <h2>
         if theirs.title.is_empty() { "A shared link" } else { "A link to “{theirs.title}”" }
       </h2>
-      <MatchList sent={theirs.priorities} places={@places} matches={edit @matches}/>
+      <MatchList sent={theirs.priorities} positions={@positions} matches={edit @matches}/>
       <OfferList offered={@offered} ticks={edit @ticks}/>
       if not @has_a_pair {
         <p>"Nothing can be added unless two of its priorities match yours."</p>
@@ -87,7 +87,7 @@ view Choice(theirs: Decision, on.close) {
   </dialog.AlertDialog>
 }
 
-view MatchList(sent: List<Text>, places: List<Size?>, edit matches: Matches) {
+view MatchList(sent: List<Text>, positions: List<Size?>, edit matches: Matches) {
   names = desk.decision.priorities
 
   for at, name in sent key at {
@@ -95,14 +95,14 @@ view MatchList(sent: List<Text>, places: List<Size?>, edit matches: Matches) {
     <label>
       "{name} isn't on your list"
       <select
-        value={places[at].map(place => names[place]) else ""}
+        value={positions[at].map(position => names[position]) else ""}
         on.change={
           if value.is_empty() { _ = @matches.swap_remove(name) } else { @matches[name] = value }
         }
       >
         <option value="">"Leave out"</option>
-        for place, here in names key here {
-          if places[at] == place or not places.has(Size(place)) {
+        for position, here in names key here {
+          if positions[at] == position or not positions.has(Size(position)) {
             <option value={here}>{here}</option>
           }
         }

@@ -11,7 +11,7 @@ h3 { margin: 0; font: 600 1rem var(--font-sans) }
 .scale > * { position: absolute }
 .span { top: calc(50% - 4px); height: 8px; border-radius: 4px; background: var(--tone) }
 .shared { inset-block: -6px; width: 2px; translate: -50%; background: var(--foreground) }
-.token { flex: none; width: auto; min-width: 26px; height: 26px; font-size: 0.75rem; text-transform: none; white-space: nowrap }
+.letters { flex: none; width: auto; min-width: 26px; height: 26px; font-size: 0.75rem; text-transform: none; white-space: nowrap }
 .mark { margin-top: 1px; translate: -50%; box-shadow: 0 0 0 1.5px var(--tone) }
 
 .stands { display: grid; grid-template-columns: repeat(2, minmax(0, 1fr)); gap: 1rem; font-size: 0.85rem; line-height: 1.35; text-align: center }

@@ -1,5 +1,5 @@
 // Draws where members disagree, by priority and by question.
-import ../rules/disagreement { Mark, Split, Spread }
+import ../rules/disagreement { Opinion, Split, Spread }
 import ../rules/group { Group }
 import ../rules/marks
 import ../rules/rounding { percentages }
@@ -12,21 +12,21 @@ const splits_shown = 5
 const marks_across = 11
 
 // How a member's mark looks. An Avatar won't do, since two members can have the same initials.
-data Token { letters: Text, hue: Int }
+data Mark { letters: Text, hue: Int }
 
-fn tokens_for(members: [Text]) -> Map<Text, Token> {
-  var tokens = Map<Text, Token>()
+fn marks_for(members: [Text]) -> Map<Text, Mark> {
+  var member_marks = Map<Text, Mark>()
   for seat, letters in marks.for_members(members) {
-    tokens[members[seat]] = Token { letters, hue: seat % 6 + 1 }
+    member_marks[members[seat]] = Mark { letters, hue: seat % 6 + 1 }
   }
 
-  tokens
+  member_marks
 }
 
 pub view Spreads(names: List<Text>, found: Group) {
   spreads = disagreement.spreads(names.size, found.voices)
   shared = percentages(found.weights)
-  tokens = tokens_for(found.voices.map(voice => voice.member.name))
+  member_marks = marks_for(found.voices.map(voice => voice.member.name))
   scale = (spreads.map(spread => spread.highest().percent).max() else 100).ceil_div(10) * 10
 
   <section class="card screen">
@@ -38,8 +38,8 @@ pub view Spreads(names: List<Text>, found: Group) {
         "Each member's weight, from 0 to {scale}%. The upright line is the group's."
       </small>
       <ul class="key">
-        for member, token in tokens key member {
-          <li><span class="avatar token hue-{token.hue}">{token.letters}</span>" {member}"</li>
+        for member, mark in member_marks key member {
+          <li><span class="avatar letters hue-{mark.hue}">{mark.letters}</span>" {member}"</li>
         }
       </ul>
       for spread in spreads {
@@ -48,16 +48,16 @@ pub view Spreads(names: List<Text>, found: Group) {
           spread={spread}
           shared={shared[spread.priority]}
           scale={scale}
-          tokens={tokens}
+          member_marks={member_marks}
         />
       }
     }
   </section>
 }
 
-view SpreadRow(name: Text, spread: Spread, shared: Int, scale: Int, tokens: Map<Text, Token>) {
+view SpreadRow(name: Text, spread: Spread, shared: Int, scale: Int, member_marks: Map<Text, Mark>) {
   (low, high) = (spread.lowest(), spread.highest())
-  lanes = lanes_for(spread.marks, scale)
+  lanes = lanes_for(spread.opinions, scale)
   stretch = 100.0 / F64(scale)
 
   <div class="spread tone-{spread.priority}">
@@ -75,31 +75,31 @@ view SpreadRow(name: Text, spread: Spread, shared: Int, scale: Int, tokens: Map<
         style.width="{F64(spread.width()) * stretch}%"
       ></div>
       <div class="shared" style.left="{F64(shared) * stretch}%"></div>
-      for at, mark in spread.marks key at {
-        token = tokens.get(mark.member) else panic("every counted member has a token")
+      for at, opinion in spread.opinions key at {
+        mark = member_marks.get(opinion.member) else panic("every counted member has a mark")
         <span
-          class="avatar token mark hue-{token.hue}"
-          data-tip="{mark.member}: {mark.percent}%"
-          style.left="{F64(mark.percent) * stretch}%"
+          class="avatar letters mark hue-{mark.hue}"
+          data-tip="{opinion.member}: {opinion.percent}%"
+          style.left="{F64(opinion.percent) * stretch}%"
           style.top="{lanes[at] * 28}px"
         >
-          {token.letters}
+          {mark.letters}
         </span>
       }
     </div>
   </div>
 }
 
-// Puts each mark in the first lane where it won't cover another.
-fn lanes_for(placed: [Mark], scale: Int) -> List<Int> {
+// Puts the mark for each opinion in the first lane where it won't cover another.
+fn lanes_for(opinions: [Opinion], scale: Int) -> List<Int> {
   var lanes = List<Int>(), last_in_lane = List<Int>()
-  for mark in placed {
-    lane = last_in_lane.find_where(last => (mark.percent - last) * marks_across >= scale)
+  for opinion in opinions {
+    lane = last_in_lane.find_where(last => (opinion.percent - last) * marks_across >= scale)
       else last_in_lane.size
     if lane == last_in_lane.size {
-      last_in_lane.push(mark.percent)
+      last_in_lane.push(opinion.percent)
     } else {
-      last_in_lane[lane] = mark.percent
+      last_in_lane[lane] = opinion.percent
     }
 
     lanes.push(lane)

@@ -3,7 +3,8 @@ import ../rules/questions
 import ../rules/samples { committee, over, three_ms }
 import ../steps { answer, link_to, split_committee, start_three }
 
-expect lanes_for([10, 10, 12, 30].map(percent => Mark { member: "", percent }), 50) == [0, 1, 2, 0]
+expect lanes_for([10, 10, 12, 30].map(percent => Opinion { member: "", percent }), 50)
+  == [0, 1, 2, 0]
 
 test "disagreements are listed from the widest down" with test_tabs {
   tab = split_committee()

@@ -93,7 +93,7 @@ view Row(kind: Kind, at: Size, name: Text, names: List<Text>) {
 
   fn save() {
     typed = @renaming.take() else return
-    if names.find(typed.was) is some(place) { rename(kind, place, typed.text) }
+    if names.find(typed.was) is some(position) { rename(kind, position, typed.text) }
   }
 
   <li>

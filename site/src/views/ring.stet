@@ -16,14 +16,14 @@ pub data Arrow { answer: Answer, is_circular: Bool }
 
 data Point { x: F64, y: F64 }
 
-fn corner_at(place: Int, count: Int) -> Point {
-  angle = (360.0 * F64(place) / F64(count)).to_radians()
+fn corner_at(position: Int, count: Int) -> Point {
+  angle = (360.0 * F64(position) / F64(count)).to_radians()
   across = if count > 3 { narrow_radius } else { radius }
   Point { x: 50.0 + across * angle.sin(), y: height / 2.0 - radius * angle.cos() }
 }
 
 // How far along an arrow its number goes. A square's diagonals cross in the middle.
-fn number_place(count: Int) -> F64? {
+fn number_offset(count: Int) -> F64? {
   if count > most_numbered_corners { return none }
   if count == 4 { 0.37 } else { 0.5 }
 }
@@ -72,16 +72,16 @@ pub view Ring(names: List<Text>, corners: List<Size>, arrows: List<Arrow>, label
           arrow={arrow}
           from={corner_at(from, corners.size)}
           to={corner_at(to, corners.size)}
-          number_at={number_place(corners.size)}
+          number_at={number_offset(corners.size)}
         />
       }
-      for place, priority in corners key priority {
-        corner = corner_at(place, corners.size)
+      for position, priority in corners key priority {
+        corner = corner_at(position, corners.size)
         <circle class="corner tone-{priority}" cx={corner.x} cy={corner.y} r="2.8"/>
       }
     </svg>
-    for place, priority in corners key priority {
-      <Name name={names[priority]} corner={corner_at(place, corners.size)} count={corners.size}/>
+    for position, priority in corners key priority {
+      <Name name={names[priority]} corner={corner_at(position, corners.size)} count={corners.size}/>
     }
   </div>
 }

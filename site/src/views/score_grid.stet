@@ -28,7 +28,7 @@ pub view ScoreGrid(names: List<Text>, options: List<Option>) {
         <span class="swatch tone-{priority}"></span>
         <span class="priority">{heading}</span>
         <ScoreField
-          place={row * names.size + priority}
+          number={row * names.size + priority}
           across={names.size}
           down={options.size}
           option={option.name}
@@ -43,8 +43,8 @@ pub view ScoreGrid(names: List<Text>, options: List<Option>) {
 // It has the names, since another tab may move or remove either while the score is being typed.
 data Draft { option: Text, priority: Text, text: Text }
 
-// `place` counts in reading order, in a grid that's `across` fields wide and `down` high.
-view ScoreField(place: Int, across: Int, down: Int, option: Text, priority: Text, shown: Text) {
+// `number` counts in reading order, in a grid that's `across` fields wide and `down` high.
+view ScoreField(number: Int, across: Int, down: Int, option: Text, priority: Text, shown: Text) {
   var draft: Draft? = none
   var field: HTMLInputElement? = none
 
@@ -77,12 +77,12 @@ view ScoreField(place: Int, across: Int, down: Int, option: Text, priority: Text
   }
 
   fn move_by(steps: Int) {
-    next = place + steps
+    next = number + steps
     if save() and 0 <= next < across * down { Window.focus("score-{next}") } else { start_over() }
   }
 
   <input
-    id="score-{place}"
+    id="score-{number}"
     aria-label="{option}: {priority}"
     inputmode="decimal"
     enterkeyhint="next"
