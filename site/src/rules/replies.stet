@@ -31,7 +31,20 @@ pub fn add(edit mine: Decision, theirs: Decision, matches: Matches, ticks: Ticks
     invariant joins_only_by_hand(old mine, mine, ticks)
     invariant adds_only_the_ticked(old mine, mine, found, ticks)
 
-    if offer.is_ticked(ticks) { bring_in(edit mine, offer.member) }
+    if not offer.is_ticked(ticks) { continue }
+
+    // Whatever this offer contradicts was on show when the chair ticked it.
+    prove every held in old mine.members {
+      every given in held.answers {
+        every sent in offer.member.answers {
+          if is_same_name(held.name, offer.member.name) and contradicts(sent, given) {
+            is_given_up(held.name, given, ticks)
+          }
+        }
+      }
+    }
+
+    bring_in(edit mine, offer.member)
   }
 }
 
