@@ -1,11 +1,39 @@
-import test_tabs { css, open_tab }
+import test_tabs { BrowserTab, css, open_tab }
 import ./rules/decision { Decision }
 import ./rules/questions
 import ./rules/samples { add_scored }
 import ./rules/scores { Score }
-import ./steps { link_to, overlap }
+import ./steps { add_names, bars, link_to, overlap, score, set_up, standings }
 
 with test_tabs
+
+// Each answer is the button that's clicked, and how many times.
+fn click_answers(tab: BrowserTab, answers: [(Str, Int)]) {
+  for (name, clicks) in answers {
+    for _ in 0..clicks { tab.click(name) }
+    tab.click("Save answer")
+  }
+}
+
+test "the first decision in README.md goes as it says" {
+  (cost, speed, quality) = ("Tilt toward Cost", "Tilt toward Speed", "Tilt toward Quality")
+  tab = set_up(["Cost", "Speed", "Quality"], ["Ann", "Bo"])
+  for step in ["Start weighing", "Answer as Ann"] { tab.click(step) }
+  click_answers(tab, [(cost, 1), (cost, 5), (speed, 2)])
+  expect bars(tab) == ["Cost 60%", "Speed 30%", "Quality 10%"]
+  tab.click("Hand over to Bo")
+  click_answers(tab, [("They're equal", 1), (quality, 2), (quality, 2)])
+  tab.click("See the results")
+  expect bars(tab) == ["Cost 40%", "Quality 35%", "Speed 25%"]
+  expect tab.texts(css(".spread h3, .spread .badge"))[..2] == ["Quality", "50 points apart"]
+  tab.click("Choose")
+  add_names(tab, "New option", ["Van", "Bike"])
+  score(tab, "Van", ["9", "6", "3"])
+  score(tab, "Bike", ["4", "7", "9"])
+  expect tab.is_visible("Bike wins by 3.5") and standings(tab) == ["1 Bike 65.0", "2 Van 61.5"]
+  expect tab.texts(css(".favorites tbody tr"))[1] == "Van 1 of 2 members 75.0 48.0"
+  expect tab.texts(css(".tips li"))[0] == "Cost up to 44%, from 40%: Van leads"
+}
 
 // Twelve priorities and options with long names. The first member's answers go round in 70 circles,
 // which is the most that there can be without level ones.
